@@ -1,0 +1,62 @@
+import ./goods { Build }
+
+fn outline_of(shape: Shape, beans: Beans, spot: Spot, build: Build = :plain) -> Outline {
+  Outline.new(Look { color: :red, shape, build }, beans, spot)
+}
+
+// Draws a shape on a mat of 7 by 7, with a space between rows.
+fn sketch(shape: Shape, beans: Beans, spot: Spot) -> Text {
+  cells = outline_of(shape, beans, spot).cells_within(7, 7)
+  rows = List.filled_by(7, y => {
+    List
+      .filled_by(7, x => if cells.has(Cell { column: x + 1, row: y + 1 }) { "#" } else { "." })
+      .join("")
+  })
+
+  rows.join(" ")
+}
+
+const center = Spot { x: 4.0, y: 4.0 }
+
+test "small shapes look like themselves" {
+  expect sketch(:disc, 21, center) == "....... ..###.. .#####. .#####. .#####. ..###.. ......."
+  expect sketch(:square, 16, center) == "....... ....... ..####. ..####. ..####. ..####. ......."
+  expect sketch(:diamond, 13, center) == "....... ...#... ..###.. .#####. ..###.. ...#... ......."
+  expect sketch(:ring, 12, center) == "....... ..###.. .#...#. .#...#. .#...#. ..###.. ......."
+  expect sketch(:stick, 3, center.turned(90))
+    == "....... ....... ....... ...###. ....... ....... ......."
+}
+
+test "a single bean lands on its spot, unless it's a ring" {
+  shape = each(Shape.all)
+  if shape is :ring { return }
+  cells = outline_of(shape, 1, center.turned(each(0, 45, 90, 200)), each(Build.all)).cells()
+  expect cells == [Cell { column: 4, row: 4 }]
+}
+
+test "every small shape covers one cell for each bean" {
+  (shape, build) = (each(Shape.all), each(Build.all))
+  for beans in 1..=40 {
+    for heading in [0, 17, 45, 90] {
+      cells = outline_of(shape, beans, Spot { x: 0.5, y: 0.25, heading }, build).cells()
+      expect Set.of(cells).size == beans
+    }
+  }
+}
+
+test "any shape covers one cell for each bean" (
+  shape: Shape,
+  build: Build,
+  size: u8,
+  heading: i16,
+  x: i8,
+) {
+  beans = Int(size) * 7 + 1
+  spot = Spot { x: F64(x) / 16.0, y: 0.0 }.turned(heading)
+  expect Set.of(outline_of(shape, beans, spot, build).cells()).size == beans
+}
+
+test "cells off the mat are left out, however far off" {
+  expect outline_of(:square, 9, Spot { x: 1.0, y: 1.0 }).cells_within(7, 7).size == 4
+  expect outline_of(:disc, 9, Spot { x: 1e30, y: 1.0 }).cells_within(7, 7).is_empty()
+}
