@@ -1,0 +1,111 @@
+// Reads one line a word at a time. Capitals, commas and the final period don't matter.
+import unicode
+import ./ledger { Line, most_beans }
+import ./seller { Mistake, Shortage, Wanted }
+
+pub type Count = Int where 1 <= it <= most_beans
+
+const number_words: List<Text> = [
+  "one", "two", "three", "four", "five", "six", "seven", "eight", "nine", "ten",
+]
+
+pub type Sentence {
+  pub readonly line: Line,
+  words: List<Text>,
+  at: Size = 0,
+  pub example: Text = "",  // The seller offers this if the wording is wrong.
+}
+
+// Returns what a line says, without its comment.
+pub fn spoken(line: Str) -> Str { unicode.trim(line.cut('#').0) }
+
+pub fn Sentence.new(line: Line, text: Str) -> Sentence {
+  plain = unicode.lower(spoken(text).trim_chars(ascii_set(".:!"))).replace(",", " ")
+  Sentence { line, words: unicode.words(plain).map(word => "{word}") }
+}
+
+pub fn Sentence.remaining(self) -> Int { @words.size - @at }
+
+pub fn Sentence.peek(self, ahead: Size = 0) -> Str? { try @words.get(@at + ahead) }
+
+pub fn Sentence.has(self, word: Str) -> Bool { @words.any(each_word => each_word == word) }
+
+pub fn Sentence.mistake(self, shortage: Shortage) -> Mistake { Mistake { line: @line, shortage } }
+
+pub fn Sentence.short_of(self, wanted: Wanted) -> Mistake {
+  @mistake(:wording(wanted, @peek().map(word => "{word}"), @example))
+}
+
+// Reads the next word if it's this one.
+pub fn Sentence.eat(edit self, word: Str) -> Bool {
+  if @peek() != word { return false }
+  @at += 1
+  true
+}
+
+// Reads the next word if it's any of these.
+pub fn Sentence.eat_any(edit self, words: [Str]) -> Bool {
+  for word in words {
+    if @eat(word) { return true }
+  }
+
+  false
+}
+
+// Reads these words, in order.
+pub fn Sentence.need(edit self, words: [Str]) {
+  for word in words {
+    if not @eat(word) { fail @short_of(:word(word)) }
+  }
+}
+
+pub fn Sentence.finish(self) {
+  if @peek() is not none { fail @short_of(:ending) }
+}
+
+// Reads the next word if `meaning` knows it.
+pub fn Sentence.eat_as<T: Owned>(edit self, meaning: fn(Str) -> T?) -> T? {
+  value = try meaning(try @peek())
+  @at += 1
+  value
+}
+
+// Reads one or more words, up to `stop` or the end of the sentence.
+pub fn Sentence.name(edit self, stop: Str = "") -> Text {
+  rest = @words[@at..]
+  size = rest.find_where(word => word == stop) else rest.size
+  if size == 0 { fail @short_of(:name) }
+  name = rest[..size].join(" ")
+  @at += size
+  name
+}
+
+fn is_digits(word: Str) -> Bool {
+  not word.is_empty() and word.bytes.all(byte => byte.is_digit())
+}
+
+fn Sentence.count_of(self, word: Str) -> Count {
+  if number_words.find_where(number => number == word) is some(index) { return index + 1 }
+  if not is_digits(word) or word.bytes.all(byte => byte == '0') { fail @short_of(:number) }
+
+  // These are all digits, so they only fail to parse if there are too many.
+  number = word.to_int() else fail @mistake(:smaller_number)
+  Count.of(number) else fail @mistake(:smaller_number)
+}
+
+pub fn Sentence.number(edit self) -> Count {
+  count = @count_of(@peek() else fail @short_of(:number))
+  @at += 1
+  count
+}
+
+// Reads "1 bean" or "2,500 beans", whose comma has become a space.
+pub fn Sentence.beans(edit self) -> Count {
+  first = @peek() else fail @short_of(:number)
+  rest = @words[@at + 1..]
+  groups = rest.find_where(word => word.size != 3 or not is_digits(word)) else rest.size
+  count = @count_of(first + rest[..groups].join(""))
+  @at += 1 + groups
+  if not @eat("bean") { @need(["beans"]) }
+  count
+}
