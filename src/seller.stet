@@ -7,7 +7,15 @@ pub data Mistake { line: Line, shortage: Shortage }
 // What a sentence needed next.
 pub type Wanted = word(Text) | number | color | shape | name | side | ending
 
-pub type Shortage = wording(Wanted, found: Text?, example: Text) | known_sentence | smaller_number
+pub type Shortage =
+  | wording(Wanted, found: Text?, example: Text)
+  | known_sentence
+  | smaller_number
+  | savings
+  | late_savings
+  | pouch_room(beans: Int)
+  | mat
+  | second_mat
 
 pub fn Mistake.reply(self) -> Text {
   (short_of, advice) = explain(@shortage)
@@ -26,6 +34,15 @@ fn explain(shortage: Shortage) -> (Text, Text) {
     :known_sentence =>
       ("a sentence that I know", "Mine begin with Bring, Unroll, Keep, Trade, Lay or Put.")
     :smaller_number => ("a smaller number", "I can count to {most_beans.with_commas()}.")
+    :savings => ("beans", "Every errand begins with some, as in: Bring 500 beans.")
+    :late_savings => (
+      "a way home for more beans",
+      "Bring them all at the start, and move this line up with the others.",
+    )
+    :pouch_room(beans) =>
+      ("room for {counted(beans, "bean")}", "A pouch holds {most_beans.with_commas()}.")
+    :mat => ("a mat", "Unroll one before you begin, as in: Unroll a mat 40 wide and 30 tall.")
+    :second_mat => ("room for another mat", "One is unrolled already, and one is all you need.")
   }
 }
 
@@ -53,4 +70,9 @@ fn choices(wanted: Wanted) -> Text {
 fn listed(names: [Text]) -> Text {
   last = names.last() else return "nothing"
   if names.size == 1 { last } else { "{names[..names.size - 1].join(", ")} and {last}" }
+}
+
+// Returns "1 bean" or "2,500 beans".
+pub fn counted(count: Int, noun: Str) -> Text {
+  "{count.with_commas()} {noun}{if count == 1 { "" } else { "s" }}"
 }

@@ -52,6 +52,16 @@ pub fn Sentence.eat_any(edit self, words: [Str]) -> Bool {
   false
 }
 
+// Reads the next words if they're all of these, in order.
+pub fn Sentence.eat_all(edit self, words: [Str]) -> Bool {
+  for ahead, word in words {
+    if @peek(ahead) != word { return false }
+  }
+
+  @at += words.size
+  true
+}
+
 // Reads these words, in order.
 pub fn Sentence.need(edit self, words: [Str]) {
   for word in words {

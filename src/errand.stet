@@ -1,0 +1,34 @@
+// A program, once it's been read.
+import ./goods { Color, Look }
+import ./ledger { Beans, Line }
+import ./outline { Spot }
+import ./sentence { Count, spoken }
+
+pub data Errand {
+  lines: List<Text>,
+  opening: List<Line>,  // The lines that bring beans or unroll the mat.
+  brought: Beans,
+  mat: Mat,
+  steps: List<Step>,
+}
+
+pub data Mat { columns: Count, rows: Count, color: Color }
+pub data Step { line: Line, action: Action }
+
+pub type Action =
+  | keep(Count, name: Text)
+  | trade(Payment, Look)
+  | lay(Which, Place)
+  | put_back(Which)
+
+pub type Payment = beans(Count) | rest | good(Which)
+
+// The newest good in the pouch, or the newest that has this name.
+pub type Which = newest | named(Text)
+
+// `turn` is in degrees, clockwise.
+pub data Place { column: Count, row: Count, turn: Int = 0 }
+
+pub fn Place.spot(self) -> Spot { Spot { x: F64(@column), y: F64(@row) }.turned(@turn) }
+
+pub fn Errand.quote(self, line: Line) -> Str { spoken(@lines[line - 1]) }

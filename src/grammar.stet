@@ -1,0 +1,157 @@
+// Turns a program's text into an errand. README.md lists the sentences.
+import ./errand { Action, Errand, Mat, Payment, Place, Step, Which }
+import ./goods { Build, Color, Look, Shape }
+import ./ledger { Beans, Line, most_beans }
+import ./seller { Mistake }
+import ./sentence { Count, Sentence }
+
+// The errand so far.
+type Draft {
+  opening: List<Line> = [],
+  brought: Beans = 0,
+  mat: Mat? = none,
+  steps: List<Step> = [],
+}
+
+pub fn parse(text: Str) -> Errand {
+  lines = text.trim_prefix("\u{feff}").lines()
+  var draft = Draft {}
+  for index, line in lines {
+    var sentence = Sentence.new(index + 1, line)
+    if sentence.remaining() == 0 { continue }
+    draft.read(edit sentence)
+    sentence.finish()
+  }
+
+  mat = draft.ready_mat(max(lines.size, 1))
+  Errand {
+    lines: lines.map(line => "{line}"),
+    opening: draft.opening,
+    brought: draft.brought,
+    mat,
+    steps: draft.steps,
+  }
+}
+
+// Nobody can set out without beans and a mat.
+fn Draft.ready_mat(self, line: Line) -> Mat {
+  if @brought == 0 { fail Mistake { line, shortage: :savings } }
+  @mat else fail Mistake { line, shortage: :mat }
+}
+
+fn Draft.read(edit self, edit sentence: Sentence) {
+  if read_action(edit sentence) is some(action) {
+    _ = @ready_mat(sentence.line)
+    @steps.push(Step { line: sentence.line, action })
+  } else if sentence.eat("unroll") {
+    if @mat is not none { fail sentence.mistake(:second_mat) }
+    @mat = read_mat(edit sentence)
+    @opening.push(sentence.line)
+  } else if sentence.has("bring") or sentence.has("brings") {
+    total = @brought + read_savings(edit sentence)
+    if not @steps.is_empty() { fail sentence.mistake(:late_savings) }
+    @brought = Beans.of(total) else fail sentence.mistake(:pouch_room(total - most_beans))
+    @opening.push(sentence.line)
+  } else {
+    fail sentence.mistake(:known_sentence)
+  }
+}
+
+fn read_savings(edit sentence: Sentence) -> Count {
+  sentence.example = "Xochitl brings 500 beans."
+  verb = if sentence.has("brings") { "brings" } else { "bring" }
+  if sentence.peek() != verb { _ = sentence.name(stop: verb) }
+  sentence.need([verb])
+  sentence.beans()
+}
+
+fn read_mat(edit sentence: Sentence) -> Mat {
+  sentence.example = "Unroll a white mat 40 wide and 30 tall."
+  _ = sentence.eat_any(["a", "an"])
+  color = sentence.eat_as(Color.from_name) else :white
+  sentence.need(["mat"])
+  columns = sentence.number()
+  sentence.need(["wide", "and"])
+  rows = sentence.number()
+  sentence.need(["tall"])
+  Mat { columns, rows, color }
+}
+
+// Returns none, and reads nothing, if the sentence doesn't begin with an action's verb.
+fn read_action(edit sentence: Sentence) -> Action? {
+  if sentence.eat("keep") { return read_keep(edit sentence) }
+  if sentence.eat("trade") { return read_trade(edit sentence) }
+  if sentence.eat("lay") { return read_lay(edit sentence) }
+  if sentence.eat("put") { return read_put_back(edit sentence) }
+  none
+}
+
+fn read_keep(edit sentence: Sentence) -> Action {
+  sentence.example = "Keep 1 bean back for the eye."
+  beans = sentence.beans()
+  sentence.need(["back", "for"])
+  _ = sentence.eat_any(["the", "its", "a", "an"])
+  if sentence.peek() == "rest" { fail sentence.short_of(:name) }
+  :keep(beans, sentence.name())
+}
+
+fn read_trade(edit sentence: Sentence) -> Action {
+  sentence.example = "Trade 50 beans for a red disc."
+  payment: Payment = if sentence.eat_all(["the", "rest"]) {
+    :rest
+  } else if sentence.peek() == "the" or sentence.peek() == "it" {
+    :good(read_which(edit sentence, stop: "for"))
+  } else {
+    :beans(sentence.beans())
+  }
+
+  sentence.need(["for"])
+  :trade(payment, read_look(edit sentence))
+}
+
+fn read_lay(edit sentence: Sentence) -> Action {
+  sentence.example = "Lay the disc at 20, 15."
+  which = read_which(edit sentence, stop: "at")
+  :lay(which, read_place(edit sentence))
+}
+
+fn read_put_back(edit sentence: Sentence) -> Action {
+  sentence.example = "Put the disc back."
+  which = read_which(edit sentence, stop: "back")
+  sentence.need(["back"])
+  :put_back(which)
+}
+
+fn read_which(edit sentence: Sentence, stop: Str) -> Which {
+  if sentence.eat("it") { return :newest }
+  sentence.need(["the"])
+  :named(sentence.name(stop))
+}
+
+fn read_look(edit sentence: Sentence) -> Look {
+  _ = sentence.eat_any(["a", "an"])
+  build = sentence.eat_as(Build.from_name) else :plain
+  color = sentence.eat_as(Color.from_name) else fail sentence.short_of(:color)
+  Look { color, shape: read_shape(edit sentence), build }
+}
+
+fn read_shape(edit sentence: Sentence) -> Shape {
+  sentence.eat_as(Shape.from_name) else fail sentence.short_of(:shape)
+}
+
+fn read_place(edit sentence: Sentence) -> Place {
+  sentence.need(["at"])
+  column = sentence.number()
+  row = sentence.number()
+  turn = if sentence.eat("turned") { read_turn(edit sentence) } else { 0 }
+  Place { column, row, turn }
+}
+
+// Reads "30 left", and returns degrees clockwise.
+fn read_turn(edit sentence: Sentence) -> Int {
+  degrees = sentence.number()
+  _ = sentence.eat_any(["degree", "degrees"])
+  if sentence.eat("left") { return -degrees }
+  if sentence.eat("right") { return degrees }
+  fail sentence.short_of(:side)
+}

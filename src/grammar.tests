@@ -1,0 +1,67 @@
+const start = "Bring 100 beans.\nUnroll a mat 9 wide and 8 tall.\n"
+
+fn action_of(line: Str) -> Action { parse(start + line).steps[0].action }
+
+test "savings are pooled, and the mat is white unless it's given a color" {
+  errand = parse("""
+    # Market day
+    Xōchitl brings 1,200 beans.
+    Her grandfather and aunt bring 300 beans.
+
+    Unroll a blue mat 40 wide and 30 tall.
+    """)
+  expect errand.brought == 1500 and errand.opening == [2, 3, 5]
+  expect errand.mat == Mat { columns: 40, rows: 30, color: :blue }
+  expect parse(start).mat.color == :white
+}
+
+test "each action is read" {
+  disc = Look { color: :red, shape: :disc }
+  expect action_of("Keep one bean back for its left eye.") == :keep(1, "left eye")
+  expect action_of("Trade 50 beans for a red disc.") == :trade(:beans(50), disc)
+  expect action_of("Trade the eye for a red disc.") == :trade(:good(:named("eye")), disc)
+  expect action_of("Trade the rest for a wide red disc")
+    == :trade(:rest, Look { ..disc, build: :wide })
+  expect action_of("Lay it at 3, 4, turned 30 left.")
+    == :lay(:newest, Place { column: 3, row: 4, turn: -30 })
+  expect action_of("Put the disc back.") == :put_back(:named("disc"))
+}
+
+test "a file from another system is read the same way" {
+  expect parse("\u{feff}" + start.replace("\n", "\r\n")) == parse(start)
+}
+
+test "beans and one mat come first" {
+  expect parse("") fails Mistake { line: 1, shortage: :savings }
+  expect parse("Bring 5 beans.\nLay it at 1, 1.\n" + start) fails Mistake {
+    line: 2,
+    shortage: :mat,
+  }
+
+  expect parse(start + start) fails Mistake { line: 4, shortage: :second_mat }
+  expect parse(start + "Put it back.\nBring 1 bean.") fails Mistake {
+    line: 4,
+    shortage: :late_savings,
+  }
+
+  expect parse(start + "Bring 999,901 beans.") fails Mistake { line: 3, shortage: :pouch_room(1) }
+}
+
+test "a wrong word is a mistake" {
+  expect action_of("Dance.") fails Mistake { line: 3, shortage: :known_sentence }
+  expect action_of("Trade 5 beans for a pink disc.") fails Mistake {
+    shortage: :wording(:color, _, _),
+    ..,
+  }
+
+  expect action_of("Trade 5 beans for a red.") fails Mistake {
+    shortage: :wording(:shape, _, _),
+    ..,
+  }
+
+  expect action_of("Lay it at 1, 1, 1.") fails Mistake { shortage: :wording(:ending, _, _), .. }
+  expect action_of("Keep 1 bean back for the rest.") fails Mistake {
+    shortage: :wording(:name, _, _),
+    ..,
+  }
+}
