@@ -16,6 +16,9 @@ pub type Shortage =
   | pouch_room(beans: Int)
   | mat
   | second_mat
+  | beans(price: Int, loose: Int, bundled: Int)
+  | good(name: Text?, in_pouch: List<Text>)
+  | mat_room(columns: Int, rows: Int)
 
 pub fn Mistake.reply(self) -> Text {
   (short_of, advice) = explain(@shortage)
@@ -43,6 +46,29 @@ fn explain(shortage: Shortage) -> (Text, Text) {
       ("room for {counted(beans, "bean")}", "A pouch holds {most_beans.with_commas()}.")
     :mat => ("a mat", "Unroll one before you begin, as in: Unroll a mat 40 wide and 30 tall.")
     :second_mat => ("room for another mat", "One is unrolled already, and one is all you need.")
+    :beans(price, loose, bundled) => {
+      tied_up = if bundled > 0 {
+        " You have {bundled.with_commas()} more traded or kept back."
+      } else {
+        ""
+      }
+
+      (
+        counted(price - loose, "bean"),
+        "That takes {price.with_commas()}, and you have {loose.with_commas()} loose.{tied_up}",
+      )
+    }
+    :good(name, in_pouch) => (
+      if name is some(wanted) { "the {wanted}" } else { "something for 'it' to mean" },
+      "Apart from loose beans and change, you have {listed(in_pouch.map(good => "the {good}"))}. "
+        + "Trade for what you need first.",
+    )
+    :mat_room(columns, rows) => {
+      var sides = List<Text>()
+      if columns > 0 { sides.push(counted(columns, "column")) }
+      if rows > 0 { sides.push(counted(rows, "row")) }
+      ("{listed(sides)} of mat", "Choose a spot that's on it, or unroll a larger one.")
+    }
   }
 }
 
