@@ -1,0 +1,47 @@
+// These tests run the real main on a simulated machine.
+import server/scenarios { CommandResult, read_file, run_command, write_file }
+
+const sun = """
+  Bring 30 beans.
+  Unroll a mat 7 wide and 7 tall.
+  Trade 21 beans for a yellow disc.
+  Lay it at 4, 4.
+  """
+
+fn with_tool(scene: fn()) {
+  scenarios.run(main, autostart: false, files: [("sun", sun)], scene)
+}
+
+test "a picture is printed or saved" with scenarios {
+  with_tool(() => {
+    printed = run_command("draw -", input: sun)
+    expect printed.exit_code == 0 and printed.stdout.starts_with("<svg ")
+    expect run_command("draw sun -o sun.svg") == CommandResult {}
+    expect read_file("sun.svg") == printed.stdout
+  })
+}
+
+test "a mistake gets the seller's reply, and the old picture is left alone" with scenarios {
+  with_tool(() => {
+    write_file("sun.svg", "old")
+    expect run_command("draw - -o sun.svg", input: sun.replace("21", "42")) == CommandResult {
+      exit_code: 1,
+      stderr: "Line 3: Trade 42 beans for a yellow disc.\nThe seller says, \"No hurry, friend. "
+        + "You are short of 12 beans. That takes 42, and you have 30 loose.\"\n",
+    }
+
+    expect read_file("sun.svg") == "old"
+    expect run_command("draw -", input: "").exit_code == 1
+  })
+}
+
+test "files that can't be used are reported" with scenarios {
+  with_tool(() => {
+    expect run_command("draw moon")
+      == CommandResult { exit_code: 2, stderr: "beans: \"moon\": no such file or folder\n" }
+    expect run_command("draw sun -o sun").exit_code == 2 and read_file("sun") == sun
+    expect run_command("draw sun -o nowhere/sun.svg").exit_code == 3
+    write_file("binary", [u8(0xff)])
+    expect run_command("draw binary").exit_code == 2
+  })
+}
