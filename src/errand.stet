@@ -3,12 +3,14 @@ import ./goods { Color, Look }
 import ./ledger { Beans, Line }
 import ./outline { Spot }
 import ./sentence { Count, spoken }
+import ./stall { Stall }
 
 pub data Errand {
   lines: List<Text>,
   opening: List<Line>,  // The lines that bring beans or unroll the mat.
   brought: Beans,
   mat: Mat,
+  stalls: List<Stall>,
   steps: List<Step>,
 }
 

@@ -4,14 +4,20 @@ import ./goods { Build, Color, Look, Shape }
 import ./ledger { Beans, Line, most_beans }
 import ./seller { Mistake }
 import ./sentence { Count, Sentence }
+import ./stall { Dye, Fate, Motion, Portion, Stall }
 
 // The errand so far.
 type Draft {
   opening: List<Line> = [],
   brought: Beans = 0,
   mat: Mat? = none,
+  stalls: List<Stall> = [],
+  open_stall: OpenStall? = none,
   steps: List<Step> = [],
 }
+
+// A stall whose portions are still being read.
+type OpenStall { line: Line, name: Text, takes: Shape, portions: List<Portion> = [] }
 
 pub fn parse(text: Str) -> Errand {
   lines = text.trim_prefix("\u{feff}").lines()
@@ -23,12 +29,14 @@ pub fn parse(text: Str) -> Errand {
     sentence.finish()
   }
 
+  draft.close_stall()
   mat = draft.ready_mat(max(lines.size, 1))
   Errand {
     lines: lines.map(line => "{line}"),
     opening: draft.opening,
     brought: draft.brought,
     mat,
+    stalls: draft.stalls,
     steps: draft.steps,
   }
 }
@@ -39,7 +47,24 @@ fn Draft.ready_mat(self, line: Line) -> Mat {
   @mat else fail Mistake { line, shortage: :mat }
 }
 
+fn Draft.close_stall(edit self) {
+  OpenStall { line, name, takes, portions } = @open_stall.take() else return
+  if portions.size < 2 {
+    fail Mistake { line, shortage: :portions(2 - portions.size) }
+  }
+
+  if @stalls.any(stall => stall.name == name) { fail Mistake { line, shortage: :new_name(name) } }
+  @stalls.push(Stall { line, name, takes, portions })
+}
+
 fn Draft.read(edit self, edit sentence: Sentence) {
+  if read_fate(edit sentence) is some(fate) {
+    edit stall = @open_stall else fail sentence.mistake(:open_stall)
+    stall.portions.push(read_portion(edit sentence, fate))
+    return
+  }
+
+  @close_stall()
   if read_action(edit sentence) is some(action) {
     _ = @ready_mat(sentence.line)
     @steps.push(Step { line: sentence.line, action })
@@ -52,6 +77,8 @@ fn Draft.read(edit self, edit sentence: Sentence) {
     if not @steps.is_empty() { fail sentence.mistake(:late_savings) }
     @brought = Beans.of(total) else fail sentence.mistake(:pouch_room(total - most_beans))
     @opening.push(sentence.line)
+  } else if sentence.eat("the") {
+    @open_stall = read_stall(edit sentence)
   } else {
     fail sentence.mistake(:known_sentence)
   }
@@ -153,5 +180,62 @@ fn read_turn(edit sentence: Sentence) -> Int {
   _ = sentence.eat_any(["degree", "degrees"])
   if sentence.eat("left") { return -degrees }
   if sentence.eat("right") { return degrees }
+  fail sentence.short_of(:side)
+}
+
+fn read_stall(edit sentence: Sentence) -> OpenStall {
+  sentence.example = "The fan stall takes a feather:"
+  name = sentence.name(stop: "stall")
+  sentence.need(["stall", "takes"])
+  _ = sentence.eat_any(["a", "an"])
+  OpenStall { line: sentence.line, name, takes: read_shape(edit sentence) }
+}
+
+// Returns none, and reads nothing, if the sentence isn't one of a stall's portions.
+fn read_fate(edit sentence: Sentence) -> Fate? {
+  if sentence.eat("give") {
+    sentence.example = "Give back 1 share as a feather, at the tip, turned 30 left."
+    sentence.need(["back"])
+    return :given_back
+  }
+
+  if sentence.peek(2) is some("share" | "shares") and sentence.eat("lay") {
+    sentence.example = "Lay 2 shares as a red disc, moved 1/2 ahead."
+    return :laid
+  }
+
+  none
+}
+
+fn read_portion(edit sentence: Sentence, fate: Fate) -> Portion {
+  shares = sentence.number()
+  if not sentence.eat("share") { sentence.need(["shares"]) }
+  sentence.need(["as"])
+  _ = sentence.eat_any(["a", "an"])
+  build = sentence.eat_as(Build.from_name) else :plain
+  var dye: Dye = if sentence.eat_as(Color.from_name) is some(color) { :fixed(color) } else { :same }
+  shape = read_shape(edit sentence)
+  if dye is :same and sentence.eat("of") {
+    sentence.need(["the", "next", "color"])
+    dye = :next
+  }
+
+  is_at_tip = sentence.eat("at")
+  if is_at_tip { sentence.need(["the", "tip"]) }
+
+  var motions = List<Motion>()
+  while read_motion(edit sentence) is some(motion) { motions.push(motion) }
+  Portion { line: sentence.line, fate, shares, shape, build, dye, is_at_tip, motions }
+}
+
+fn read_motion(edit sentence: Sentence) -> Motion? {
+  if sentence.eat("turned") { return :turn(read_turn(edit sentence)) }
+  if not sentence.eat("moved") { return none }
+
+  lengths = F64(sentence.number()) / if sentence.eat("/") { F64(sentence.number()) } else { 1.0 }
+  if sentence.eat("ahead") { return :move(lengths, 0.0) }
+  if sentence.eat("back") { return :move(-lengths, 0.0) }
+  if sentence.eat("left") { return :move(0.0, -lengths) }
+  if sentence.eat("right") { return :move(0.0, lengths) }
   fail sentence.short_of(:side)
 }

@@ -65,3 +65,52 @@ test "a wrong word is a mistake" {
     ..,
   }
 }
+
+test "a stall is read, up to the next sentence that isn't a share" {
+  errand = parse(
+    start + """
+      The big fan stall takes a feather:
+        Lay 3 shares as a thin red stick.
+
+        Give back one share as a leaf of the next color, at the tip, turned 30 left, moved 1/4 back.
+      Put it back.
+      """
+  )
+  stick = Portion {
+    line: 4,
+    fate: :laid,
+    shares: 3,
+    shape: :stick,
+    build: :thin,
+    dye: :fixed(:red),
+  }
+
+  leaf = Portion {
+    line: 6,
+    fate: :given_back,
+    shares: 1,
+    shape: :leaf,
+    dye: :next,
+    is_at_tip: true,
+    motions: [:turn(-30), :move(-0.25, 0.0)],
+  }
+
+  expect errand.stalls
+    == [Stall { line: 3, name: "big fan", takes: :feather, portions: [stick, leaf] }]
+  expect errand.steps.size == 1
+}
+
+test "a stall needs its own name, and at least two lines of shares" {
+  (header, share) = ("The fan stall takes a disc:\n", "Give back 1 share as a disc.\n")
+  expect parse(start + share) fails Mistake { line: 3, shortage: :open_stall }
+  expect parse(start + header + share) fails Mistake { line: 3, shortage: :portions(1) }
+  expect parse(start + (header + share + share).repeat(2)) fails Mistake {
+    line: 6,
+    shortage: :new_name("fan"),
+  }
+
+  expect parse(start + header + "Lay 1 share as a disc, moved 1/0 left.") fails Mistake {
+    line: 4,
+    shortage: :wording(:number, _, _),
+  }
+}

@@ -16,6 +16,9 @@ pub type Shortage =
   | pouch_room(beans: Int)
   | mat
   | second_mat
+  | open_stall
+  | portions(missing: Int)
+  | new_name(Text)
   | beans(price: Int, loose: Int, bundled: Int)
   | good(name: Text?, in_pouch: List<Text>)
   | mat_room(columns: Int, rows: Int)
@@ -34,8 +37,10 @@ fn explain(shortage: Shortage) -> (Text, Text) {
         "Where I listened for it, {heard}. {choices(wanted)}You might say: {example}",
       )
     }
-    :known_sentence =>
-      ("a sentence that I know", "Mine begin with Bring, Unroll, Keep, Trade, Lay or Put.")
+    :known_sentence => (
+      "a sentence that I know",
+      "You can bring, unroll, keep, trade, lay or put back, or say what a stall takes.",
+    )
     :smaller_number => ("a smaller number", "I can count to {most_beans.with_commas()}.")
     :savings => ("beans", "Every errand begins with some, as in: Bring 500 beans.")
     :late_savings => (
@@ -46,6 +51,15 @@ fn explain(shortage: Shortage) -> (Text, Text) {
       ("room for {counted(beans, "bean")}", "A pouch holds {most_beans.with_commas()}.")
     :mat => ("a mat", "Unroll one before you begin, as in: Unroll a mat 40 wide and 30 tall.")
     :second_mat => ("room for another mat", "One is unrolled already, and one is all you need.")
+    :open_stall => (
+      "a stall for these shares",
+      "Open one just above this line, as in: The fan stall takes a feather:",
+    )
+    :portions(missing) => (
+      "{counted(missing, "line")} of shares",
+      "A stall has to split what it takes at least two ways, or its change could go around forever.",
+    )
+    :new_name(name) => ("a new name", "There is already a {name} stall in this market.")
     :beans(price, loose, bundled) => {
       tied_up = if bundled > 0 {
         " You have {bundled.with_commas()} more traded or kept back."

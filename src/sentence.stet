@@ -20,7 +20,8 @@ pub type Sentence {
 pub fn spoken(line: Str) -> Str { unicode.trim(line.cut('#').0) }
 
 pub fn Sentence.new(line: Line, text: Str) -> Sentence {
-  plain = unicode.lower(spoken(text).trim_chars(ascii_set(".:!"))).replace(",", " ")
+  plain =
+    unicode.lower(spoken(text).trim_chars(ascii_set(".:!"))).replace(",", " ").replace("/", " / ")
   Sentence { line, words: unicode.words(plain).map(word => "{word}") }
 }
 

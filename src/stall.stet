@@ -1,0 +1,65 @@
+// A stall takes one shape and shares its beans out. It lays some shares on the mat, and gives the
+// others back as change.
+import ./goods { Build, Color, Look, Shape }
+import ./ledger { Beans, Line }
+import ./outline { Outline, Spot }
+import ./sentence { Count }
+
+// With two portions or more, each is smaller than what came in. That's why every errand finishes.
+pub data Stall { line: Line, name: Text, takes: Shape, portions: List<Portion> }
+  where portions.size >= 2
+
+// One line of a stall.
+pub data Portion {
+  line: Line,
+  fate: Fate,
+  shares: Count,
+  shape: Shape,
+  build: Build = :plain,
+  dye: Dye = :same,
+  is_at_tip: Bool = false,
+  motions: List<Motion> = [],
+}
+
+pub type Fate = laid | given_back
+pub type Dye = same | next | fixed(Color)
+
+// A turn is in degrees clockwise. A move is in lengths of the shape that the stall took.
+pub type Motion = turn(Int) | move(ahead: F64, right: F64)
+
+fn Stall.total_shares(self) -> Int { @portions.sum(portion => portion.shares) }
+
+// Returns the fewest beans that give each portion one.
+pub fn Stall.least_beans(self) -> Int {
+  smallest = @portions.min_by(portion => portion.shares) else panic("a stall has portions")
+  @total_shares().ceil_div(smallest.shares)
+}
+
+// Returns each portion's beans. Fractions are rounded down, so equal shares get equal beans.
+pub fn Stall.share_out(self, beans: Beans) -> List<Beans> {
+  total = @total_shares()
+  @portions.map(portion => beans * portion.shares / total)
+}
+
+pub fn Portion.look(self, taken: Color) -> Look {
+  color = match @dye {
+    :same => taken
+    :next => taken.next
+    :fixed(chosen) => chosen
+  }
+
+  Look { color, shape: @shape, build: @build }
+}
+
+// `stem` is the shape whose tip "at the tip" means, and `length` is that of the shape taken.
+pub fn Portion.spot(self, start: Spot, stem: Outline, length: F64) -> Spot {
+  var spot = if @is_at_tip { stem.tip() } else { start }
+  for motion in @motions {
+    spot = match motion {
+      :turn(degrees) => spot.turned(degrees)
+      :move(ahead, right) => spot.moved(ahead * length, right * length)
+    }
+  }
+
+  spot
+}

@@ -1,0 +1,18 @@
+fn stall_of(shares: [Count]) -> Stall {
+  portions = shares.map(count => Portion { line: 1, fate: :laid, shares: count, shape: :disc })
+  Stall { line: 1, name: "test", takes: :disc, portions }
+}
+
+expect stall_of([3, 1, 1, 1]).share_out(100) == [50, 16, 16, 16]
+expect stall_of([3, 2, 2]).least_beans() == 4
+
+test "the least is just enough to give each portion a bean" (
+  first: Count,
+  second: Count,
+  more: List<Count>,
+) {
+  stall = stall_of([first, second] + more)
+  least = Beans.of(stall.least_beans()) else return
+  expect not stall.share_out(least).has(0)
+  expect stall.share_out(least - 1).has(0)
+}
