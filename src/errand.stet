@@ -22,6 +22,14 @@ pub type Action =
   | trade(Payment, Look)
   | lay(Which, Place)
   | put_back(Which)
+  | visit(Which, stall: Text, Place)
+  | visit_with_change(stall: Text)
+  | send_around(Rounds)
+  | trade_change(Look)
+  | lay_change
+  | put_change_back
+
+pub type Rounds = times(Count) | until_done
 
 pub type Payment = beans(Count) | rest | good(Which)
 

@@ -1,5 +1,5 @@
 // Turns a program's text into an errand. README.md lists the sentences.
-import ./errand { Action, Errand, Mat, Payment, Place, Step, Which }
+import ./errand { Action, Errand, Mat, Payment, Place, Rounds, Step, Which }
 import ./goods { Build, Color, Look, Shape }
 import ./ledger { Beans, Line, most_beans }
 import ./seller { Mistake }
@@ -110,6 +110,8 @@ fn read_action(edit sentence: Sentence) -> Action? {
   if sentence.eat("trade") { return read_trade(edit sentence) }
   if sentence.eat("lay") { return read_lay(edit sentence) }
   if sentence.eat("put") { return read_put_back(edit sentence) }
+  if sentence.eat("take") { return read_visit(edit sentence) }
+  if sentence.eat("send") { return :send_around(read_rounds(edit sentence)) }
   none
 }
 
@@ -118,12 +120,17 @@ fn read_keep(edit sentence: Sentence) -> Action {
   beans = sentence.beans()
   sentence.need(["back", "for"])
   _ = sentence.eat_any(["the", "its", "a", "an"])
-  if sentence.peek() == "rest" { fail sentence.short_of(:name) }
+  if sentence.peek() is some("rest" | "change") { fail sentence.short_of(:name) }
   :keep(beans, sentence.name())
 }
 
 fn read_trade(edit sentence: Sentence) -> Action {
   sentence.example = "Trade 50 beans for a red disc."
+  if sentence.eat_all(["the", "change"]) {
+    sentence.need(["for"])
+    return :trade_change(read_look(edit sentence))
+  }
+
   payment: Payment = if sentence.eat_all(["the", "rest"]) {
     :rest
   } else if sentence.peek() == "the" or sentence.peek() == "it" {
@@ -138,6 +145,7 @@ fn read_trade(edit sentence: Sentence) -> Action {
 
 fn read_lay(edit sentence: Sentence) -> Action {
   sentence.example = "Lay the disc at 20, 15."
+  if sentence.eat_all(["the", "change"]) { return :lay_change }
   which = read_which(edit sentence, stop: "at")
   :lay(which, read_place(edit sentence))
 }
@@ -146,7 +154,35 @@ fn read_put_back(edit sentence: Sentence) -> Action {
   sentence.example = "Put the disc back."
   which = read_which(edit sentence, stop: "back")
   sentence.need(["back"])
-  :put_back(which)
+  if which == :named("change") { :put_change_back } else { :put_back(which) }
+}
+
+fn read_visit(edit sentence: Sentence) -> Action {
+  sentence.example = "Take the feather to the fan stall, starting at 20, 15."
+  which = read_which(edit sentence, stop: "to")
+  sentence.need(["to", "the"])
+  stall = sentence.name(stop: "stall")
+  sentence.need(["stall"])
+  if which == :named("change") { return :visit_with_change(stall) }
+
+  sentence.need(["starting"])
+  :visit(which, stall, read_place(edit sentence))
+}
+
+fn read_rounds(edit sentence: Sentence) -> Rounds {
+  sentence.example = "Send the change around again until nothing is left to split."
+  sentence.need(["the", "change", "around"])
+  _ = sentence.eat("again")
+  if sentence.remaining() == 0 { return :times(1) }
+  if sentence.eat("until") {
+    sentence.need(["nothing", "is", "left", "to", "split"])
+    return :until_done
+  }
+
+  sentence.example = "Send the change around again 3 times."
+  times = sentence.number()
+  if not sentence.eat("time") { sentence.need(["times"]) }
+  :times(times)
 }
 
 fn read_which(edit sentence: Sentence, stop: Str) -> Which {
@@ -163,7 +199,12 @@ fn read_look(edit sentence: Sentence) -> Look {
 }
 
 fn read_shape(edit sentence: Sentence) -> Shape {
-  sentence.eat_as(Shape.from_name) else fail sentence.short_of(:shape)
+  sentence.eat_as(shape_named) else fail sentence.short_of(:shape)
+}
+
+// The plural is for sentences such as "Trade the change for green leaves."
+fn shape_named(word: Str) -> Shape? {
+  if word == "leaves" { :leaf } else { Shape.from_name(word.trim_suffix("s")) }
 }
 
 fn read_place(edit sentence: Sentence) -> Place {

@@ -1,12 +1,13 @@
 // Runs an errand, a sentence at a time.
-import ./errand { Action, Errand, Mat, Payment, Place, Which }
+import ./errand { Errand, Mat, Payment, Place, Rounds, Step, Which }
 import ./goods { Color, Look, cacao }
 import ./ledger { Beans, BundleId, Label, Ledger, Line, Pixel, Tally }
 import ./outline { Outline, Spot }
 import ./seller { Mistake }
+import ./stall { Stall }
 
 // Where a scene's beans are traded.
-pub type Booth = seller
+pub type Booth = seller | stall(name: Text)
 
 // One step of the errand. Its moves are those in the ledger after the last scene's, up to
 // `moves_end`, and its tally is from when they've been made.
@@ -21,11 +22,21 @@ const heap = Look { color: cacao, shape: :disc }
 // Something in the pouch that a sentence can name.
 type Good { name: Text, look: Look, bundle: BundleId }
 
-type Market { mat: Mat, ledger: Ledger, goods: List<Good> = [], scenes: List<Scene> = [] }
+// A shape that already has its spot on the mat, as all change does.
+type Piece { look: Look, bundle: BundleId, beans: Beans, spot: Spot }
+
+type Market {
+  mat: Mat,
+  ledger: Ledger,
+  goods: List<Good> = [],
+  change: List<Piece> = [],
+  last_stall: Text? = none,
+  scenes: List<Scene> = [],
+}
 
 pub fn run(take errand: Errand) -> Outcome {
   var market = Market { mat: errand.mat, ledger: Ledger.new(errand.brought) }
-  for step in errand.steps { market.act(step.line, step.action) }
+  for step in errand.steps { market.act(step, errand.stalls) }
   Outcome { errand, ledger: market.ledger, scenes: market.scenes }
 }
 
@@ -33,8 +44,9 @@ pub fn Outcome.color_of(self, bundle: BundleId) -> Color {
   @ledger.bundles[bundle].label.look?.color else cacao
 }
 
-fn Market.act(edit self, line: Line, action: Action) {
-  match action {
+fn Market.act(edit self, step: Step, stalls: [Stall]) {
+  line = step.line
+  match step.action {
     :keep(beans, name) => {
       bundle = @bundle_loose(beans, Label { line, look: none })
       @goods.push(Good { name, look: heap, bundle })
@@ -52,6 +64,38 @@ fn Market.act(edit self, line: Line, action: Action) {
     :put_back(which) => {
       good = @take_good(line, which)
       @ledger.loosen(good.bundle)
+      @end_scene(line)
+    }
+    :visit(which, name, place) => {
+      good = @take_good(line, which)
+      spot = @spot_at(line, place)
+      piece = Piece { look: good.look, bundle: good.bundle, beans: @beans_in(good.bundle), spot }
+      @send_around(line, stall_named(line, stalls, name), [piece], :times(1))
+    }
+    :visit_with_change(name) => {
+      pieces = @take_change(line)
+      @send_around(line, stall_named(line, stalls, name), pieces, :times(1))
+    }
+    :send_around(rounds) => {
+      name = @last_stall else fail Mistake { line, shortage: :visit }
+      stall = stall_named(line, stalls, name)
+      pieces = @take_change(line)
+      @send_around(line, stall, pieces, rounds)
+    }
+    :trade_change(look) => {
+      for piece in @take_change(line) {
+        bundle = @ledger.bundle(piece.bundle, piece.beans, Label { line, look })
+        @change.push(Piece { ..piece, look, bundle })
+      }
+
+      @end_scene(line, :seller)
+    }
+    :lay_change => {
+      for piece in @take_change(line) { _ = @lay(line, piece.bundle, piece.look, piece.spot) }
+      @end_scene(line)
+    }
+    :put_change_back => {
+      for piece in @take_change(line) { @ledger.loosen(piece.bundle) }
       @end_scene(line)
     }
   }
@@ -109,4 +153,70 @@ fn Market.lay(edit self, line: Line, bundle: BundleId, look: Look, spot: Spot) -
   for cell in outline.cells_within(@mat.columns, @mat.rows) { @ledger.lay(bundle, cell, line) }
   @ledger.loosen(bundle)
   outline
+}
+
+fn stall_named(line: Line, stalls: [Stall], name: Str) -> read Stall {
+  stalls.first_where(stall => stall.name == name)
+    else fail Mistake { line, shortage: :stall(name, stalls.map(stall => stall.name)) }
+}
+
+fn Market.take_change(edit self, line: Line) -> List<Piece> {
+  if @change.is_empty() { fail Mistake { line, shortage: :change } }
+  replace(edit @change, [])
+}
+
+// Takes pieces to a stall, and then what it gives back, for each round. Rounds stop early if
+// nothing is left to split, but it's a mistake to ask for a number of them when none can be made.
+fn Market.send_around(edit self, line: Line, stall: Stall, pieces: [Piece], rounds: Rounds) {
+  if rounds is :times(_) { check_splittable(line, stall, pieces) }
+  @last_stall = stall.name
+
+  var going = @set_aside_unsplittable(stall, pieces), made = 0
+  while not going.is_empty() {
+    if rounds is :times(wanted) and made == wanted { break }
+    var given_back = List<Piece>()
+    for piece in going { given_back.append(@split(stall, piece)) }
+    @end_scene(line, :stall(stall.name))
+    going = @set_aside_unsplittable(stall, given_back)
+    made += 1
+  }
+
+  @change.append(going)
+}
+
+fn check_splittable(line: Line, stall: Stall, pieces: [Piece]) {
+  largest = pieces.filter(piece => piece.look.shape == stall.takes).map(piece => piece.beans).max()
+    else fail Mistake { line, shortage: :shape(stall.name, stall.takes) }
+  least = stall.least_beans()
+  if largest < least {
+    fail Mistake { line, shortage: :beans_to_split(stall.name, least, largest) }
+  }
+}
+
+// Returns the pieces that the stall can split, and keeps the others as change.
+fn Market.set_aside_unsplittable(edit self, stall: Stall, pieces: [Piece]) -> List<Piece> {
+  @change.append(pieces.filter(piece => not stall.can_split(piece.look.shape, piece.beans)))
+  pieces.filter(piece => stall.can_split(piece.look.shape, piece.beans))
+}
+
+// Returns what the stall gives back for one piece. Beans that don't share evenly come back loose.
+fn Market.split(edit self, stall: Stall, piece: Piece) -> List<Piece> {
+  taken = Outline.new(piece.look, piece.beans, piece.spot)
+  amounts = stall.share_out(piece.beans)
+  var given_back = List<Piece>(), first_laid: Outline? = none
+  for index, portion in stall.portions {
+    (beans, look) = (amounts[index], portion.look(piece.look.color))
+    spot = portion.spot(piece.spot, first_laid else taken, taken.length)
+    bundle = @ledger.bundle(piece.bundle, beans, Label { line: portion.line, look })
+    match portion.fate {
+      :laid => {
+        outline = @lay(portion.line, bundle, look, spot)
+        if first_laid is none { first_laid = outline }
+      }
+      :given_back => given_back.push(Piece { look, bundle, beans, spot })
+    }
+  }
+
+  @ledger.loosen(piece.bundle)
+  given_back
 }

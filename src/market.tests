@@ -53,3 +53,67 @@ test "the seller says what you're short of" {
   expect reply_to("Trade 1 bean for a red egg.\nLay it at 8, 7.")
     .starts_with("4: You are short of 1 column and 2 rows of mat.")
 }
+
+// Lines 3 to 5. Each visit lays half of a stick, and gives back the other half.
+const halving = """
+  The half stall takes a stick:
+    Lay 1 share as a thin stick.
+    Give back 1 share as a thin stick of the next color, at the tip.
+
+  """
+
+// Line 6 trades for a stick, and line 7 takes it to the stall.
+fn after_visit(beans: Int, sentences: Str) -> Text {
+  "{halving}Trade {beans} beans for a red stick.\n"
+    + "Take it to the half stall, starting at 1, 1, turned 90 right.\n{sentences}"
+}
+
+fn top_row(sentences: Str) -> Text { sketch(run_small(sentences))[..7] }
+
+test "change goes around once, some times, or until nothing is left to split" {
+  expect top_row(after_visit(8, "")) == "rrrr..."
+  expect top_row(after_visit(8, "Send the change around again.")) == "rrrroo."
+  expect top_row(after_visit(8, "Take the change to the half stall.")) == "rrrroo."
+  expect top_row(after_visit(8, "Send the change around again 50 times.")) == "rrrrooy"
+
+  outcome = run_small(after_visit(8, "Send the change around until nothing is left to split."))
+  expect sketch(outcome)[..7] == "rrrrooy"
+  expect outcome.scenes.map(scene => scene.line) == [6, 7, 8, 8]
+  expect outcome.ledger.mat.all((_, pixel) => pixel.line == 4)
+}
+
+test "change is laid, traded or put back, and an odd bean comes back loose" {
+  expect top_row(after_visit(7, "Lay the change.")) == "rrrooo."
+  expect top_row(after_visit(7, "Trade the change for green sticks.\nLay the change.")) == "rrrggg."
+  expect run_small(after_visit(7, "")).ledger.loose == 94
+  expect run_small(after_visit(7, "Put the change back.")).ledger.loose == 97
+}
+
+test "a stall leaves other shapes of change alone" {
+  expect top_row(after_visit(4, """
+    Trade the change for blue sticks.
+    The dot stall takes a disc:
+      Lay 1 share as a disc.
+      Give back 1 share as a disc, moved 10 ahead.
+    Trade 2 beans for a green disc.
+    Take it to the dot stall, starting at 7, 1.
+    Send the change around until nothing is left to split.
+    Lay the change.
+    """))
+    == "rrbb..g"
+}
+
+test "the seller says what a stall is short of" {
+  expect reply_to(after_visit(1, ""))
+    == "7: You are short of 1 bean. The half stall needs 2 in one piece to give every share a "
+      + "bean, and your largest has 1."
+  expect reply_to(after_visit(2, "Send the change around again."))
+    .starts_with("8: You are short of 1 bean.")
+  expect reply_to(after_visit(8, "Trade the change for red eggs.\nSend the change around again."))
+    == "9: You are short of one stick. The half stall takes no other shape."
+  expect reply_to(after_visit(8, "Take the change to the fan stall."))
+    == "8: You are short of the fan stall. Besides mine, the market has the half stall."
+  expect reply_to("Lay the change.").starts_with("3: You are short of change.")
+  expect reply_to("Send the change around.")
+    .starts_with("3: You are short of a stall to go back to.")
+}

@@ -40,7 +40,10 @@ pub fn Outline.new(look: Look, beans: Beans, spot: Spot) -> Outline {
   Outline { shape: look.shape, beans, middle, width, length }
 }
 
-pub fn Outline.tip(self) -> Spot { @middle.moved(@length / 2.0) }
+// Sticks join end to end, so a box's tip is the cell past its last. A rounded end needs an overlap.
+pub fn Outline.tip(self) -> Spot {
+  @middle.moved(@length / 2.0 + if is_boxy(@shape) { 0.5 } else { -0.5 })
+}
 
 // Returns about 1 on the outline, less inside it and more outside. The shape fills the box where
 // `across` and `along` run from -1 to 1, and points toward `along` = 1.

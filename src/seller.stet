@@ -22,6 +22,11 @@ pub type Shortage =
   | beans(price: Int, loose: Int, bundled: Int)
   | good(name: Text?, in_pouch: List<Text>)
   | mat_room(columns: Int, rows: Int)
+  | stall(name: Text, in_market: List<Text>)
+  | visit
+  | change
+  | shape(stall: Text, takes: Shape)
+  | beans_to_split(stall: Text, least: Int, largest: Int)
 
 pub fn Mistake.reply(self) -> Text {
   (short_of, advice) = explain(@shortage)
@@ -39,7 +44,7 @@ fn explain(shortage: Shortage) -> (Text, Text) {
     }
     :known_sentence => (
       "a sentence that I know",
-      "You can bring, unroll, keep, trade, lay or put back, or say what a stall takes.",
+      "You can bring, unroll, keep, trade, lay, put back, take or send around, or say what a stall takes.",
     )
     :smaller_number => ("a smaller number", "I can count to {most_beans.with_commas()}.")
     :savings => ("beans", "Every errand begins with some, as in: Bring 500 beans.")
@@ -83,6 +88,18 @@ fn explain(shortage: Shortage) -> (Text, Text) {
       if rows > 0 { sides.push(counted(rows, "row")) }
       ("{listed(sides)} of mat", "Choose a spot that's on it, or unroll a larger one.")
     }
+    :stall(name, in_market) => (
+      "the {name} stall",
+      "Besides mine, the market has {listed(in_market.map(stall => "the {stall} stall"))}.",
+    )
+    :visit => ("a stall to go back to", "Take something to one first.")
+    :change => ("change", "You'll have some when a stall gives a share back.")
+    :shape(stall, takes) => ("one {takes.name}", "The {stall} stall takes no other shape.")
+    :beans_to_split(stall, least, largest) => (
+      counted(least - largest, "bean"),
+      "The {stall} stall needs {least.with_commas()} in one piece to give every share a bean, "
+        + "and your largest has {largest.with_commas()}.",
+    )
   }
 }
 

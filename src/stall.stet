@@ -41,6 +41,10 @@ pub fn Stall.share_out(self, beans: Beans) -> List<Beans> {
   @portions.map(portion => beans * portion.shares / total)
 }
 
+pub fn Stall.can_split(self, shape: Shape, beans: Beans) -> Bool {
+  shape == @takes and beans >= @least_beans()
+}
+
 pub fn Portion.look(self, taken: Color) -> Look {
   color = match @dye {
     :same => taken
