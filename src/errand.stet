@@ -14,7 +14,7 @@ pub data Errand {
   steps: List<Step>,
 }
 
-pub data Mat { columns: Count, rows: Count, color: Color }
+pub data Mat { line: Line, columns: Count, rows: Count, color: Color }
 pub data Step { line: Line, action: Action }
 
 pub type Action =

@@ -101,7 +101,7 @@ fn read_mat(edit sentence: Sentence) -> Mat {
   sentence.need(["wide", "and"])
   rows = sentence.number()
   sentence.need(["tall"])
-  Mat { columns, rows, color }
+  Mat { line: sentence.line, columns, rows, color }
 }
 
 // Returns none, and reads nothing, if the sentence doesn't begin with an action's verb.

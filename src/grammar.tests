@@ -11,7 +11,7 @@ test "savings are pooled, and the mat is white unless it's given a color" {
     Unroll a blue mat 40 wide and 30 tall.
     """)
   expect errand.brought == 1500 and errand.opening == [2, 3, 5]
-  expect errand.mat == Mat { columns: 40, rows: 30, color: :blue }
+  expect errand.mat == Mat { line: 5, columns: 40, rows: 30, color: :blue }
   expect parse(start).mat.color == :white
 }
 

@@ -2,14 +2,20 @@
 // or an errand that can't be read, and with 3 if the output couldn't be written.
 import cli
 import io
+import printf
 import ./grammar
+import ./ledger { Cell }
 import ./market { Outcome }
+import ./report
 import ./seller { Mistake }
 import ./still
 
 // Runs an errand through the market, where each cacao bean buys one pixel. Prices are invented.
 type Command =
   | draw(errand: cli.FileOrDash, Draw)  // draw the errand as an SVG
+  | why(errand: cli.FileOrDash, column: Int, row: Int)  // name the line that placed a pixel
+  | count(errand: cli.FileOrDash)  // count the pouch and the mat after each sentence
+  | prices  // list what the market sells
 
 data Draw {
   out: cli.File?,  // save to this file, and not to standard output
@@ -47,9 +53,30 @@ fn draw(file: cli.FileOrDash, options: Draw) {
   io.save_or_print(options.out?.path(), add => add(still.picture(outcome)))
 }
 
+fn why(file: cli.FileOrDash, cell: Cell) {
+  outcome = run_errand(file)
+  mat = outcome.errand.mat
+  story = report.why(outcome, cell) else fail Failure {
+    exit_code: 2,
+    message: "beans: the mat runs from 1 1 to {mat.columns} {mat.rows}",
+  }
+
+  print_safely(story)
+}
+
+// A report quotes the errand, which someone else may have written.
+fn print_safely(text: Str) {
+  io.with_stdout(add => {
+    for line in text.lines() { add("{printf.replace_control_chars(line)}\n") }
+  })
+}
+
 fn perform(command: Command) {
   match command {
     :draw(file, options) => draw(file, options)
+    :why(file, column, row) => why(file, Cell { column, row })
+    :count(file) => print_safely(report.count(run_errand(file)))
+    :prices => print_safely(report.prices())
   }
 }
 

@@ -45,3 +45,15 @@ test "files that can't be used are reported" with scenarios {
     expect run_command("draw binary").exit_code == 2
   })
 }
+
+test "why, count and prices answer in words" with scenarios {
+  with_tool(() => {
+    expect run_command("why sun 4 4").stdout
+      .starts_with("The yellow bean at 4, 4 was placed by line 4: Lay it at 4, 4.\n")
+    expect run_command("why sun 8 4")
+      == CommandResult { exit_code: 2, stderr: "beans: the mat runs from 1 1 to 7 7\n" }
+    expect run_command("count sun").stdout
+      .ends_with("30 beans brought: 21 on the mat, and 9 in the pouch.\n")
+    expect run_command("prices").stdout.contains("The prices are invented.")
+  })
+}

@@ -124,7 +124,7 @@ fn choices(wanted: Wanted) -> Text {
 }
 
 // Returns "a, b and c".
-fn listed(names: [Text]) -> Text {
+pub fn listed(names: [Text]) -> Text {
   last = names.last() else return "nothing"
   if names.size == 1 { last } else { "{names[..names.size - 1].join(", ")} and {last}" }
 }

@@ -1,0 +1,38 @@
+import ./helpers { run_small }
+
+const sentences = """
+  Keep 8 beans back for the tail.
+  The half stall takes a stick:
+    Lay 1 share as a thin stick.
+    Give back 1 share as a blue disc, at the tip.
+  Trade the tail for a red stick.
+  Take it to the half stall, starting at 1, 1, turned 90 right.
+  Put the change back.
+  """
+
+test "the count follows each sentence" {
+  expect count(run_small(sentences)) == """
+    Line  Pouch  Mat  Sentence
+       3    100    0  Keep 8 beans back for the tail.
+       7    100    0  Trade the tail for a red stick.
+       8     96    4  Take it to the half stall, starting at 1, 1, turned 90 right.
+       9     96    4  Put the change back.
+    100 beans brought: 4 on the mat, and 96 in the pouch.
+
+    """
+}
+
+test "a pixel names the line that placed it, and its trades" {
+  outcome = run_small(sentences)
+  expect why(outcome, Cell { column: 4, row: 1 }) == """
+    The red bean at 4, 1 was placed by line 5: Lay 1 share as a thin stick.
+    Its way from the pouch:
+      line 3  8 beans  kept back       Keep 8 beans back for the tail.
+      line 7  8 beans  red stick       Trade the tail for a red stick.
+      line 5  4 beans  thin red stick  Lay 1 share as a thin stick.
+
+    """
+  expect why(outcome, Cell { column: 7, row: 5 })
+    == "No bean lies at 7, 5. That's the bare mat, which line 2 unrolled.\n"
+  expect why(outcome, Cell { column: each(0, 8), row: 1 }) is none
+}
