@@ -26,7 +26,7 @@ pub table Shape | anchor: Anchor | aspect: F64 | fill: F64 {
   square        | :middle        | 1.0         | 1.0
   diamond       | :middle        | 1.0         | 0.5
   triangle      | :foot          | 0.866       | 0.5
-  feather       | :foot          | 2.6         | 0.707
+  feather       | :foot          | 3.2         | 0.707
   leaf          | :foot          | 2.4         | 0.667
   stick         | :foot          | 8.0         | 1.0
 }

@@ -30,3 +30,5 @@ pub fn sketch(outcome: Outcome) -> Text {
 
   text.trim()
 }
+
+pub const turkey: Str = embed "../examples/turkey.beans"
