@@ -1,0 +1,87 @@
+// The ledger only counts beans. This numbers them, and follows each one through the ledger's moves.
+import ./goods { Color, cacao }
+import ./ledger { BundleId, Cell, Move }
+import ./market { Outcome, Scene }
+
+pub type Bean = Size
+
+// A bean's trip from the pouch, by way of the scene's booth if it has one.
+pub data Trip {
+  bean: Bean,
+  was: Color,
+  becomes: Color,
+  lands: Cell? = none,  // This is none if it comes back to the pouch.
+  bumps: Bumped? = none,
+}
+
+// A bean that another lands on. It hops back to the pouch, and is plain cacao again.
+pub data Bumped { bean: Bean, was: Color }
+
+pub type Film {
+  loose: List<Bean>,
+  bundles: List<List<Bean>> = [],
+  mat: Map<Cell, Bean> = Map(),
+  colors: List<Color>,
+  moves_played: Size = 0,
+}
+
+pub fn Film.new(outcome: Outcome) -> Film {
+  brought = outcome.ledger.brought
+  Film { loose: List.filled_by(brought, bean => bean), colors: List.filled(brought, cacao) }
+}
+
+// Returns the next scene's trips, in the order that they set out. Scenes have to be played in
+// order.
+pub fn Film.play(edit self, outcome: Outcome, scene: Scene) -> List<Trip> {
+  var trips = Map<Bean, Trip>()
+  for move in outcome.ledger.moves[@moves_played..scene.moves_end] {
+    @apply(outcome, move, edit trips)
+  }
+
+  @moves_played = scene.moves_end
+  trips.values()
+}
+
+fn Film.apply(edit self, outcome: Outcome, move: Move, edit trips: Map<Bean, Trip>) {
+  match move {
+    :bundled(id) => {
+      beans = @gather(outcome, id)
+
+      // They're laid from the end of the list, and should set out in that order.
+      for bean in reverse beans { @send(bean, outcome.color_of(id), edit trips) }
+      @bundles.push(beans)
+    }
+    :laid(id, cell) => {
+      bean = @bundles[id].pop() else panic("the ledger only lays a bean that's in the bundle")
+      @send(bean, outcome.color_of(id), edit trips)
+      trips[bean].lands = cell
+      if @mat.get(cell) is some(under) {
+        trips[bean].bumps = Bumped { bean: under, was: replace(edit @colors[under], cacao) }
+        @loose.push(under)
+      }
+
+      @mat[cell] = bean
+    }
+    :loosened(id, _) => for bean in replace(edit @bundles[id], []) {
+      @send(bean, cacao, edit trips)
+      @loose.push(bean)
+    }
+  }
+}
+
+// Removes and returns the beans that a new bundle is made of.
+fn Film.gather(edit self, outcome: Outcome, id: BundleId) -> List<Bean> {
+  bundle = outcome.ledger.bundles[id]
+  edit source = if bundle.parent is some(parent) { @bundles[parent] } else { @loose }
+  beans = source.split_off(source.size - bundle.beans)
+
+  // An empty list would keep its memory, and a long errand leaves many behind.
+  if source.is_empty() { source = [] }
+  beans
+}
+
+// Gives a bean a trip in this scene, if it doesn't have one yet, and sets the color it arrives in.
+fn Film.send(edit self, bean: Bean, color: Color, edit trips: Map<Bean, Trip>) {
+  was = replace(edit @colors[bean], color)
+  trips.get_or_insert(bean, Trip { bean, was, becomes: color }).becomes = color
+}
