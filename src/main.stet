@@ -6,6 +6,7 @@ import printf
 import ./grammar
 import ./ledger { Cell }
 import ./market { Outcome }
+import ./replay
 import ./report
 import ./seller { Mistake }
 import ./still
@@ -18,6 +19,7 @@ type Command =
   | prices  // list what the market sells
 
 data Draw {
+  still: Bool,     // draw only the finished mat
   out: cli.File?,  // save to this file, and not to standard output
 }
 
@@ -50,7 +52,9 @@ fn draw(file: cli.FileOrDash, options: Draw) {
     fail Failure { exit_code: 2, message: "beans: --out would overwrite the errand" }
   }
 
-  io.save_or_print(options.out?.path(), add => add(still.picture(outcome)))
+  io.save_or_print(options.out?.path(), add => {
+    if options.still { add(still.picture(outcome)) } else { replay.write(outcome, add) }
+  })
 }
 
 fn why(file: cli.FileOrDash, cell: Cell) {

@@ -18,6 +18,8 @@ test "a picture is printed or saved" with scenarios {
     expect printed.exit_code == 0 and printed.stdout.starts_with("<svg ")
     expect run_command("draw sun -o sun.svg") == CommandResult {}
     expect read_file("sun.svg") == printed.stdout
+    expect printed.stdout.contains("the seller")
+    expect not run_command("draw sun --still").stdout.contains("the seller")
   })
 }
 
