@@ -20,6 +20,8 @@ type Draft {
 type OpenStall { line: Line, name: Text, takes: Shape, portions: List<Portion> = [] }
 
 pub fn parse(text: Str) -> Errand {
+  claim terminates
+
   lines = text.trim_prefix("\u{feff}").lines()
   var draft = Draft {}
   for index, line in lines {

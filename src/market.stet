@@ -1,7 +1,7 @@
 // Runs an errand, a sentence at a time.
 import ./errand { Errand, Mat, Payment, Place, Rounds, Step, Which }
 import ./goods { Color, Look, cacao }
-import ./ledger { Beans, BundleId, Label, Ledger, Line, Pixel, Tally }
+import ./ledger { Beans, BundleId, Label, Ledger, Line, Tally, most_beans }
 import ./outline { Outline, Spot }
 import ./seller { Mistake }
 import ./stall { Stall }
@@ -33,8 +33,15 @@ type Market {
   last_stall: Text? = none,
   scenes: List<Scene> = [],
 }
+  claim every scene in @scenes { scene.tally.pouch + scene.tally.mat == @ledger.brought }
 
 pub fn run(take errand: Errand) -> Outcome {
+  claim terminates
+  claim if succeeds { result.ledger.brought == (old errand).brought }
+  claim if succeeds {
+    every scene in result.scenes { scene.tally.pouch + scene.tally.mat == (old errand).brought }
+  }
+
   var market = Market { mat: errand.mat, ledger: Ledger.new(errand.brought) }
   for step in errand.steps { market.act(step, errand.stalls) }
   Outcome { errand, ledger: market.ledger, scenes: market.scenes }
@@ -172,10 +179,23 @@ fn Market.send_around(edit self, line: Line, stall: Stall, pieces: [Piece], roun
   @last_stall = stall.name
 
   var going = @set_aside_unsplittable(stall, pieces), made = 0
+
+  // No piece that's going around has more beans than this, and each round lowers it.
+  spec var ceiling = most_beans
   while not going.is_empty() {
+    invariant every piece in going { 1 <= piece.beans <= ceiling }
+    invariant ceiling >= 0
+    decreases ceiling
+
     if rounds is :times(wanted) and made == wanted { break }
     var given_back = List<Piece>()
-    for piece in going { given_back.append(@split(stall, piece)) }
+    for piece in going {
+      invariant every smaller in given_back { smaller.beans < ceiling }
+
+      given_back.append(@split(stall, piece))
+    }
+
+    spec ceiling -= 1
     @end_scene(line, :stall(stall.name))
     going = @set_aside_unsplittable(stall, given_back)
     made += 1
@@ -201,6 +221,9 @@ fn Market.set_aside_unsplittable(edit self, stall: Stall, pieces: [Piece]) -> Li
 
 // Returns what the stall gives back for one piece. Beans that don't share evenly come back loose.
 fn Market.split(edit self, stall: Stall, piece: Piece) -> List<Piece> {
+  require piece.beans > 0
+  claim every given in result { given.beans < piece.beans }
+
   taken = Outline.new(piece.look, piece.beans, piece.spot)
   amounts = stall.share_out(piece.beans)
   var given_back = List<Piece>(), first_laid: Outline? = none

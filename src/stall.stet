@@ -31,12 +31,20 @@ fn Stall.total_shares(self) -> Int { @portions.sum(portion => portion.shares) }
 
 // Returns the fewest beans that give each portion one.
 pub fn Stall.least_beans(self) -> Int {
+  claim result >= 1
+
   smallest = @portions.min_by(portion => portion.shares) else panic("a stall has portions")
   @total_shares().ceil_div(smallest.shares)
 }
 
 // Returns each portion's beans. Fractions are rounded down, so equal shares get equal beans.
 pub fn Stall.share_out(self, beans: Beans) -> List<Beans> {
+  claim result.size == @portions.size
+  claim result.sum() <= beans
+  claim if beans > 0 {
+    every amount in result { amount < beans }
+  }
+
   total = @total_shares()
   @portions.map(portion => beans * portion.shares / total)
 }
