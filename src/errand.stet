@@ -42,3 +42,10 @@ pub data Place { column: Count, row: Count, turn: Int = 0 }
 pub fn Place.spot(self) -> Spot { Spot { x: F64(@column), y: F64(@row) }.turned(@turn) }
 
 pub fn Errand.quote(self, line: Line) -> Str { spoken(@lines[line - 1]) }
+
+// Whether this line of the errand is a sentence that lays beans, inside a stall or outside.
+pub spec fn Errand.lays_at(self, line: Int) -> Bool {
+  @steps.any(step => step.line == line and step.lays()) or @stalls.any(stall => stall.lays_at(line))
+}
+
+pub spec fn Step.lays(self) -> Bool { @action is :lay(_, _) | :lay_change }

@@ -36,6 +36,9 @@ pub type Ledger {
 }
   claim @loose + @bundled + @mat.size == @brought
   claim @bundled == @bundles.sum(bundle => bundle.left)
+  claim every id, bundle in @bundles {
+    if bundle.parent is some(parent) { parent < id }
+  }
 
 pub fn Ledger.new(brought: Beans) -> Ledger {
   claim result.brought == brought and result.loose == brought and result.mat.size == 0

@@ -37,13 +37,22 @@ type Market {
 
 pub fn run(take errand: Errand) -> Outcome {
   claim terminates
+  claim if succeeds {
+    every _, pixel in result.ledger.mat { (old errand).lays_at(pixel.line) }
+  }
+
   claim if succeeds { result.ledger.brought == (old errand).brought }
   claim if succeeds {
     every scene in result.scenes { scene.tally.pouch + scene.tally.mat == (old errand).brought }
   }
 
   var market = Market { mat: errand.mat, ledger: Ledger.new(errand.brought) }
-  for step in errand.steps { market.act(step, errand.stalls) }
+  for step in errand.steps {
+    invariant every _, pixel in market.ledger.mat { errand.lays_at(pixel.line) }
+
+    market.act(step, errand.stalls)
+  }
+
   Outcome { errand, ledger: market.ledger, scenes: market.scenes }
 }
 
@@ -52,6 +61,12 @@ pub fn Outcome.color_of(self, bundle: BundleId) -> Color {
 }
 
 fn Market.act(edit self, step: Step, stalls: [Stall]) {
+  claim every cell, pixel in @ledger.mat {
+    (old @ledger.mat).get(cell) == pixel
+      or (pixel.line == step.line and step.lays())
+      or stalls.any(stall => stall.lays_at(pixel.line))
+  }
+
   line = step.line
   match step.action {
     :keep(beans, name) => {
@@ -156,6 +171,10 @@ fn Market.spot_at(self, line: Line, place: Place) -> Spot {
 
 // Lays a whole bundle. Any beans that miss the mat go back to the pouch.
 fn Market.lay(edit self, line: Line, bundle: BundleId, look: Look, spot: Spot) -> Outline {
+  claim every cell, pixel in @ledger.mat {
+    (old @ledger.mat).get(cell) == pixel or pixel.line == line
+  }
+
   outline = Outline.new(look, @beans_in(bundle), spot)
   for cell in outline.cells_within(@mat.columns, @mat.rows) { @ledger.lay(bundle, cell, line) }
   @ledger.loosen(bundle)
@@ -175,6 +194,10 @@ fn Market.take_change(edit self, line: Line) -> List<Piece> {
 // Takes pieces to a stall, and then what it gives back, for each round. Rounds stop early if
 // nothing is left to split, but it's a mistake to ask for a number of them when none can be made.
 fn Market.send_around(edit self, line: Line, stall: Stall, pieces: [Piece], rounds: Rounds) {
+  claim every cell, pixel in @ledger.mat {
+    (old @ledger.mat).get(cell) == pixel or stall.lays_at(pixel.line)
+  }
+
   if rounds is :times(_) { check_splittable(line, stall, pieces) }
   @last_stall = stall.name
 
@@ -222,6 +245,10 @@ fn Market.set_aside_unsplittable(edit self, stall: Stall, pieces: [Piece]) -> Li
 // Returns what the stall gives back for one piece. Beans that don't share evenly come back loose.
 fn Market.split(edit self, stall: Stall, piece: Piece) -> List<Piece> {
   require piece.beans > 0
+  claim every cell, pixel in @ledger.mat {
+    (old @ledger.mat).get(cell) == pixel or stall.lays_at(pixel.line)
+  }
+
   claim every given in result { given.beans < piece.beans }
 
   taken = Outline.new(piece.look, piece.beans, piece.spot)

@@ -7,6 +7,8 @@ import ./seller { counted, listed }
 import ./still { disclaimer }
 
 pub fn count(outcome: Outcome) -> Text {
+  claim terminates
+
   var rows: List<List<Text>> = [["Line", "Pouch", "Mat", "Sentence"]]
   for scene in outcome.scenes {
     (pouch, mat) = (scene.tally.pouch.with_commas(), scene.tally.mat.with_commas())
@@ -24,6 +26,8 @@ pub fn summary(outcome: Outcome) -> Text {
 
 // Returns none if the cell is off the mat.
 pub fn why(outcome: Outcome, cell: Cell) -> Text? {
+  claim terminates
+
   (errand, at) = (outcome.errand, "{cell.column}, {cell.row}")
   if not (1 <= cell.column <= errand.mat.columns and 1 <= cell.row <= errand.mat.rows) {
     return none
@@ -49,6 +53,8 @@ pub fn why(outcome: Outcome, cell: Cell) -> Text? {
 fn lineage(outcome: Outcome, bundle: BundleId) -> List<BundleId> {
   var ids: List<BundleId> = [bundle], id = bundle
   while outcome.ledger.bundles[id].parent is some(parent) {
+    decreases id
+
     ids.push(parent)
     id = parent
   }

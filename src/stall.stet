@@ -75,3 +75,7 @@ pub fn Portion.spot(self, start: Spot, stem: Outline, length: F64) -> Spot {
 
   spot
 }
+
+pub spec fn Stall.lays_at(self, line: Int) -> Bool {
+  @portions.any(portion => portion.line == line and portion.fate is :laid)
+}

@@ -12,6 +12,8 @@ const longest_side = 800.0
 
 // Returns a whole SVG file that shows only the mat.
 pub fn picture(outcome: Outcome) -> Text {
+  claim terminates
+
   mat = outcome.errand.mat
   scale = max((longest_side / F64(max(mat.columns, mat.rows))).floor(), 1.0)
   svg: Html = """
