@@ -28,10 +28,9 @@ pub fn parse(text: Str) -> Errand {
     var sentence = Sentence.new(index + 1, line)
     if sentence.remaining() == 0 { continue }
     draft.read(edit sentence)
-    sentence.finish()
   }
 
-  draft.close_stall()
+  if draft.open_stall.take() is some(stall) { draft.add_stall(stall) }
   mat = draft.ready_mat(max(lines.size, 1))
   Errand {
     lines: lines.map(line => "{line}"),
@@ -49,8 +48,8 @@ fn Draft.ready_mat(self, line: Line) -> Mat {
   @mat else fail Mistake { line, shortage: :mat }
 }
 
-fn Draft.close_stall(edit self) {
-  OpenStall { line, name, takes, portions } = @open_stall.take() else return
+fn Draft.add_stall(edit self, take open: OpenStall) {
+  OpenStall { line, name, takes, portions } = take open
   if portions.size < 2 {
     fail Mistake { line, shortage: :portions(2 - portions.size) }
   }
@@ -63,10 +62,18 @@ fn Draft.read(edit self, edit sentence: Sentence) {
   if read_fate(edit sentence) is some(fate) {
     edit stall = @open_stall else fail sentence.mistake(:open_stall)
     stall.portions.push(read_portion(edit sentence, fate))
+    sentence.finish()
     return
   }
 
-  @close_stall()
+  // This sentence may be a misspelled share, and then it's at fault and not the stall above it.
+  above = @open_stall.take()
+  @read_outside_stall(edit sentence)
+  sentence.finish()
+  if above is some(stall) { @add_stall(stall) }
+}
+
+fn Draft.read_outside_stall(edit self, edit sentence: Sentence) {
   if read_action(edit sentence) is some(action) {
     _ = @ready_mat(sentence.line)
     @steps.push(Step { line: sentence.line, action })
@@ -146,8 +153,12 @@ fn read_trade(edit sentence: Sentence) -> Action {
 }
 
 fn read_lay(edit sentence: Sentence) -> Action {
-  sentence.example = "Lay the disc at 20, 15."
-  if sentence.eat_all(["the", "change"]) { return :lay_change }
+  sentence.example = "Lay the leaf at 20, 15, turned 30 left."
+  if sentence.eat_all(["the", "change"]) {
+    sentence.example = "Lay the change."
+    return :lay_change
+  }
+
   which = read_which(edit sentence, stop: "at")
   :lay(which, read_place(edit sentence))
 }
@@ -165,7 +176,10 @@ fn read_visit(edit sentence: Sentence) -> Action {
   sentence.need(["to", "the"])
   stall = sentence.name(stop: "stall")
   sentence.need(["stall"])
-  if which == :named("change") { return :visit_with_change(stall) }
+  if which == :named("change") {
+    sentence.example = "Take the change to the fan stall."
+    return :visit_with_change(stall)
+  }
 
   sentence.need(["starting"])
   :visit(which, stall, read_place(edit sentence))
@@ -242,7 +256,9 @@ fn read_fate(edit sentence: Sentence) -> Fate? {
     return :given_back
   }
 
-  if sentence.peek(2) is some("share" | "shares") and sentence.eat("lay") {
+  names_a_good = sentence.peek(1) is some("the" | "it")
+  names_shares = sentence.has("share") or sentence.has("shares") or sentence.has("as")
+  if names_shares and not names_a_good and sentence.eat("lay") {
     sentence.example = "Lay 2 shares as a red disc, moved 1/2 ahead."
     return :laid
   }
@@ -272,9 +288,14 @@ fn read_portion(edit sentence: Sentence, fate: Fate) -> Portion {
 }
 
 fn read_motion(edit sentence: Sentence) -> Motion? {
-  if sentence.eat("turned") { return :turn(read_turn(edit sentence)) }
+  if sentence.eat("turned") {
+    sentence.example = "Lay 2 shares as a leaf, turned 30 left."
+    return :turn(read_turn(edit sentence))
+  }
+
   if not sentence.eat("moved") { return none }
 
+  sentence.example = "Lay 2 shares as a disc, moved 1/2 ahead, moved 1 left."
   lengths = F64(sentence.number()) / if sentence.eat("/") { F64(sentence.number()) } else { 1.0 }
   if sentence.eat("ahead") { return :move(lengths, 0.0) }
   if sentence.eat("back") { return :move(-lengths, 0.0) }

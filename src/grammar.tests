@@ -114,3 +114,29 @@ test "a stall needs its own name, and at least two lines of shares" {
     shortage: :wording(:number, _, _),
   }
 }
+
+test "a misspelled share is blamed, and not its stall" {
+  header = start + "The fan stall takes a disc:\nLay 1 share as a disc.\n"
+  expect parse(header + "Giv back 1 share as a disc.") fails Mistake {
+    line: 5,
+    shortage: :known_sentence,
+  }
+
+  expect parse(header + "Lay 1 shar as a disc.") fails Mistake {
+    line: 5,
+    shortage: :wording(:word("shares"), _, _),
+  }
+}
+
+expect action_of("Lay the shares at 1, 1.") == :lay(:named("shares"), Place { column: 1, row: 1 })
+
+test "the seller's example is of the part that went wrong" {
+  expect action_of("Lay the change at 1, 1.") fails Mistake {
+    shortage: :wording(:ending, _, "Lay the change."),
+    ..,
+  }
+
+  expect parse(
+    start + "The fan stall takes a disc:\nGive back 1 share as a disc, turned 3."
+  ) fails Mistake { shortage: :wording(:side, _, "Lay 2 shares as a leaf, turned 30 left."), .. }
+}
