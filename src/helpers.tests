@@ -79,6 +79,7 @@ pub fn run_generated(shares: [Share], outings: [Outing]) -> Outcome {
   var text = """
     Bring 600 beans.
     Unroll a mat 16 wide and 16 tall.
+    Keep 7 beans back for the eye.
     The fan stall takes a feather:
     Lay 1 share as a stick.
     Give back 2 shares as a feather, turned 160 right.

@@ -1,4 +1,6 @@
-import ./helpers { reply_to, run_small, sketch }
+import ./goods { Shape }
+import ./helpers { Handful, Outing, Share, reply_to, run_generated, run_small, sketch }
+import ./grammar
 import ./ledger { Cell }
 
 test "beans are traded, laid and counted" {
@@ -116,4 +118,42 @@ test "the seller says what a stall is short of" {
   expect reply_to("Lay the change.").starts_with("3: You are short of change.")
   expect reply_to("Send the change around.")
     .starts_with("3: You are short of a stall to go back to.")
+}
+
+test "each bean that's paid becomes a pixel, if there's room" (
+  beans: Handful,
+  shape: Shape,
+  turn: Handful,
+) {
+  outcome = run(grammar.parse("""
+    Bring 200 beans.
+    Unroll a mat 200 wide and 200 tall.
+    Trade {beans} beans for a thin red {shape.name}.
+    Lay it at 100, 100, turned {turn} left.
+    """))
+  expect outcome.ledger.mat.size == beans and outcome.ledger.loose == 200 - beans
+}
+
+test "no errand spends the beans that were kept back" (shares: List<Share>, outings: List<Outing>) {
+  outcome = run_generated(shares, outings)
+  expect outcome.ledger.bundles[0].left == 7
+  for _, pixel in outcome.ledger.mat {
+    expect outcome.errand.quote(pixel.line).starts_with("Lay ")
+    expect outcome.errand.quote(outcome.ledger.bundles[pixel.bundle].label.line)
+      != "Keep 7 beans back for the eye."
+  }
+}
+
+test "a stall that lays nothing still runs out of change to split" {
+  outcome = run_small("""
+    The echo stall takes a disc:
+      Give back 9 shares as a disc, moved 1000000 ahead.
+      Give back 1 share as a disc.
+    Trade the rest for a red disc.
+    Take it to the echo stall, starting at 1, 1.
+    Send the change around again until nothing is left to split.
+    Lay the change.
+    """)
+  parents = Set.of(outcome.ledger.bundles.filter_map(bundle => bundle.parent))
+  for id, bundle in outcome.ledger.bundles { expect parents.has(id) == (bundle.beans >= 10) }
 }

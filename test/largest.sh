@@ -1,0 +1,28 @@
+#!/bin/sh
+# Runs a full pouch of a million beans through each command.
+set -e
+
+cat > full.beans <<'END'
+Bring 1,000,000 beans.
+Unroll a mat 1000000 wide and 1000000 tall.
+Trade the rest for a red disc.
+Lay it at 999000, 999000.
+END
+"$PROGRAM" count full.beans | grep -q '1,000,000 on the mat, and 0 in the pouch'
+"$PROGRAM" why full.beans 999000 999000 | grep -q 'placed by line 4'
+test "$("$PROGRAM" draw full.beans --still | tail -n 1)" = '</svg>'
+test "$("$PROGRAM" draw full.beans | grep -c '^<animateMotion')" = 3000000
+
+# This stall lays a few beans each time, so its change goes around about 190,000 times.
+cat > slow.beans <<'END'
+Bring 1,000,000 beans.
+Unroll a mat 5000 wide and 5000 tall.
+The slow stall takes a disc:
+  Lay 1 share as a disc.
+  Give back 99999 shares as a disc, moved 1/100 ahead, turned 1 left.
+Trade the rest for a red disc.
+Take it to the slow stall, starting at 2500, 2500.
+Send the change around again until nothing is left to split.
+END
+"$PROGRAM" count slow.beans | tail -n 1 | grep -q '^1,000,000 beans brought'
+"$PROGRAM" why slow.beans 2500 2500 | grep -q 'placed by line 4'
