@@ -15,3 +15,20 @@
 4. I get a pixel for each bean that I pay, and can't spend beans that I don't have or have kept back.
 5. If I make a mistake, the seller tells me the line and what I'm short of, and nothing is drawn.
 6. The replay shows each of my beans going through its trades, and ends in my picture, in eight colors.
+
+## Other rules
+- If two goods have the same name, a sentence means the newer one. Trading a good renames it for its
+  new shape.
+- Beans that were kept back, and never traded, are laid or taken to a stall as a brown disc. Their
+  name can't be "change" or begin with "rest", which have their own meanings.
+- The spot in a sentence has to be on the mat, though the shape may hang over the edge, and a stall
+  may send shares anywhere.
+- There's one pile of change, from all stalls, and it stays until it's laid or put back.
+- A visit to a stall, or a number of rounds, is a mistake if nothing at all can be split. Later rounds
+  just stop early, and "until nothing is left to split" may make none.
+- A stall may be described before or after it's visited.
+- Only the first mistake is reported, and a mistake in wording comes before one in trading.
+- Goods that are never laid stay in the pouch, and the finished picture shows them as plain beans.
+- The count in the replay changes when a sentence is done, and not as each bean lands.
+- The replay plays once. A viewer that can't animate, or is set to reduce motion, shows its ending.
+- `draw` refuses to save over the errand that it's reading.
