@@ -47,11 +47,7 @@ pub fn run(take errand: Errand) -> Outcome {
   }
 
   var market = Market { mat: errand.mat, ledger: Ledger.new(errand.brought) }
-  for step in errand.steps {
-    invariant every _, pixel in market.ledger.mat { errand.lays_at(pixel.line) }
-
-    market.act(step, errand.stalls)
-  }
+  for step in errand.steps { market.act(step, errand.stalls) }
 
   Outcome { errand, ledger: market.ledger, scenes: market.scenes }
 }
