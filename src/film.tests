@@ -1,5 +1,6 @@
+import ./generated { Plan }
 import ./grammar
-import ./helpers { Outing, Share, run_generated, run_small, turkey }
+import ./helpers { run_small, turkey }
 import ./market
 
 // Follows the trips as a viewer would, and compares what's seen with the ledger after each scene.
@@ -58,6 +59,4 @@ test "a bean is dyed, laid, and then bumped by the next" {
 
 test "the turkey's trips end in the turkey" { watch(market.run(grammar.parse(turkey))) }
 
-test "any errand's trips end in its picture" (shares: List<Share>, outings: List<Outing>) {
-  watch(run_generated(shares, outings))
-}
+test "any errand's trips end in its picture" (plan: Plan) { watch(plan.run()) }

@@ -1,5 +1,6 @@
+import ./generated { Handful, Plan }
 import ./goods { Shape }
-import ./helpers { Handful, Outing, Share, reply_to, run_generated, run_small, sketch }
+import ./helpers { reply_to, run_small, sketch }
 import ./grammar
 import ./ledger { Cell }
 
@@ -91,6 +92,15 @@ test "change is laid, traded or put back, and an odd bean comes back loose" {
   expect run_small(after_visit(7, "Put the change back.")).ledger.loose == 97
 }
 
+test "putting the change back loosens nothing else" {
+  expect reply_to(
+    "Keep 1 bean back for the eye.\nTrade 2 beans for a red egg.\n"
+      + after_visit(8, "Put the change back.\nTrade 94 beans for a red disc.")
+  )
+    == "11: You are short of 1 bean. That takes 94, and you have 93 loose. "
+      + "You have 3 more traded or kept back."
+}
+
 test "a stall leaves other shapes of change alone" {
   expect top_row(after_visit(4, """
     Trade the change for blue sticks.
@@ -134,8 +144,8 @@ test "each bean that's paid becomes a pixel, if there's room" (
   expect outcome.ledger.mat.size == beans and outcome.ledger.loose == 200 - beans
 }
 
-test "no errand spends the beans that were kept back" (shares: List<Share>, outings: List<Outing>) {
-  outcome = run_generated(shares, outings)
+test "no errand spends the beans that were kept back" (plan: Plan) {
+  outcome = plan.run()
   expect outcome.ledger.bundles[0].left == 7
   for _, pixel in outcome.ledger.mat {
     expect outcome.errand.quote(pixel.line).starts_with("Lay ")

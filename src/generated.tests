@@ -1,0 +1,131 @@
+// Makes up errands. The ranges are small, so that shapes often overlap and names often meet.
+import ./goods { Color, Shape }
+import ./grammar
+import ./market { Outcome }
+
+pub type Few = Int where 1 <= it <= 9
+pub type Handful = Int where 1 <= it <= 200
+
+// Kept beans can have the name of a shape. No outing names the eye.
+pub type Name = seed | feather | disc
+pub type StallName = fan | vine
+
+// One more line for a stall.
+pub data Share {
+  stall: StallName,
+  is_laid: Bool,
+  shares: Few,
+  is_feather: Bool,
+  is_next: Bool,
+  turn: Handful,
+}
+
+pub type Outing =
+  | keep(Few, Name)
+  | trade(Handful, Color, is_feather: Bool)
+  | trade_rest(Color)
+  | trade_good(Name, Color, is_feather: Bool)
+  | lay(Name, column: Few, row: Few)
+  | put_back(Name)
+  | bring_to(Name, StallName, column: Few, row: Few)
+  | keep_and_lay(Few, column: Few)
+  | trade_and_lay(Handful, Color, Shape, column: Few, row: Few)
+  | trade_and_put_back(Handful)
+  | visit(Handful, column: Few, row: Few)
+  | visit_with_change(StallName)
+  | around(Few)
+  | around_until_done
+  | trade_change(Color, is_feather: Bool)
+  | lay_change
+  | put_change_back
+
+// Most outings are mistakes with an empty pouch, so a plan can begin by stocking it.
+pub data Plan { is_stocked: Bool, shares: List<Share>, outings: List<Outing> }
+
+const stock = """
+  Keep 5 beans back for the seed.
+  Trade 12 beans for a white disc.
+  Trade 14 beans for a blue feather.
+  Trade 45 beans for a red feather.
+  Take it to the fan stall, starting at 8, 9.
+
+  """
+
+fn shape_word(is_feather: Bool) -> Str {
+  if is_feather { "feather" } else { "disc" }
+}
+
+fn Share.sentence(self) -> Text {
+  verb = if @is_laid { "Lay" } else { "Give back" }
+  dye = if @is_next { " of the next color" } else { "" }
+  "{verb} {@shares} shares as a {shape_word(@is_feather)}{dye}, at the tip, "
+    + "turned {@turn} left, moved 1/3 back.\n"
+}
+
+fn Outing.sentences(self) -> Text {
+  match self {
+    :keep(beans, good) => "Keep {beans} beans back for the {good.name}.\n"
+    :trade(beans, color, is_feather) =>
+      "Trade {beans} beans for a {color.name} {shape_word(is_feather)}.\n"
+    :trade_rest(color) => "Trade the rest for a {color.name} disc.\n"
+    :trade_good(good, color, is_feather) =>
+      "Trade the {good.name} for a {color.name} {shape_word(is_feather)}.\n"
+    :lay(good, column, row) => "Lay the {good.name} at {column * 2}, {row * 2}.\n"
+    :put_back(good) => "Put the {good.name} back.\n"
+    :bring_to(good, stall, column, row) =>
+      "Take the {good.name} to the {stall.name} stall, starting at {column}, {row}.\n"
+    :keep_and_lay(beans, column) =>
+      "Keep {beans} beans back for later.\nLay the later at {column}, 1.\n"
+    :trade_and_lay(beans, color, shape, column, row) =>
+      "Trade {beans} beans for a {color.name} {shape.name}.\nLay it at {column}, {row}.\n"
+    :trade_and_put_back(beans) => "Trade {beans} beans for a red egg.\nPut it back.\n"
+    :visit(beans, column, row) => "Trade {beans} beans for a red feather.\n"
+      + "Take it to the fan stall, starting at {column}, {row}.\n"
+    :visit_with_change(stall) => "Take the change to the {stall.name} stall.\n"
+    :around(times) => "Send the change around again {times} times.\n"
+    :around_until_done => "Send the change around again until nothing is left to split.\n"
+    :trade_change(color, is_feather) =>
+      "Trade the change for {color.name} {shape_word(is_feather)}s.\n"
+    :lay_change => "Lay the change.\n"
+    :put_change_back => "Put the change back.\n"
+  }
+}
+
+fn Plan.shares_of(self, stall: StallName) -> Text {
+  @shares.filter(share => share.stall == stall).map(share => share.sentence()).join("")
+}
+
+// Returns the errand up to its first outing. It has 600 beans and two stalls.
+pub fn Plan.opening(self) -> Text {
+  """
+    Bring 600 beans.
+    Unroll a mat 16 wide and 16 tall.
+    Keep 7 beans back for the eye.
+    The fan stall takes a feather:
+    Lay 1 share as a stick.
+    Give back 2 shares as a feather, turned 160 right.
+    {@shares_of(:fan)}
+    The vine stall takes a disc:
+    Give back 2 shares as a disc of the next color, moved 1/2 left.
+    Lay 2 shares as a green leaf.
+    Lay 1 share as a disc, at the tip.
+    Give back 1 share as a feather, at the tip, turned 30 right.
+    {@shares_of(:vine)}
+    {if @is_stocked { stock } else { "" }}
+    """
+}
+
+// Returns the whole errand. An outing that's a mistake is run, and then left out.
+pub fn Plan.text(self) -> Text {
+  var text = @opening()
+  for outing in @outings {
+    longer = text + outing.sentences()
+    errand = grammar.parse(longer)
+    _ = market.run(errand) catch _ { continue }
+    text = longer
+  }
+
+  text
+}
+
+pub fn Plan.run(self) -> Outcome { market.run(grammar.parse(@text())) }
