@@ -1,9 +1,7 @@
 import ./grammar
-import ./helpers { turkey }
+import ./helpers { examples, turkey }
 import ./ledger { Cell, Tally }
 import ./market
-
-const examples = embed "../examples/"
 
 test "every example runs" {
   for (_, bytes) in examples {

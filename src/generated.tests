@@ -115,17 +115,51 @@ pub fn Plan.opening(self) -> Text {
     """
 }
 
-// Returns the whole errand. An outing that's a mistake is run, and then left out.
-pub fn Plan.text(self) -> Text {
-  var text = @opening()
+// Returns the errand after each outing. One that's a mistake is tried, and left out from then on.
+pub fn Plan.attempts(self) -> List<Text> {
+  var text = @opening(), attempts = List<Text>()
   for outing in @outings {
     longer = text + outing.sentences()
+    attempts.push(longer)
     errand = grammar.parse(longer)
     _ = market.run(errand) catch _ { continue }
     text = longer
   }
 
-  text
+  attempts + [text]
 }
 
+// Returns the whole errand, without its mistakes.
+pub fn Plan.text(self) -> Text { @attempts().last() else panic("the whole errand comes last") }
+
 pub fn Plan.run(self) -> Outcome { market.run(grammar.parse(@text())) }
+
+// With a stocked pouch, these reach every kind of action, and every mistake in trading.
+pub const sample_sentences: List<Text> = [
+  "Keep 3 beans back for the disc.",
+  "Trade 9 beans for a black feather.",
+  "Trade 550 beans for a red ring.",
+  "Trade the rest for a yellow square.",
+  "Trade the seed for a green feather.",
+  "Trade it for an orange disc.",
+  "Lay the disc at 8, 8.",
+  "Lay the eye at 8, 8.",
+  "Lay it at 1, 16, turned 45 right.",
+  "Lay the seed at 17, 18.",
+  "Put it back.",
+  "Put the seed back.",
+  "Take the disc to the vine stall, starting at 8, 8.",
+  "Take the seed to the vine stall, starting at 8, 8.",
+  "Take it to the fan stall, starting at 3, 12, turned 90 right.",
+  "Take the change to the vine stall.",
+  "Take the change to the moon stall.",
+  "Send the change around again.",
+  "Send the change around again until nothing is left to split.",
+  "Trade the change for black discs.",
+  "Lay the change.",
+  "Put the change back.",
+]
+
+pub fn after_stocking(sentences: [Text]) -> Text {
+  Plan { is_stocked: true, shares: [], outings: [] }.opening() + sentences.join("\n")
+}

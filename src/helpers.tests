@@ -32,3 +32,4 @@ pub fn sketch(outcome: Outcome) -> Text {
 }
 
 pub const turkey: Str = embed "../examples/turkey.beans"
+pub const examples = embed "../examples/"

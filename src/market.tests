@@ -1,8 +1,9 @@
-import ./generated { Handful, Plan }
+import ./generated { Handful, Plan, after_stocking, sample_sentences }
 import ./goods { Shape }
-import ./helpers { reply_to, run_small, sketch }
+import ./helpers { examples, reply_to, run_small, sketch }
 import ./grammar
 import ./ledger { Cell }
+import ./model
 
 test "beans are traded, laid and counted" {
   outcome = run_small("""
@@ -166,4 +167,47 @@ test "a stall that lays nothing still runs out of change to split" {
     """)
   parents = Set.of(outcome.ledger.bundles.filter_map(bundle => bundle.parent))
   for id, bundle in outcome.ledger.bundles { expect parents.has(id) == (bundle.beans >= 10) }
+}
+
+fn sign_of(booth: Booth) -> Text {
+  if booth is :stall(name) { "{name} stall" } else { "the seller" }
+}
+
+// Compares the reply, or else every count, and every pixel's color and line.
+fn compare_with_model(text: Str) {
+  errand = grammar.parse(text)
+  expected = model.run(errand) catch refusal {
+    _ = run(errand) catch mistake {
+      expect mistake.line == refusal.line
+      expect mistake.reply().contains("You are short of {refusal.short_of}. ")
+      return
+    }
+
+    panic("line {refusal.line} is short of {refusal.short_of}, and wasn't refused")
+  }
+
+  outcome = run(errand)
+  expect outcome.ledger.loose == expected.loose
+  expect outcome.scenes.map(scene => (scene.line, scene.booth.map(sign_of)))
+    == expected.moments.map(moment => (moment.line, moment.booth))
+  expect outcome.scenes.map(scene => (Int(scene.tally.pouch), Int(scene.tally.mat)))
+    == expected.moments.map(moment => (moment.pouch, moment.mat))
+  expect outcome.ledger.mat.size == expected.mat.size
+  for cell, mark in expected.mat {
+    pixel = outcome.ledger.mat[cell]
+    expect (pixel.line, outcome.color_of(pixel.bundle)) == (mark.line, mark.color)
+  }
+}
+
+test "every example agrees with the model" {
+  compare_with_model(examples[each(0..examples.size)].1.utf8_lossy())
+}
+
+test "every two sentences agree with the model" {
+  first = each(sample_sentences)
+  for second in sample_sentences { compare_with_model(after_stocking([first, second])) }
+}
+
+test "any errand agrees with the model" (plan: Plan) {
+  for text in plan.attempts() { compare_with_model(text) }
 }
