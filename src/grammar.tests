@@ -1,3 +1,5 @@
+import ./generated { Plan }
+
 const start = "Bring 100 beans.\nUnroll a mat 9 wide and 8 tall.\n"
 
 fn action_of(line: Str) -> Action { parse(start + line).steps[0].action }
@@ -139,4 +141,35 @@ test "the seller's example is of the part that went wrong" {
   expect parse(
     start + "The fan stall takes a disc:\nGive back 1 share as a disc, turned 3."
   ) fails Mistake { shortage: :wording(:side, _, "Lay 2 shares as a leaf, turned 30 left."), .. }
+}
+
+test "each step and share has the number of the line that it's written on" (plan: Plan) {
+  text = plan.text()
+  (source, errand) = (text.lines(), parse(text))
+  var numbers = errand.opening
+  for stall in errand.stalls {
+    numbers.push(stall.line)
+    for portion in stall.portions {
+      verb = if portion.fate is :laid { "Lay" } else { "Give back" }
+      expect source[portion.line - 1].starts_with("{verb} {portion.shares} share")
+      numbers.push(portion.line)
+    }
+  }
+
+  steps = errand.steps.map(step => step.line)
+  expect steps.is_sorted()
+  expect (numbers + steps).sorted()
+    == List.filled_by(source.size, at => at + 1).filter(line => not source[line - 1].is_blank())
+}
+
+test "a share can be moved each way" {
+  errand = parse(
+    start + """
+      The fan stall takes a disc:
+        Lay 1 share as a disc, moved 1/2 ahead, moved 2 back, turned 5 right.
+        Lay 1 share as a disc, moved 3/4 left, moved 3 right.
+      """
+  )
+  expect errand.stalls[0].portions.map(portion => portion.motions)
+    == [[:move(0.5, 0.0), :move(-2.0, 0.0), :turn(5)], [:move(0.0, -0.75), :move(0.0, 3.0)]]
 }

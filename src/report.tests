@@ -1,4 +1,8 @@
+import ./generated { Plan }
+import ./grammar
 import ./helpers { run_small }
+import ./market
+import ./model
 
 const sentences = """
   Keep 8 beans back for the tail.
@@ -35,4 +39,21 @@ test "a pixel names the line that placed it, and its trades" {
   expect why(outcome, Cell { column: 7, row: 5 })
     == "No bean lies at 7, 5. That's the bare mat, which line 2 unrolled.\n"
   expect why(outcome, Cell { column: each(0, 8), row: 1 }) is none
+}
+
+test "in any errand, why quotes the line that placed each pixel, and its trades" (plan: Plan) {
+  text = plan.text()
+  (source, errand) = (text.lines(), grammar.parse(text))
+  outcome = market.run(errand)
+  for cell, mark in model.run(errand).mat {
+    story = (why(outcome, cell) else panic("it's on the mat")).lines()
+    expect story[0]
+      == "The {mark.color.name} bean at {cell.column}, {cell.row} was placed by line {mark.line}: "
+        + source[mark.line - 1]
+    expect story.size == 2 + mark.trades.size
+    for at, (line, beans) in mark.trades {
+      expect story[2 + at].words().list()[..3] == ["line", "{line}", "{beans}"]
+      expect story[2 + at].ends_with(source[line - 1])
+    }
+  }
 }
