@@ -34,12 +34,13 @@ pub fn write<E>(outcome: Outcome, add: fn([u8]) fails E) {
   for scene in outcome.scenes {
     trips = film.play(outcome, scene)
 
-    // A large crowd of beans takes longer to set out, up to a point.
-    crowd_time = min(30ms * trips.size.isqrt(), 3s)
+    // A large crowd of beans takes longer to set out, up to a point. Times are written in whole
+    // milliseconds, so a fraction would leave a gap between two subtitles.
+    crowd_ms = min(30 * trips.size.isqrt(), 3000)
     var end = now
     for index, trip in trips {
       var animations = ""
-      departs = now + crowd_time * index / trips.size
+      departs = now + Duration.from_ms(crowd_ms * index / trips.size)
       end = max(end, animate_trip(market, trip, scene.booth, departs, edit animations))
       add(animations)
     }
