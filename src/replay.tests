@@ -1,6 +1,10 @@
+import ./generated { Plan, after_stocking, sample_sentences }
 import ./grammar
-import ./helpers { run_small }
+import ./helpers { examples, run_small }
+import ./ledger { Cell }
 import ./market
+import ./model { Leg, Model }
+import ./viewer { Hop, Journey, Stop, Subtitle, Svg }
 
 fn svg_of(outcome: Outcome) -> Text {
   var bytes = List<u8>()
@@ -82,3 +86,122 @@ test "with any one word changed, an errand is drawn or gets a reply about one of
     expect svg_of(outcome).ends_with("</svg>\n")
   }
 }
+
+// Plays the written SVG, and compares all that a viewer sees with the model.
+fn watch(text: Str) {
+  errand = grammar.parse(text)
+  outcome = market.run(errand) catch _ { return }  // market.tests compares the mistakes.
+  (expected, svg) = (model.run(errand), Svg(svg_of(outcome)))
+  expect svg.paints() == Set.of(Color.all.map(color => "{color.hex}"))
+
+  source = text.lines().map(line => "{line.trim()}")
+  check_picture(svg, expected, source)
+  expect Svg(still.picture(outcome)).pixels() == svg.pixels()
+  subtitles = svg.subtitles()
+  check_subtitles(subtitles, expected, source)
+  check_journeys(svg.journeys(), subtitles[errand.opening.size..], expected)
+}
+
+fn count_words(pouch: Int, mat: Int) -> List<Text> {
+  [pouch.with_commas(), "in the pouch", mat.with_commas(), "on the mat"]
+}
+
+fn check_picture(svg: Svg, expected: Model, source: [Text]) {
+  pixels = svg.pixels()
+  expect pixels.size == expected.mat.size
+  for cell, mark in expected.mat {
+    expect pixels.get(cell) == ("{mark.color.hex}", "Line {mark.line}: {source[mark.line - 1]}")
+  }
+
+  pouch = expected.errand.brought - expected.mat.size
+  expect svg.unspent() == pouch and svg.last_words()[..4] == count_words(pouch, expected.mat.size)
+}
+
+// Each sentence is shown with the count from before it.
+fn check_subtitles(subtitles: [Subtitle], expected: Model, source: [Text]) {
+  var count = count_words(expected.errand.brought, 0)
+  var words = expected.errand.opening.map(line => [source[line - 1]] + count)
+  for moment in expected.moments {
+    words.push([source[moment.line - 1]] + count)
+    count = count_words(moment.pouch, moment.mat)
+  }
+
+  expect subtitles.map(subtitle => subtitle.words) == words
+}
+
+// A bean's way from the pouch to where it comes to rest, and the color that it set out in.
+data Seen { moment: Size, first_color: Text, last: Hop }
+
+// Returns a bean's trips, having checked that each goes by the booth that its sentence names.
+fn trips_of(journey: Journey, subtitles: [Subtitle], expected: Model) -> List<Seen> {
+  var trips = List<Seen>()
+  for at, hop in journey.hops {
+    moment = subtitles.find_where(shown => shown.begins <= hop.begins and hop.ends <= shown.ends)
+      else panic("a bean hops during a sentence")
+    if hop.from is :mat(_) {
+      expect hop.to == :pouch and hop.color == journey.hops[at - 1].color
+    }
+
+    if hop.from is not :pouch { continue }
+
+    var last = hop
+    if expected.moments[moment].booth is some(sign) {
+      last = journey.hops[at + 1]
+      expect hop.to == :booth(sign) and last.begins == hop.ends
+    }
+
+    expect last.to is not :booth(_)
+
+    // It's only dyed at a booth, though it can turn back into a plain bean in the pouch.
+    expect hop.color == cacao.hex or (at > 0 and hop.color == journey.hops[at - 1].color)
+    trips.push(Seen { moment, first_color: hop.color, last })
+  }
+
+  trips
+}
+
+fn check_journeys(journeys: [Journey], subtitles: [Subtitle], expected: Model) {
+  expect journeys.size == expected.errand.brought
+  var travelers = List.filled(subtitles.size, 0), resting = Set<Cell>()
+  var landings = Set<(Cell, Int)>(), leavings = List<(Cell, Int)>()
+  for journey in journeys {
+    trips = trips_of(journey, subtitles, expected)
+    for trip in trips { travelers[trip.moment] += 1 }
+    for hop in journey.hops {
+      if hop.to is :mat(cell) { _ = landings.add((cell, hop.ends)) }
+      if hop.from is :mat(cell) { leavings.push((cell, hop.begins)) }
+    }
+
+    // The bean that ends up as a pixel is one that went through that pixel's trades.
+    some(:mat(cell)) = journey.hops.last()?.to else continue
+    mark = expected.mat[cell]
+    its_way = trips.last_items(mark.legs.size)
+    expect its_way.map(trip => (trip.moment, trip.last.color))
+      == mark.legs.map(leg => (leg.moment, "{leg.color.hex}"))
+    expect its_way[0].first_color == cacao.hex and journey.color == mark.color.hex
+    expect resting.add(cell)
+  }
+
+  expect travelers == expected.moments.map(moment => moment.travelers)
+  expect resting.size == expected.mat.size
+  expect leavings.all(leaving => landings.has(leaving))  // It leaves as another lands on it.
+
+  // In the pouch, only goods and change are left with a color.
+  at_home = journeys.filter(journey => journey.hops.last()?.to is not some(:mat(_)))
+  heaps = expected.goods.map(good => good.1) + expected.change
+  for color in Color.all.filter(color => color != cacao) {
+    expect at_home.count(journey => journey.color == color.hex)
+      == heaps.filter(heap => heap.look.color == color).sum(heap => heap.beans)
+  }
+}
+
+test "every example's replay shows what the model did" {
+  watch(examples[each(0..examples.size)].1.utf8_lossy())
+}
+
+test "the replay of every two sentences shows what the model did" {
+  first = each(sample_sentences)
+  for second in sample_sentences { watch(after_stocking([first, second])) }
+}
+
+test "any errand's replay shows what the model did" (plan: Plan) { watch(plan.text()) }
