@@ -42,14 +42,12 @@ pub type Outing =
 // Most outings are mistakes with an empty pouch, so a plan can begin by stocking it.
 pub data Plan { is_stocked: Bool, shares: List<Share>, outings: List<Outing> }
 
-const stock = """
-  Keep 5 beans back for the seed.
-  Trade 12 beans for a white disc.
-  Trade 14 beans for a blue feather.
-  Trade 45 beans for a red feather.
-  Take it to the fan stall, starting at 8, 9.
-
-  """
+const stock: List<Outing> = [
+  :keep(5, :seed),
+  :trade(12, :white, false),
+  :trade(14, :blue, true),
+  :visit(45, 8, 9),
+]
 
 fn shape_word(is_feather: Bool) -> Str {
   if is_feather { "feather" } else { "disc" }
@@ -96,7 +94,7 @@ fn Plan.shares_of(self, stall: StallName) -> Text {
 }
 
 // Returns the errand up to its first outing. It has 600 beans and two stalls.
-pub fn Plan.opening(self) -> Text {
+fn Plan.opening(self) -> Text {
   """
     Bring 600 beans.
     Unroll a mat 16 wide and 16 tall.
@@ -111,14 +109,14 @@ pub fn Plan.opening(self) -> Text {
     Lay 1 share as a disc, at the tip.
     Give back 1 share as a feather, at the tip, turned 30 right.
     {@shares_of(:vine)}
-    {if @is_stocked { stock } else { "" }}
+
     """
 }
 
 // Returns the errand after each outing. One that's a mistake is tried, and left out from then on.
 pub fn Plan.attempts(self) -> List<Text> {
   var text = @opening(), attempts = List<Text>()
-  for outing in @outings {
+  for outing in if @is_stocked { stock + @outings } else { @outings } {
     longer = text + outing.sentences()
     attempts.push(longer)
     errand = grammar.parse(longer)
@@ -161,5 +159,5 @@ pub const sample_sentences: List<Text> = [
 ]
 
 pub fn after_stocking(sentences: [Text]) -> Text {
-  Plan { is_stocked: true, shares: [], outings: [] }.opening() + sentences.join("\n")
+  Plan { is_stocked: true, shares: [], outings: [] }.text() + sentences.join("\n")
 }

@@ -90,7 +90,7 @@ test "with any one word changed, an errand is drawn or gets a reply about one of
 // Plays the written SVG, and compares all that a viewer sees with the model.
 fn watch(text: Str) {
   errand = grammar.parse(text)
-  outcome = market.run(errand) catch _ { return }  // market.tests compares the mistakes.
+  outcome = market.run(errand)
   (expected, svg) = (model.run(errand), Svg(svg_of(outcome)))
   expect svg.paints() == Set.of(Color.all.map(color => "{color.hex}"))
 
@@ -201,7 +201,11 @@ test "every example's replay shows what the model did" {
 
 test "the replay of every two sentences shows what the model did" {
   first = each(sample_sentences)
-  for second in sample_sentences { watch(after_stocking([first, second])) }
+  for second in sample_sentences {
+    text = after_stocking([first, second])
+    _ = model.run(grammar.parse(text)) catch model.Refusal(_) { continue }
+    watch(text)
+  }
 }
 
 test "any errand's replay shows what the model did" (plan: Plan) { watch(plan.text()) }
