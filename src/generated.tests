@@ -1,4 +1,5 @@
 // Makes up errands. The ranges are small, so that shapes often overlap and names often meet.
+import random
 import ./goods { Color, Shape }
 import ./grammar
 import ./market { Outcome }
@@ -160,4 +161,58 @@ pub const sample_sentences: List<Text> = [
 
 pub fn after_stocking(sentences: [Text]) -> Text {
   Plan { is_stocked: true, shares: [], outings: [] }.text() + sentences.join("\n")
+}
+
+// Generated plans are mostly short. This draws a long one, with stalls that
+// are simple enough to be visited often.
+pub fn long_plan(seed: u8) -> Plan {
+  var rng = random.new(seed)
+  shares = List.filled_by(rng.below(5), _ => any_share(edit rng))
+  Plan { is_stocked: true, shares, outings: List.filled_by(50, _ => any_outing(edit rng)) }
+}
+
+fn pick<T: Copy>(edit rng: random.Rng, choices: [T]) -> T { choices[rng.below(choices.size)] }
+
+fn any_share(edit rng: random.Rng) -> Share {
+  Share {
+    stall: pick(edit rng, StallName.all),
+    is_laid: rng.below(2) == 0,
+    shares: 1 + rng.below(3),
+    is_feather: rng.below(2) == 0,
+    is_next: rng.below(2) == 0,
+    turn: 1 + rng.below(200),
+  }
+}
+
+fn any_outing(edit rng: random.Rng) -> Outing {
+  (good, stall) = (pick(edit rng, Name.all), pick(edit rng, StallName.all))
+  (color, shape) = (pick(edit rng, Color.all), pick(edit rng, Shape.all))
+  (few, beans, is_feather) = (1 + rng.below(9), 1 + rng.below(90), rng.below(2) == 0)
+  (column, row) = (1 + rng.below(9), 1 + rng.below(9))
+  outings: List<Outing> = [
+    :keep(few, good),
+    :trade(beans, color, is_feather),
+    :trade_good(good, color, is_feather),
+    :lay(good, column, row),
+    :put_back(good),
+    :bring_to(good, stall, column, row),
+    :bring_to(:disc, :vine, column, row),
+    :trade_and_lay(beans, color, shape, column, row),
+    :visit(beans, column, row),
+    :visit_with_change(stall),
+    :around(few),
+    :around_until_done,
+    :trade_change(color, is_feather),
+    :lay_change,
+    :put_change_back,
+  ]
+
+  pick(edit rng, outings)
+}
+
+test "long plans reach every stall, and every way to use change" {
+  texts = List.filled_by(20, seed => long_plan(u8(seed)).text())
+  words =
+    each("to the vine", "change to the fan", "times.", "until", "Lay the change", "change back")
+  expect texts.count(text => text.contains(words)) >= 10
 }

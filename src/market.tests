@@ -1,4 +1,4 @@
-import ./generated { Handful, Plan, after_stocking, sample_sentences }
+import ./generated { Handful, Plan, after_stocking, long_plan, sample_sentences }
 import ./goods { Shape }
 import ./helpers { examples, reply_to, run_small, sketch }
 import ./grammar
@@ -210,4 +210,8 @@ test "every two sentences agree with the model" {
 
 test "any errand agrees with the model" (plan: Plan) {
   for text in plan.attempts() { compare_with_model(text) }
+}
+
+test "long errands agree with the model" {
+  for text in long_plan(u8(each(0..20))).attempts() { compare_with_model(text) }
 }

@@ -1,4 +1,4 @@
-import ./generated { Plan, after_stocking, sample_sentences }
+import ./generated { Plan, after_stocking, long_plan, sample_sentences }
 import ./grammar
 import ./helpers { examples, run_small }
 import ./ledger { Cell }
@@ -209,3 +209,5 @@ test "the replay of every two sentences shows what the model did" {
 }
 
 test "any errand's replay shows what the model did" (plan: Plan) { watch(plan.text()) }
+
+test "a long errand's replay shows what the model did" { watch(long_plan(u8(each(0..20))).text()) }
