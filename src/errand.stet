@@ -49,3 +49,12 @@ pub spec fn Errand.lays_at(self, line: Int) -> Bool {
 }
 
 pub spec fn Step.lays(self) -> Bool { @action is :lay(_, _) | :lay_change }
+
+// Returns the name of the stall that a step goes to, given the one that was visited last.
+pub spec fn Step.stall(self, last_stall: Text?) -> Text? {
+  match @action {
+    :visit(_, name, _) | :visit_with_change(name) => name
+    :send_around(_) => last_stall
+    else => none
+  }
+}

@@ -40,6 +40,15 @@ pub type Ledger {
     if bundle.parent is some(parent) { parent < id }
   }
 
+// Whether this has every bundle of an earlier ledger, with the same history.
+pub spec fn Ledger.continues(self, earlier: Ledger) -> Bool {
+  earlier.bundles.size <= @bundles.size and every id, was in earlier.bundles {
+    @bundles[id].label == was.label
+      and @bundles[id].parent == was.parent
+      and @bundles[id].beans == was.beans
+  }
+}
+
 pub fn Ledger.new(brought: Beans) -> Ledger {
   claim result.brought == brought and result.loose == brought and result.mat.size == 0
 

@@ -1,10 +1,10 @@
 // Runs an errand, a sentence at a time.
 import ./errand { Errand, Mat, Payment, Place, Rounds, Step, Which }
 import ./goods { Color, Look, cacao }
-import ./ledger { Beans, BundleId, Label, Ledger, Line, Tally, most_beans }
+import ./ledger { Beans, Bundle, BundleId, Label, Ledger, Line, Pixel, Tally, most_beans }
 import ./outline { Outline, Spot }
 import ./seller { Mistake }
-import ./stall { Stall }
+import ./stall { Portion, Stall }
 
 // Where a scene's beans are traded.
 pub type Booth = seller | stall(name: Text)
@@ -41,6 +41,14 @@ pub fn run(take errand: Errand) -> Outcome {
     every _, pixel in result.ledger.mat { (old errand).lays_at(pixel.line) }
   }
 
+  // A pixel that doesn't name a step names the share that its own bean came from.
+  claim if succeeds {
+    every _, pixel in result.ledger.mat {
+      (old errand).steps.any(step => step.lays() and step.line == pixel.line)
+        or result.ledger.bundles.get(pixel.bundle)?.label.line == pixel.line
+    }
+  }
+
   claim if succeeds { result.ledger.brought == (old errand).brought }
   claim if succeeds {
     every scene in result.scenes { scene.tally.pouch + scene.tally.mat == (old errand).brought }
@@ -57,10 +65,15 @@ pub fn Outcome.color_of(self, bundle: BundleId) -> Color {
 }
 
 fn Market.act(edit self, step: Step, stalls: [Stall]) {
+  claim @ledger.continues(old @ledger)
+
+  // A new pixel names this sentence, or a line of the stall that this sentence goes to.
   claim every cell, pixel in @ledger.mat {
     (old @ledger.mat).get(cell) == pixel
-      or (pixel.line == step.line and step.lays())
-      or stalls.any(stall => stall.lays_at(pixel.line))
+      or (step.lays() and pixel.line == step.line)
+      or stalls.any(
+        stall => step.stall(old @last_stall) == stall.name and is_laid_by(stall, pixel, @ledger)
+      )
   }
 
   line = step.line
@@ -168,8 +181,16 @@ fn Market.spot_at(self, line: Line, place: Place) -> Spot {
 // Lays a whole bundle. Any beans that miss the mat go back to the pouch.
 fn Market.lay(edit self, line: Line, bundle: BundleId, look: Look, spot: Spot) -> Outline {
   claim every cell, pixel in @ledger.mat {
-    (old @ledger.mat).get(cell) == pixel or pixel.line == line
+    (old @ledger.mat).get(cell) == pixel or pixel == Pixel { line, bundle }
   }
+
+  // It's on top in each of the shape's cells.
+  claim every cell in Outline.new(look, (old @ledger.bundles)[bundle].left, spot)
+      .cells_within(@mat.columns, @mat.rows) {
+    @ledger.mat.get(cell) == Pixel { line, bundle }
+  }
+
+  claim @ledger.continues(old @ledger) and @ledger.bundles.size == (old @ledger.bundles).size
 
   outline = Outline.new(look, @beans_in(bundle), spot)
   for cell in outline.cells_within(@mat.columns, @mat.rows) { @ledger.lay(bundle, cell, line) }
@@ -187,11 +208,17 @@ fn Market.take_change(edit self, line: Line) -> List<Piece> {
   replace(edit @change, [])
 }
 
+// Whether a pixel names a line of this stall that lays, and its bean is from that line's share.
+spec fn is_laid_by(stall: Stall, pixel: Pixel, ledger: Ledger) -> Bool {
+  stall.lays_at(pixel.line) and ledger.bundles.get(pixel.bundle)?.label.line == pixel.line
+}
+
 // Takes pieces to a stall, and then what it gives back, for each round. Rounds stop early if
 // nothing is left to split, but it's a mistake to ask for a number of them when none can be made.
 fn Market.send_around(edit self, line: Line, stall: Stall, pieces: [Piece], rounds: Rounds) {
+  claim @ledger.continues(old @ledger)
   claim every cell, pixel in @ledger.mat {
-    (old @ledger.mat).get(cell) == pixel or stall.lays_at(pixel.line)
+    (old @ledger.mat).get(cell) == pixel or is_laid_by(stall, pixel, @ledger)
   }
 
   if rounds is :times(_) { check_splittable(line, stall, pieces) }
@@ -204,12 +231,21 @@ fn Market.send_around(edit self, line: Line, stall: Stall, pieces: [Piece], roun
   while not going.is_empty() {
     invariant every piece in going { 1 <= piece.beans <= ceiling }
     invariant ceiling >= 0
+    invariant @ledger.continues(old @ledger)
+    invariant every cell, pixel in @ledger.mat {
+      (old @ledger.mat).get(cell) == pixel or is_laid_by(stall, pixel, @ledger)
+    }
+
     decreases ceiling
 
     if rounds is :times(wanted) and made == wanted { break }
     var given_back = List<Piece>()
     for piece in going {
       invariant every smaller in given_back { smaller.beans < ceiling }
+      invariant @ledger.continues(old @ledger)
+      invariant every cell, pixel in @ledger.mat {
+        (old @ledger.mat).get(cell) == pixel or is_laid_by(stall, pixel, @ledger)
+      }
 
       given_back.append(@split(stall, piece))
     }
@@ -238,11 +274,29 @@ fn Market.set_aside_unsplittable(edit self, stall: Stall, pieces: [Piece]) -> Li
   pieces.filter(piece => stall.can_split(piece.look.shape, piece.beans))
 }
 
+spec fn is_share(bundle: Bundle, portion: Portion, piece: Piece, beans: Int) -> Bool {
+  bundle.label.line == portion.line and bundle.parent == piece.bundle and bundle.beans == beans
+}
+
 // Returns what the stall gives back for one piece. Beans that don't share evenly come back loose.
 fn Market.split(edit self, stall: Stall, piece: Piece) -> List<Piece> {
   require piece.beans > 0
+
+  // Each of the stall's lines makes one bundle, in order, from its share of the piece.
+  spec first = (old @ledger.bundles).size
+  claim @ledger.bundles.size == first + stall.portions.size
+  claim every index, portion in stall.portions {
+    is_share(@ledger.bundles[first + index], portion, piece, stall.share_out(piece.beans)[index])
+  }
+
+  claim @ledger.continues(old @ledger)
+
+  // A new pixel names the very line whose share it came from.
   claim every cell, pixel in @ledger.mat {
-    (old @ledger.mat).get(cell) == pixel or stall.lays_at(pixel.line)
+    (old @ledger.mat).get(cell) == pixel
+      or (stall.portions.get(pixel.bundle - first) is some(portion)
+        and portion.fate is :laid
+        and pixel.line == portion.line)
   }
 
   claim every given in result { given.beans < piece.beans }
@@ -251,6 +305,12 @@ fn Market.split(edit self, stall: Stall, piece: Piece) -> List<Piece> {
   amounts = stall.share_out(piece.beans)
   var given_back = List<Piece>(), first_laid: Outline? = none
   for index, portion in stall.portions {
+    invariant @ledger.bundles.size == first + index
+    invariant @ledger.continues(old @ledger)
+    invariant every done in 0..index {
+      is_share(@ledger.bundles[first + done], stall.portions[done], piece, amounts[done])
+    }
+
     (beans, look) = (amounts[index], portion.look(piece.look.color))
     spot = portion.spot(piece.spot, first_laid else taken, taken.length)
     bundle = @ledger.bundle(piece.bundle, beans, Label { line: portion.line, look })
