@@ -48,7 +48,22 @@ pub spec fn Errand.lays_at(self, line: Int) -> Bool {
   @steps.any(step => step.line == line and step.lays()) or @stalls.any(stall => stall.lays_at(line))
 }
 
+// Whether none of these steps picks a good by this name, or by "it".
+pub spec fn Errand.is_unmentioned(self, name: Str, from: Int, upto: Int) -> Bool {
+  every at, step in @steps {
+    if from <= at < upto and step.good() is some(which) { which is :named(other) and other != name }
+  }
+}
+
 pub spec fn Step.lays(self) -> Bool { @action is :lay(_, _) | :lay_change }
+
+// Returns the words with which a step picks a good from the pouch.
+pub spec fn Step.good(self) -> Which? {
+  match @action {
+    :trade(:good(which), _) | :lay(which, _) | :put_back(which) | :visit(which, _, _) => which
+    else => none
+  }
+}
 
 // Returns the name of the stall that a step goes to, given the one that was visited last.
 pub spec fn Step.stall(self, last_stall: Text?) -> Text? {

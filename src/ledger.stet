@@ -49,6 +49,11 @@ pub spec fn Ledger.continues(self, earlier: Ledger) -> Bool {
   }
 }
 
+// Whether a bundle still has every bean that it began with.
+pub spec fn Ledger.is_whole(self, id: BundleId) -> Bool {
+  id < @bundles.size and @bundles[id].left == @bundles[id].beans
+}
+
 pub fn Ledger.new(brought: Beans) -> Ledger {
   claim result.brought == brought and result.loose == brought and result.mat.size == 0
 

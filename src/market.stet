@@ -35,6 +35,37 @@ type Market {
 }
   claim every scene in @scenes { scene.tally.pouch + scene.tally.mat == @ledger.brought }
 
+  // A good has all its beans for as long as it's in the pouch. They're no other good's, and they
+  // aren't change.
+  claim every good in @goods { @ledger.is_whole(good.bundle) }
+  claim every later in 0..@goods.size {
+    every earlier in 0..later { @goods[earlier].bundle < @goods[later].bundle }
+  }
+
+  claim every piece in @change { is_apart(piece.bundle, @goods, @ledger) }
+
+spec fn is_apart(bundle: BundleId, goods: [Good], ledger: Ledger) -> Bool {
+  bundle < ledger.bundles.size and goods.all(good => good.bundle != bundle)
+}
+
+spec fn Market.is_kept(self, good: Good, line: Line, name: Str, beans: Int) -> Bool {
+  good.name == name
+    and @ledger.bundles.get(good.bundle) is some(bundle)
+    and bundle.label.line == line
+    and bundle.beans == beans
+}
+
+// Whether the good at this index is the newest that fits a sentence's words.
+spec fn is_meant(goods: [Good], at: Int, which: Which?) -> Bool {
+  match which {
+    none => false
+    some(:newest) => at == goods.size - 1
+    some(:named(name)) => 0 <= at < goods.size
+      and goods[at].name == name
+      and every later in at + 1..goods.size { goods[later].name != name }
+  }
+}
+
 pub fn run(take errand: Errand) -> Outcome {
   claim terminates
   claim if succeeds {
@@ -54,8 +85,27 @@ pub fn run(take errand: Errand) -> Outcome {
     every scene in result.scenes { scene.tally.pouch + scene.tally.mat == (old errand).brought }
   }
 
+  // Beans that are kept back, and never mentioned again, are all there at the end.
+  claim if succeeds {
+    every at, step in (old errand).steps {
+      if step.action is :keep(beans, name)
+          and (old errand).is_unmentioned(name, at + 1, (old errand).steps.size) {
+        result.ledger.bundles.any(bundle => bundle.label.line == step.line and bundle.left == beans)
+      }
+    }
+  }
+
   var market = Market { mat: errand.mat, ledger: Ledger.new(errand.brought) }
-  for step in errand.steps { market.act(step, errand.stalls) }
+  for done, step in errand.steps {
+    invariant every at in 0..done {
+      if errand.steps[at].action is :keep(beans, name)
+          and errand.is_unmentioned(name, at + 1, done) {
+        market.goods.any(good => market.is_kept(good, errand.steps[at].line, name, beans))
+      }
+    }
+
+    market.act(step, errand.stalls)
+  }
 
   Outcome { errand, ledger: market.ledger, scenes: market.scenes }
 }
@@ -66,6 +116,12 @@ pub fn Outcome.color_of(self, bundle: BundleId) -> Color {
 
 fn Market.act(edit self, step: Step, stalls: [Stall]) {
   claim @ledger.continues(old @ledger)
+
+  // A good only leaves the pouch if this sentence means it.
+  claim every at, good in old @goods { @goods.has(good) or is_meant(old @goods, at, step.good()) }
+  claim if succeeds and step.action is :keep(beans, name) {
+    @goods.last() is some(good) and @is_kept(good, step.line, name, beans)
+  }
 
   // A new pixel names this sentence, or a line of the stall that this sentence goes to.
   claim every cell, pixel in @ledger.mat {
@@ -161,6 +217,9 @@ fn Market.trade(edit self, line: Line, payment: Payment, look: Look) {
 }
 
 fn Market.take_good(edit self, line: Line, which: Which) -> Good {
+  claim if succeeds { is_apart(result.bundle, @goods, @ledger) }
+  claim every at, good in old @goods { @goods.has(good) or is_meant(old @goods, at, which) }
+
   name: Text? = match which {
     :newest => none
     :named(wanted) => wanted
@@ -180,6 +239,7 @@ fn Market.spot_at(self, line: Line, place: Place) -> Spot {
 
 // Lays a whole bundle. Any beans that miss the mat go back to the pouch.
 fn Market.lay(edit self, line: Line, bundle: BundleId, look: Look, spot: Spot) -> Outline {
+  proved require is_apart(bundle, @goods, @ledger)
   claim every cell, pixel in @ledger.mat {
     (old @ledger.mat).get(cell) == pixel or pixel == Pixel { line, bundle }
   }
@@ -216,6 +276,7 @@ spec fn is_laid_by(stall: Stall, pixel: Pixel, ledger: Ledger) -> Bool {
 // Takes pieces to a stall, and then what it gives back, for each round. Rounds stop early if
 // nothing is left to split, but it's a mistake to ask for a number of them when none can be made.
 fn Market.send_around(edit self, line: Line, stall: Stall, pieces: [Piece], rounds: Rounds) {
+  proved require every piece in pieces { is_apart(piece.bundle, @goods, @ledger) }
   claim @ledger.continues(old @ledger)
   claim every cell, pixel in @ledger.mat {
     (old @ledger.mat).get(cell) == pixel or is_laid_by(stall, pixel, @ledger)
@@ -230,6 +291,7 @@ fn Market.send_around(edit self, line: Line, stall: Stall, pieces: [Piece], roun
   spec var ceiling = most_beans
   while not going.is_empty() {
     invariant every piece in going { 1 <= piece.beans <= ceiling }
+    invariant every piece in going { is_apart(piece.bundle, @goods, @ledger) }
     invariant ceiling >= 0
     invariant @ledger.continues(old @ledger)
     invariant every cell, pixel in @ledger.mat {
@@ -242,6 +304,7 @@ fn Market.send_around(edit self, line: Line, stall: Stall, pieces: [Piece], roun
     var given_back = List<Piece>()
     for piece in going {
       invariant every smaller in given_back { smaller.beans < ceiling }
+      invariant every smaller in given_back { is_apart(smaller.bundle, @goods, @ledger) }
       invariant @ledger.continues(old @ledger)
       invariant every cell, pixel in @ledger.mat {
         (old @ledger.mat).get(cell) == pixel or is_laid_by(stall, pixel, @ledger)
@@ -270,6 +333,8 @@ fn check_splittable(line: Line, stall: Stall, pieces: [Piece]) {
 
 // Returns the pieces that the stall can split, and keeps the others as change.
 fn Market.set_aside_unsplittable(edit self, stall: Stall, pieces: [Piece]) -> List<Piece> {
+  proved require every piece in pieces { is_apart(piece.bundle, @goods, @ledger) }
+
   @change.append(pieces.filter(piece => not stall.can_split(piece.look.shape, piece.beans)))
   pieces.filter(piece => stall.can_split(piece.look.shape, piece.beans))
 }
@@ -281,6 +346,7 @@ spec fn is_share(bundle: Bundle, portion: Portion, piece: Piece, beans: Int) -> 
 // Returns what the stall gives back for one piece. Beans that don't share evenly come back loose.
 fn Market.split(edit self, stall: Stall, piece: Piece) -> List<Piece> {
   require piece.beans > 0
+  proved require is_apart(piece.bundle, @goods, @ledger)
 
   // Each of the stall's lines makes one bundle, in order, from its share of the piece.
   spec first = (old @ledger.bundles).size
@@ -300,12 +366,14 @@ fn Market.split(edit self, stall: Stall, piece: Piece) -> List<Piece> {
   }
 
   claim every given in result { given.beans < piece.beans }
+  claim every given in result { is_apart(given.bundle, @goods, @ledger) }
 
   taken = Outline.new(piece.look, piece.beans, piece.spot)
   amounts = stall.share_out(piece.beans)
   var given_back = List<Piece>(), first_laid: Outline? = none
   for index, portion in stall.portions {
     invariant @ledger.bundles.size == first + index
+    invariant every given in given_back { is_apart(given.bundle, @goods, @ledger) }
     invariant @ledger.continues(old @ledger)
     invariant every done in 0..index {
       is_share(@ledger.bundles[first + done], stall.portions[done], piece, amounts[done])
