@@ -68,6 +68,7 @@ spec fn is_meant(goods: [Good], at: Int, which: Which?) -> Bool {
 
 pub fn run(take errand: Errand) -> Outcome {
   claim terminates
+  claim if fails mistake { (old errand).steps.any(step => step.line == mistake.line) }
   claim if succeeds {
     every _, pixel in result.ledger.mat { (old errand).lays_at(pixel.line) }
   }
@@ -122,6 +123,22 @@ fn Market.act(edit self, step: Step, stalls: [Stall]) {
   claim if succeeds and step.action is :keep(beans, name) {
     @goods.last() is some(good) and @is_kept(good, step.line, name, beans)
   }
+
+  // A price is refused just when there are too few loose beans, and otherwise it's paid exactly.
+  claim if step.action is :keep(price, _) | :trade(:beans(price), _) {
+    if price > old @ledger.loose {
+      fails Mistake { shortage: :beans(asked, loose, _), .. }
+        and asked == price
+        and loose == old @ledger.loose
+    } else {
+      succeeds
+        and @ledger.loose == old @ledger.loose - price
+        and @goods.last() is some(good)
+        and @ledger.bundles[good.bundle].left == price
+    }
+  }
+
+  claim if fails mistake { mistake.line == step.line }
 
   // A new pixel names this sentence, or a line of the stall that this sentence goes to.
   claim every cell, pixel in @ledger.mat {

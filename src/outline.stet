@@ -75,9 +75,13 @@ fn whole(x: F64) -> Int { x.round().to_int() else panic("a shape is near the mat
 // No cell of the shape is further than this from its middle, across or down.
 fn Outline.reach(self) -> F64 { @width.hypot(@length) / 2.0 + 2.0 }
 
+pub spec fn are_different(cells: [Cell]) -> Bool {
+  every cell: Cell { cells.count_of(cell) <= 1 }
+}
+
 // Returns one cell for each bean, from the inside out.
 fn Outline.cells(self) -> List<Cell> {
-  claim result.size == @beans
+  claim result.size == @beans and are_different(result)
 
   middle = @aligned_middle()
   angle = F64(middle.heading).to_radians()
@@ -85,7 +89,16 @@ fn Outline.cells(self) -> List<Cell> {
   (column, row, reach) = (whole(middle.x), whole(middle.y), whole(@reach()))
   var ranked = List<((Int, Int, Int), Cell)>()
   for y in row - reach..=row + reach {
+    invariant every entry in ranked { entry.1.row < y }
+    invariant are_different(ranked.map(entry => entry.1))
+
     for x in column - reach..=column + reach {
+      invariant every entry in ranked {
+        entry.1.row < y or (entry.1.row == y and entry.1.column < x)
+      }
+
+      invariant are_different(ranked.map(entry => entry.1))
+
       (right, down) = (F64(x) - middle.x, F64(y) - middle.y)
       (across, along) = (right * cos + down * sin, right * sin - down * cos)
       if across.abs() > @width / 2.0 + 2.0 or along.abs() > @length / 2.0 + 2.0 { continue }
@@ -103,7 +116,7 @@ fn Outline.cells(self) -> List<Cell> {
 
 // Returns those of the shape's cells that are on a mat of this size.
 pub fn Outline.cells_within(self, columns: Int, rows: Int) -> List<Cell> {
-  claim result.size <= @beans
+  claim result.size <= @beans and are_different(result)
   claim every cell in result { 1 <= cell.column <= columns and 1 <= cell.row <= rows }
 
   // A stall can send a shape so far away that its cells couldn't be numbered.
