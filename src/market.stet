@@ -140,6 +140,16 @@ fn Market.act(edit self, step: Step, stalls: [Stall]) {
 
   claim if fails mistake { mistake.line == step.line }
 
+  // Its scenes are this sentence's, and at the booth that it names.
+  claim (old @scenes).is_prefix_of(@scenes)
+  claim every scene in @scenes[(old @scenes).size..] {
+    scene.line == step.line and scene.booth == booth_of(step, old @last_stall)
+  }
+
+  claim if succeeds {
+    @last_stall == (step.stall(old @last_stall) else old @last_stall)
+  }
+
   // A new pixel names this sentence, or a line of the stall that this sentence goes to.
   claim every cell, pixel in @ledger.mat {
     (old @ledger.mat).get(cell) == pixel
@@ -203,6 +213,11 @@ fn Market.act(edit self, step: Step, stalls: [Stall]) {
       @end_scene(line)
     }
   }
+}
+
+spec fn booth_of(step: Step, last_stall: Text?) -> Booth? {
+  if step.stall(last_stall) is some(name) { return :stall(name) }
+  if step.action is :trade(_, _) | :trade_change(_) { :seller } else { none }
 }
 
 fn Market.end_scene(edit self, line: Line, booth: Booth? = none) {
@@ -299,6 +314,11 @@ fn Market.send_around(edit self, line: Line, stall: Stall, pieces: [Piece], roun
     (old @ledger.mat).get(cell) == pixel or is_laid_by(stall, pixel, @ledger)
   }
 
+  claim (old @scenes).is_prefix_of(@scenes)
+  claim every scene in @scenes[(old @scenes).size..] {
+    scene.line == line and scene.booth == :stall(stall.name)
+  }
+
   if rounds is :times(_) { check_splittable(line, stall, pieces) }
   @last_stall = stall.name
 
@@ -313,6 +333,11 @@ fn Market.send_around(edit self, line: Line, stall: Stall, pieces: [Piece], roun
     invariant @ledger.continues(old @ledger)
     invariant every cell, pixel in @ledger.mat {
       (old @ledger.mat).get(cell) == pixel or is_laid_by(stall, pixel, @ledger)
+    }
+
+    invariant (old @scenes).is_prefix_of(@scenes)
+    invariant every scene in @scenes[(old @scenes).size..] {
+      scene.line == line and scene.booth == :stall(stall.name)
     }
 
     decreases ceiling

@@ -20,6 +20,11 @@ const hop_time = 450ms
 const pause = 150ms
 
 pub fn write<E>(outcome: Outcome, add: fn([u8]) fails E) {
+  // A trip goes by way of its own scene's booth.
+  claim before animate_trip(_, _, booth, _, _) {
+    last Film.play(_, _, scene) returned _ and booth == scene.booth
+  }
+
   (errand, market) = (outcome.errand, Stage.new(outcome.errand))
   add(ending(outcome, market).xml())
   add(beginning(market, errand.brought).xml())
@@ -50,6 +55,16 @@ pub fn write<E>(outcome: Outcome, add: fn([u8]) fails E) {
   }
 
   add(closing(now))
+}
+
+// Returns the whole replay at once. A file can keep `write` waiting, so it's this that's proved
+// to end.
+pub fn in_memory(outcome: Outcome) -> List<u8> {
+  claim terminates
+
+  var bytes = List<u8>()
+  write(outcome, piece => bytes.extend(piece))
+  bytes
 }
 
 // Opens the file, and draws the market as it is when the errand is over.
@@ -112,6 +127,16 @@ fn animate_trip(
   departs: Duration,
   edit animations: Text,
 ) -> Duration {
+  // The bean hops to the booth, if there is one, and from there to its cell or its home.
+  spec start = market.home(trip.bean)
+  spec finish = if trip.lands is some(cell) { market.cell(cell) } else { start }
+  claim if booth is some(visited) {
+    hopped(trip.bean, start, market.counter(visited, trip.bean), departs)
+      and hopped(trip.bean, market.counter(visited, trip.bean), finish, departs + hop_time)
+  } else {
+    hopped(trip.bean, start, finish, departs)
+  }
+
   home = market.home(trip.bean)
   goal = if trip.lands is some(cell) { market.cell(cell) } else { home }
   var from = home, now = departs
@@ -133,6 +158,12 @@ fn animate_trip(
   }
 
   now
+}
+
+spec fn hopped(bean: Bean, from: Point, to: Point, begin: Duration) -> Bool {
+  any hop(mover, _, origin, goal, time) returned _ {
+    mover == bean and identical(origin, from) and identical(goal, to) and time == begin
+  }
 }
 
 // A motion is measured from the bean's home.
