@@ -28,12 +28,26 @@ Draw is cli.Cli { out as "-o --out" }
 
 type Failure { exit_code: u8, message: Text }
 
-fn run_errand(file: cli.FileOrDash) -> Outcome {
-  bytes = io.reader_or_stdin(file.path()).read_all() catch e {
+// An errand's bytes, and the file that they came from, unless they were piped or typed.
+type Source { bytes: List<u8>, file: io.Stat? }
+
+fn read_source(file: cli.FileOrDash) -> Source {
+  {
+    if file.path() is some(path) {
+      Source { bytes: io.reader(path).read_all(), file: io.stat(path) }
+    } else if io.open_stdin() is some(redirected) {
+      Source { bytes: redirected.read_all(), file: redirected.stat() }
+    } else {
+      Source { bytes: io.stdin().read_all(), file: none }
+    }
+  } catch e {
     fail Failure { exit_code: 2, message: "beans: {e}" }
   }
+}
 
-  text = bytes.utf8() else fail Failure { exit_code: 2, message: "beans: the errand isn't UTF-8" }
+fn run_errand(source: Source) -> Outcome {
+  text = source.bytes.utf8()
+    else fail Failure { exit_code: 2, message: "beans: the errand isn't UTF-8" }
   market.run(grammar.parse(text)) catch mistake {
     fail Failure { exit_code: 1, message: quoted_reply(mistake, text) }
   }
@@ -45,10 +59,12 @@ fn quoted_reply(mistake: Mistake, text: Str) -> Text {
 }
 
 fn draw(file: cli.FileOrDash, options: Draw) {
-  outcome = run_errand(file)
-  if file.path() is some(input)
+  source = read_source(file)
+  outcome = run_errand(source)
+  if source.file is some(input)
       and options.out is some(out)
-      and io.is_same_file(input, out.path()) {
+      and io.stat(out.path()) is some(output)
+      and output.is_same_file(input) {
     fail Failure { exit_code: 2, message: "beans: --out would overwrite the errand" }
   }
 
@@ -58,7 +74,7 @@ fn draw(file: cli.FileOrDash, options: Draw) {
 }
 
 fn why(file: cli.FileOrDash, cell: Cell) {
-  outcome = run_errand(file)
+  outcome = run_errand(read_source(file))
   mat = outcome.errand.mat
   story = report.why(outcome, cell) else fail Failure {
     exit_code: 2,
@@ -79,7 +95,7 @@ fn perform(command: Command) {
   match command {
     :draw(file, options) => draw(file, options)
     :why(file, column, row) => why(file, Cell { column, row })
-    :count(file) => print_safely(report.count(run_errand(file)))
+    :count(file) => print_safely(report.count(run_errand(read_source(file))))
     :prices => print_safely(report.prices())
   }
 }
