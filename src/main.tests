@@ -59,3 +59,26 @@ test "why, count and prices answer in words" with scenarios {
     expect run_command("prices").stdout.contains("The prices are invented.")
   })
 }
+
+test "a mistake on the last line prints nothing but the reply" with scenarios {
+  with_tool(() => {
+    command = each("draw -", "draw - --still", "count -", "why - 4 4", "draw - -o new.svg")
+    expect run_command(command, input: "{sun}\n\n  Trade 10 beans for a red disc.")
+      == CommandResult {
+        exit_code: 1,
+        stderr: "Line 6: Trade 10 beans for a red disc.\nThe seller says, \"No hurry, friend. "
+          + "You are short of 1 bean. That takes 10, and you have 9 loose.\"\n",
+      }
+
+    expect read_file("new.svg") is none
+  })
+}
+
+test "an errand's control characters reach neither the terminal nor the SVG" with scenarios {
+  with_tool(() => {
+    errand = "{sun}\nKeep 1 bean back for the \u{1b}eye.\nLay the \u{1b}eye at 4, 4."
+    command = each("draw -", "draw - --still", "count -", "why - 4 4")
+    printed = run_command(command, input: errand).stdout
+    expect printed.contains("eye at 4, 4.") and not printed.contains("\u{1b}")
+  })
+}
