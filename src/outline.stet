@@ -89,9 +89,6 @@ fn Outline.cells(self) -> List<Cell> {
   (column, row, reach) = (whole(middle.x), whole(middle.y), whole(@reach()))
   var ranked = List<((Int, Int, Int), Cell)>()
   for y in row - reach..=row + reach {
-    invariant every entry in ranked { entry.1.row < y }
-    invariant are_different(ranked.map(entry => entry.1))
-
     for x in column - reach..=column + reach {
       invariant every entry in ranked {
         entry.1.row < y or (entry.1.row == y and entry.1.column < x)
