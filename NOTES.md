@@ -23,12 +23,15 @@
   name can't be "change" or begin with "rest", which have their own meanings.
 - The spot in a sentence has to be on the mat, though the shape may hang over the edge, and a stall
   may send shares anywhere.
-- There's one pile of change, from all stalls, and it stays until it's laid or put back.
+- There's one pile of change, from all stalls, and it stays until it's laid or put back. It's laid
+  in the order that it was set aside, and a stall sets aside what it can't split before the rest.
 - A visit to a stall, or a number of rounds, is a mistake if nothing at all can be split. Later rounds
-  just stop early, and "until nothing is left to split" may make none.
+  just stop early, and "until nothing is left to split" may make none. `count` and the replay show
+  each round, so they leave out a sentence that makes none.
 - A stall may be described before or after it's visited.
 - Only the first mistake is reported, and a mistake in wording comes before one in trading.
 - Goods that are never laid stay in the pouch, and the finished picture shows them as plain beans.
 - The count in the replay changes when a sentence is done, and not as each bean lands.
 - The replay plays once. A viewer that can't animate, or is set to reduce motion, shows its ending.
-- `draw` refuses to save over the errand that it's reading.
+- `draw` refuses to save over the errand that it's reading, whether that's named or redirected with
+  `<`. It can't tell where a pipe's text came from.

@@ -91,19 +91,45 @@ A share has the piece's color, spot and direction, unless its line says otherwis
 
 ## What's proved, and what's tested
 
-Proved, for every errand:
-- After each bean moves, and in the count after each sentence, the beans on the mat and in the pouch
-  add up to what the errand brought. Reading that number from the text is only tested.
-- Reading and running an errand always comes to an end, and so does working out `--still`, `why` and
-  `count`. That doesn't say how soon, or rule out a crash. That the replay ends is only tested.
-- Every pixel holds the number of a line that lays beans. That it's the very line that placed the
-  pixel, and that the SVG and `why` show it, is only tested.
-- A stall never shares out more beans than it took.
+The proofs hold for every errand. They begin once its text has been read, and stop before anything
+is written: that the sentences, numbers and line numbers are read rightly, and that the SVG and the
+reports show what happened, is only tested.
 
-Checked as it runs: no bean is taken from a pouch or a bundle that doesn't have it, and a shape has
-as many cells as beans.
+**Beans add up.** Proved: after each bean moves, and in the count after each sentence, the beans on
+the mat and in the pouch add up to what the errand brought. A stall never shares out more than it took.
 
-Only tested: the grammar, the seller's replies, how shapes look, that a shape's cells are all
-different, that kept beans aren't spent, that there are no crashes, and the SVG. For that, a script
-plays each example's replay, and checks that it has eight colors, that no bean jumps, and that the
-beans end up as the picture.
+**Errands finish.** Proved: reading and running an errand comes to an end, and so does working out
+the replay, `--still`, `why` and `count`. That doesn't say how soon, rule out a crash, or cover
+waiting for a file or a pipe.
+
+**A pixel names its line.** Proved: a pixel that a sentence lays holds that sentence's line. One that
+a stall lays holds the very `Lay` line whose share its bean came from, in the stall that the sentence
+went to. When a shape is laid, it takes over each of its cells on the mat. That a sentence lays the
+right shapes in the right spots, and the trades that `why` lists, are only tested.
+
+**Kept beans stay kept.** Proved: beans that are kept back, like any good, are all still there until
+a sentence picks them, by their name or as `it`, and that only ever picks the newest that fits.
+
+**A bean buys a pixel.** Proved: keeping or trading a number of beans is refused just when fewer are
+loose, and otherwise takes exactly that many. No shape covers a cell twice. Checked as it runs: a
+shape has as many cells as beans, and no bean is taken from a bundle that doesn't have it. Paying
+with `the rest`, a good or the change is only tested.
+
+**The seller names the mistake.** Proved: a mistake in trading has the line of the sentence that was
+being carried out, and if that's a number of beans you don't have, the price and your loose beans.
+Mistakes in wording, the seller's words, and that nothing is drawn are only tested.
+
+**The replay follows each bean.** Proved: a sentence's scenes are at the booth that it names, or at
+none if it trades nothing, and for each trip a hop is worked out to that booth, and from there to the
+bean's cell or the pouch. Which beans make the trips, where the booths are drawn, the colors, and
+that the hops reach the SVG are only tested.
+
+How shapes look, and that there are no crashes, are only tested too.
+
+The tests compare the program with a slow, plain market (src/model.tests), which shares only its
+grammar and its geometry. They do that for the examples, for every pair of 22 sentences, and for
+generated errands, short and long. For the same errands, a viewer (src/viewer.tests) plays the written
+SVG. It checks the eight colors, each subtitle and count, each pixel's line, that no bean jumps, and
+that the bean which ends up as a pixel went through that pixel's trades, by the booths with the right
+signs. Scripts play the examples with a separate XML parser, and run a pouch of a million beans. No
+test uses a real browser.
