@@ -173,3 +173,13 @@ test "a share can be moved each way" {
   expect errand.stalls[0].portions.map(portion => portion.motions)
     == [[:move(0.5, 0.0), :move(-2.0, 0.0), :turn(5)], [:move(0.0, -0.75), :move(0.0, 3.0)]]
 }
+
+test "a second sentence on a line isn't taken for part of a name" {
+  line = each(
+    "Her grandparents bring 3,000 beans, and Xochitl brings 1,199 beans.",
+    "Keep 1 bean back for the eye. Trade 9 beans for a red disc.",
+    "Keep 1 bean back for the eye, and 2 beans for the beak.",
+    "Ana has 500 beans. Luis brings 3 beans.",
+  )
+  expect parse(start + line) fails Mistake { line: 3, .. }
+}
