@@ -1,4 +1,4 @@
-import ./generated { Plan }
+import ./generated { Plan, sample_sentences }
 
 const start = "Bring 100 beans.\nUnroll a mat 9 wide and 8 tall.\n"
 
@@ -182,4 +182,27 @@ test "a second sentence on a line isn't taken for part of a name" {
     "Ana has 500 beans. Luis brings 3 beans.",
   )
   expect parse(start + line) fails Mistake { line: 3, .. }
+}
+
+// One of each kind of sentence.
+const whole_sentences: List<Text> = sample_sentences + [
+  "Bring 5 beans.",
+  "Xochitl brings five beans.",
+  "Her aunts bring 1,200 beans.",
+  "Unroll a mat 4 wide and 4 tall.",
+  "The vine stall takes a disc:",
+  "Lay 2 shares as a disc.",
+  "Give back one share as a leaf.",
+]
+
+test "any two sentences on one line are a mistake on that line" {
+  first = each(whole_sentences)
+  for second in whole_sentences {
+    for line in [first + second, "{first} {second}", "{first[..first.size - 1]}, and {second}"] {
+      expect parse(start + line + "\nLay 1 share as a disc.".repeat(2)) fails Mistake {
+        line: 3,
+        ..,
+      }
+    }
+  }
 }
