@@ -21,6 +21,8 @@
   new shape.
 - Beans that were kept back, and never traded, are laid or taken to a stall as a brown disc. Their
   name can't be "change" or begin with "rest", which have their own meanings.
+- A line with two orders, or two numbers of beans, is a mistake. So a name can't hold either, as
+  "take a number" or "three bean salad" would.
 - The spot in a sentence has to be on the mat, though the shape may hang over the edge, and a stall
   may send shares anywhere.
 - There's one pile of change, from all stalls, and it stays until it's laid or put back. It's laid

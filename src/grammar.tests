@@ -206,3 +206,9 @@ test "any two sentences on one line are a mistake on that line" {
     }
   }
 }
+
+test "a name can have a verb or a number in it" {
+  name = each("castle keep", "old trade route", "give and take", "feather 2", "st. john")
+  expect action_of("Keep 1 bean back for the {name}.") == :keep(1, name)
+  expect parse(start + "Her 2 aunts from the {name} bring 5 beans.").brought == 105
+}

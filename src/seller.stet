@@ -10,6 +10,7 @@ pub type Wanted = word(Text) | number | color | shape | name | side | ending
 pub type Shortage =
   | wording(Wanted, found: Text?, example: Text)
   | known_sentence
+  | own_line
   | smaller_number
   | savings
   | late_savings
@@ -46,6 +47,8 @@ fn explain(shortage: Shortage) -> (Text, Text) {
       "a sentence that I know",
       "You can bring, unroll, keep, trade, lay, put back, take or send around, or say what a stall takes.",
     )
+    :own_line =>
+      ("a line for each sentence", "I can follow one order, and one number of beans, at a time.")
     :smaller_number => ("a smaller number", "I can count to {most_beans.with_commas()}.")
     :savings => ("beans", "Every errand begins with some, as in: Bring 500 beans.")
     :late_savings => (

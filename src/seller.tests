@@ -11,6 +11,7 @@ fn shortage_of(sentences: Str) -> Text {
 
 test shortage_of {
   "Dance."                                 => "3: a sentence that I know"
+  "Put it back. Lay the change."           => "3: a line for each sentence"
   "Trade 1000001 beans for a red disc."    => "3: a smaller number"
   "Trade no beans for a red disc."         => "3: a whole number, 1 or more"
   "Trade 1 bean for a pink disc."          => "3: a color"

@@ -9,6 +9,12 @@ const number_words: List<Text> = [
   "one", "two", "three", "four", "five", "six", "seven", "eight", "nine", "ten",
 ]
 
+const verbs: List<Text> = [
+  "bring", "brings", "unroll", "keep", "trade", "lay", "put", "take", "takes", "send", "give",
+]
+
+const punctuation = ascii_set(".:;!?")
+
 pub type Sentence {
   pub readonly line: Line,
   words: List<Text>,
@@ -30,6 +36,30 @@ pub fn Sentence.remaining(self) -> Int { @words.size - @at }
 pub fn Sentence.peek(self, ahead: Size = 0) -> Str? { try @words.get(@at + ahead) }
 
 pub fn Sentence.has(self, word: Str) -> Bool { @words.any(each_word => each_word == word) }
+
+// Whether the line gives two orders, or two numbers of beans. A name can be any words, so it would
+// swallow one of them.
+pub fn Sentence.is_run_on(self) -> Bool {
+  words = @words
+    .flat_map(word => word.split_in(punctuation).map(part => "{part}"))
+    .filter(word => not word.is_empty())
+  var orders = 0, amounts = 0
+  for at in 0..words.size {
+    if begins_order(words[at..]) { orders += 1 }
+    if words[at..] is [number, "bean" | "beans", ..] and is_number(number) { amounts += 1 }
+  }
+
+  orders > 1 or amounts > 1
+}
+
+// A verb alone isn't an order, since "the trade stall" and "the castle keep" are names.
+fn begins_order(words: [Text]) -> Bool {
+  match words {
+    ["give", "back", next, ..] => is_number(next)
+    [verb, next, ..] => verbs.has(verb) and (next is "the" | "it" | "a" | "an" or is_number(next))
+    else => false
+  }
+}
 
 pub fn Sentence.mistake(self, shortage: Shortage) -> Mistake { Mistake { line: @line, shortage } }
 
@@ -93,6 +123,10 @@ pub fn Sentence.name(edit self, stop: Str = "") -> Text {
 
 fn is_digits(word: Str) -> Bool {
   not word.is_empty() and word.bytes.all(byte => byte.is_digit())
+}
+
+fn is_number(word: Str) -> Bool {
+  is_digits(word) or number_words.any(number => number == word)
 }
 
 fn Sentence.count_of(self, word: Str) -> Count {
