@@ -212,3 +212,9 @@ test "a name can have a verb or a number in it" {
   expect action_of("Keep 1 bean back for the {name}.") == :keep(1, name)
   expect parse(start + "Her 2 aunts from the {name} bring 5 beans.").brought == 105
 }
+
+test "a mat, a spot and a number of rounds can have a comma in their thousands" {
+  expect parse("Bring 5 beans.\nUnroll a mat 1,200 wide and 5 tall.").mat.columns == 1200
+  expect action_of("Lay it at 1,200, 50.") == :lay(:newest, Place { column: 1200, row: 50 })
+  expect action_of("Send the change around again 1,000 times.") == :send_around(:times(1000))
+}
