@@ -218,3 +218,43 @@ test "a mat, a spot and a number of rounds can have a comma in their thousands" 
   expect action_of("Lay it at 1,200, 50.") == :lay(:newest, Place { column: 1200, row: 50 })
   expect action_of("Send the change around again 1,000 times.") == :send_around(:times(1000))
 }
+
+// Has a number in each place where the language takes one.
+fn with_numbers(a: Str, b: Str) -> Text {
+  """
+    Bring {a} beans.
+    Unroll a mat {a} wide and {b} tall.
+    The fan stall takes a disc:
+      Lay {a} shares as a disc, turned {b} left, moved {a}/{b} ahead.
+      Give back {b} shares as a disc, moved {a} left.
+    Keep {a} beans back for the eye.
+    Trade {b} beans for a red disc.
+    Lay it at {a}, {b}.
+    Lay it at {a} {b}, turned {a} right.
+    Take it to the fan stall, starting at {b}, {a}, turned {b} degrees left.
+    Send the change around again {a} times.
+    """
+}
+
+const counts: List<Count> = [1, 20, 100, 999, 1000, 1200, 20_005, 100_200, 1_000_000]
+
+test "any number means the same with its commas as without" {
+  (a, b) = (each(counts), each(counts))
+  plain = parse(with_numbers("{a}", "{b}"))
+  grouped = parse(with_numbers(a.with_commas(), b.with_commas()))
+  expect Errand { ..grouped, lines: [] } == Errand { ..plain, lines: [] }
+}
+
+test "a spot needs no space after its comma" {
+  (column, row) = (each(counts), each(counts))
+  expect action_of("Lay it at {column},{row}.") == :lay(:newest, Place { column, row })
+  expect action_of("Lay it at {column},{row}, turned 100 right.")
+    == :lay(:newest, Place { column, row, turn: 100 })
+}
+
+test "a spot that could be read in two ways is a mistake" {
+  expect action_of(each("Lay it at 1,200,300.", "Lay it at 1, 200, 300.")) fails Mistake {
+    shortage: :wording(_, _, _),
+    ..,
+  }
+}
