@@ -23,6 +23,8 @@
   name can't be "change" or begin with "rest", which have their own meanings.
 - A line with two orders, or two numbers of beans, is a mistake. So a name can't hold either, as
   "take a number" or "three bean salad" would.
+- A spot written as `100,200` is column 100, row 200. If a column or row has a comma of its own, a
+  space has to come between them, as in `1,200, 50`.
 - The spot in a sentence has to be on the mat, though the shape may hang over the edge, and a stall
   may send shares anywhere.
 - There's one pile of change, from all stalls, and it stays until it's laid or put back. It's laid

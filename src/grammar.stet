@@ -226,8 +226,7 @@ fn shape_named(word: Str) -> Shape? {
 
 fn read_place(edit sentence: Sentence) -> Place {
   sentence.need(["at"])
-  column = sentence.number()
-  row = sentence.number()
+  (column, row) = sentence.pair()
   turn = if sentence.eat("turned") { read_turn(edit sentence) } else { 0 }
   Place { column, row, turn }
 }

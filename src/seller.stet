@@ -5,7 +5,7 @@ import ./ledger { Line, most_beans }
 pub data Mistake { line: Line, shortage: Shortage }
 
 // What a sentence needed next.
-pub type Wanted = word(Text) | number | color | shape | name | side | ending
+pub type Wanted = word(Text) | number | pair | color | shape | name | side | ending
 
 pub type Shortage =
   | wording(Wanted, found: Text?, example: Text)
@@ -110,6 +110,7 @@ fn describe(wanted: Wanted) -> Text {
   match wanted {
     :word(word) => "the word '{word}'"
     :number => "a whole number, 1 or more"
+    :pair => "a space between the column and the row"
     :color => "a color"
     :shape => "a shape"
     :name => "a name"
@@ -122,7 +123,7 @@ fn choices(wanted: Wanted) -> Text {
   match wanted {
     :color => "I have {listed(Color.all.map(color => "{color.name}"))}. "
     :shape => "I have {listed(Shape.all.map(shape => "{shape.name}"))}. "
-    :word(_) | :number | :name | :side | :ending => ""
+    :word(_) | :number | :pair | :name | :side | :ending => ""
   }
 }
 

@@ -14,6 +14,7 @@ test shortage_of {
   "Put it back. Lay the change."           => "3: a line for each sentence"
   "Trade 1000001 beans for a red disc."    => "3: a smaller number"
   "Trade no beans for a red disc."         => "3: a whole number, 1 or more"
+  "Lay it at 1,200,300."                   => "3: a space between the column and the row"
   "Trade 1 bean for a pink disc."          => "3: a color"
   "Trade 1 bean for a red hat."            => "3: a shape"
   "Keep 1 bean back for the change."       => "3: a name"

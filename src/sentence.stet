@@ -1,4 +1,5 @@
-// Reads one line a word at a time. Capitals, commas and the final period don't matter.
+// Reads one line a word at a time. Capitals, commas between words and the final period don't
+// matter.
 import unicode
 import ./ledger { Line, most_beans }
 import ./seller { Mistake, Shortage, Wanted }
@@ -26,9 +27,18 @@ pub type Sentence {
 pub fn spoken(line: Str) -> Str { unicode.trim(line.cut('#').0) }
 
 pub fn Sentence.new(line: Line, text: Str) -> Sentence {
-  plain =
-    unicode.lower(spoken(text).trim_chars(ascii_set(".:!"))).replace(",", " ").replace("/", " / ")
-  Sentence { line, words: unicode.words(plain).map(word => "{word}") }
+  plain = unicode.lower(spoken(text).trim_chars(ascii_set(".:!"))).replace("/", " / ")
+  Sentence { line, words: unicode.words(plain).flat_map(split_at_commas) }
+}
+
+// A number such as "1,200" stays one word.
+fn split_at_commas(text: Str) -> List<Text> {
+  parts = text.split(',').filter(part => not part.is_empty()).map(part => "{part}")
+  if parts is [first, ..] and is_digits(first) and parts[1..].all(part => is_digit_group(part)) {
+    return [parts.join(",")]
+  }
+
+  parts
 }
 
 pub fn Sentence.remaining(self) -> Int { @words.size - @at }
@@ -125,16 +135,19 @@ fn is_digits(word: Str) -> Bool {
   not word.is_empty() and word.bytes.all(byte => byte.is_digit())
 }
 
+fn is_digit_group(word: Str) -> Bool { word.size == 3 and is_digits(word) }
+
 fn is_number(word: Str) -> Bool {
-  is_digits(word) or number_words.any(number => number == word)
+  is_digits(word.replace(",", "")) or number_words.any(number => number == word)
 }
 
 fn Sentence.count_of(self, word: Str) -> Count {
   if number_words.find_where(number => number == word) is some(index) { return index + 1 }
-  if not is_digits(word) or word.bytes.all(byte => byte == '0') { fail @short_of(:number) }
+  digits = word.replace(",", "")
+  if not is_digits(digits) or digits.bytes.all(byte => byte == '0') { fail @short_of(:number) }
 
   // These are all digits, so they only fail to parse if there are too many.
-  number = word.to_int() else fail @mistake(:smaller_number)
+  number = digits.to_int() else fail @mistake(:smaller_number)
   Count.of(number) else fail @mistake(:smaller_number)
 }
 
@@ -144,11 +157,22 @@ pub fn Sentence.number(edit self) -> Count {
   count
 }
 
-// Reads "1 bean" or "2,500 beans", whose comma has become a space.
+// Reads "20, 15" or "1,200, 15". With no other number after it, "100,200" is a pair too.
+pub fn Sentence.pair(edit self) -> (Count, Count) {
+  word = @peek() else fail @short_of(:number)
+  if not word.has(',') or is_number(@peek(1) else "") { return (@number(), @number()) }
+
+  [first, second] = word.split(',').list() else fail @short_of(:pair)
+  pair = (@count_of(first), @count_of(second))
+  @at += 1
+  pair
+}
+
+// Reads "1 bean", "2,500 beans" or "2 500 beans".
 pub fn Sentence.beans(edit self) -> Count {
   first = @peek() else fail @short_of(:number)
   rest = @words[@at + 1..]
-  groups = rest.find_where(word => word.size != 3 or not is_digits(word)) else rest.size
+  groups = rest.find_where(word => not is_digit_group(word)) else rest.size
   count = @count_of(first + rest[..groups].join(""))
   @at += 1 + groups
   if not @eat("bean") { @need(["beans"]) }

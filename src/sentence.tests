@@ -8,7 +8,7 @@ expect Sentence.new(1, "# only a comment").remaining() == 0
 
 test "beans are counted in digits or in words" {
   expect beans_in("one bean") == 1 and beans_in("25 beans") == 25
-  expect beans_in("1,000,000 beans") == 1_000_000
+  expect beans_in(each("1,000,000 beans", "1 000 000 beans")) == 1_000_000
 }
 
 test "a count is a whole number from one to a million" {
