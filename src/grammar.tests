@@ -258,3 +258,15 @@ test "a spot that could be read in two ways is a mistake" {
     ..,
   }
 }
+
+test "a name can have the word that follows it in a sentence" {
+  errand = parse(start + "Keep 9 beans back for the back leg.\nPut the back leg back.")
+  expect errand.steps[1].action == :put_back(:named("back leg"))
+}
+
+test "a stall's name can have 'bring' in it" {
+  shares = "Lay 1 share as a disc.\n".repeat(2)
+  errand = parse(start + "The bring and buy stall takes a disc:\n" + shares)
+  expect errand.stalls[0].name == "bring and buy"
+  expect parse(start + "The stall keeper who takes care brings 5 beans.").brought == 105
+}
