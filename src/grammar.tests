@@ -270,3 +270,62 @@ test "a stall's name can have 'bring' in it" {
   expect errand.stalls[0].name == "bring and buy"
   expect parse(start + "The stall keeper who takes care brings 5 beans.").brought == 105
 }
+
+const grammar_words: List<Text> = [
+  "at", "to", "for", "back", "the", "it", "as", "shares", "starting", "turned", "bring", "brings",
+  "takes", "lay", "give", "eye",
+]
+
+// Returns the names of up to three words that begin with this one, apart from those that read as
+// an order.
+fn names_from(first: Str) -> List<Text> {
+  pairs = grammar_words.map(second => "{first} {second}")
+  triples = pairs.flat_map(pair => grammar_words.map(third => "{pair} {third}"))
+  names = ["{first}"] + pairs + triples
+  orders = ["bring", "brings", "takes", "lay", "give"].map(verb => "{verb} ")
+  names.filter(name => {
+    not orders.any(verb => name.contains(verb + "the") or name.contains(verb + "it"))
+  })
+}
+
+test "any name that's given can be used in every sentence" {
+  place = Place { column: 1, row: 2 }
+  for name in names_from(each(grammar_words)) {
+    errand = parse(
+      start + """
+        The {name} stall takes a disc:
+          Lay 1 share as a disc.
+          Lay 1 share as a disc.
+        Keep 1 bean back for the eye.
+        Keep 2 beans back for the {name}.
+        Lay the {name} at 1, 2.
+        Put the {name} back.
+        Trade the {name} for a red disc.
+        Take the {name} to the fan stall, starting at 1, 2.
+        Take it to the {name} stall, starting at 1, 2.
+        Take the change to the {name} stall.
+        """
+    )
+    expect errand.stalls[0].name == name
+    expect errand.steps[1..].map(step => step.action) == [
+      :keep(2, name),
+      :lay(:named(name), place),
+      :put_back(:named(name)),
+      :trade(:good(:named(name)), Look { color: :red, shape: :disc }),
+      :visit(:named(name), "fan", place),
+      :visit(:newest, name, place),
+      :visit_with_change(name),
+    ]
+  }
+}
+
+test "a good and a stall can both have 'to the' in their names" {
+  errand = parse(
+    start + """
+      Keep 2 beans back for the way to the lake.
+      Take the way to the lake to the road to the temple stall, starting at 1, 2.
+      """
+  )
+  expect errand.steps[1].action
+    == :visit(:named("way to the lake"), "road to the temple", Place { column: 1, row: 2 })
+}
