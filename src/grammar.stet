@@ -14,6 +14,7 @@ type Draft {
   stalls: List<Stall> = [],
   open_stall: OpenStall? = none,
   steps: List<Step> = [],
+  kept: Set<Text> = Set(),  // The names that beans have been kept back for.
 }
 
 // A stall whose portions are still being read.
@@ -75,14 +76,15 @@ fn Draft.read(edit self, edit sentence: Sentence) {
 }
 
 fn Draft.read_outside_stall(edit self, edit sentence: Sentence) {
-  if read_action(edit sentence) is some(action) {
+  if read_action(edit sentence, @kept) is some(action) {
     _ = @ready_mat(sentence.line)
+    if action is :keep(_, name) { _ = @kept.add(name) }
     @steps.push(Step { line: sentence.line, action })
   } else if sentence.eat("unroll") {
     if @mat is not none { fail sentence.mistake(:second_mat) }
     @mat = read_mat(edit sentence)
     @opening.push(sentence.line)
-  } else if sentence.has("bring") or sentence.has("brings") {
+  } else if is_savings(sentence) {
     total = @brought + read_savings(edit sentence)
     if not @steps.is_empty() { fail sentence.mistake(:late_savings) }
     @brought = Beans.of(total) else fail sentence.mistake(:pouch_room(total - most_beans))
@@ -92,6 +94,10 @@ fn Draft.read_outside_stall(edit self, edit sentence: Sentence) {
   } else {
     fail sentence.mistake(:known_sentence)
   }
+}
+
+fn is_savings(sentence: Sentence) -> Bool {
+  (sentence.has("bring") or sentence.has("brings")) and not sentence.has_phrase("stall takes")
 }
 
 fn read_savings(edit sentence: Sentence) -> Count {
@@ -115,12 +121,12 @@ fn read_mat(edit sentence: Sentence) -> Mat {
 }
 
 // Returns none, and reads nothing, if the sentence doesn't begin with an action's verb.
-fn read_action(edit sentence: Sentence) -> Action? {
+fn read_action(edit sentence: Sentence, kept: Set<Text>) -> Action? {
   if sentence.eat("keep") { return read_keep(edit sentence) }
-  if sentence.eat("trade") { return read_trade(edit sentence) }
-  if sentence.eat("lay") { return read_lay(edit sentence) }
-  if sentence.eat("put") { return read_put_back(edit sentence) }
-  if sentence.eat("take") { return read_visit(edit sentence) }
+  if sentence.eat("trade") { return read_trade(edit sentence, kept) }
+  if sentence.eat("lay") { return read_lay(edit sentence, kept) }
+  if sentence.eat("put") { return read_put_back(edit sentence, kept) }
+  if sentence.eat("take") { return read_visit(edit sentence, kept) }
   if sentence.eat("send") { return :send_around(read_rounds(edit sentence)) }
   none
 }
@@ -134,7 +140,7 @@ fn read_keep(edit sentence: Sentence) -> Action {
   :keep(beans, sentence.name())
 }
 
-fn read_trade(edit sentence: Sentence) -> Action {
+fn read_trade(edit sentence: Sentence, kept: Set<Text>) -> Action {
   sentence.example = "Trade 50 beans for a red disc."
   if sentence.eat_all(["the", "change"]) {
     sentence.need(["for"])
@@ -144,7 +150,7 @@ fn read_trade(edit sentence: Sentence) -> Action {
   payment: Payment = if sentence.eat_all(["the", "rest"]) {
     :rest
   } else if sentence.peek() == "the" or sentence.peek() == "it" {
-    :good(read_which(edit sentence, stop: "for"))
+    :good(read_which(edit sentence, kept, stop: "for"))
   } else {
     :beans(sentence.beans())
   }
@@ -153,27 +159,27 @@ fn read_trade(edit sentence: Sentence) -> Action {
   :trade(payment, read_look(edit sentence))
 }
 
-fn read_lay(edit sentence: Sentence) -> Action {
+fn read_lay(edit sentence: Sentence, kept: Set<Text>) -> Action {
   sentence.example = "Lay the leaf at 20, 15, turned 30 left."
   if sentence.eat_all(["the", "change"]) {
     sentence.example = "Lay the change."
     return :lay_change
   }
 
-  which = read_which(edit sentence, stop: "at")
+  which = read_which(edit sentence, kept, stop: "at")
   :lay(which, read_place(edit sentence))
 }
 
-fn read_put_back(edit sentence: Sentence) -> Action {
+fn read_put_back(edit sentence: Sentence, kept: Set<Text>) -> Action {
   sentence.example = "Put the disc back."
-  which = read_which(edit sentence, stop: "back")
+  which = read_which(edit sentence, kept, stop: "back")
   sentence.need(["back"])
   if which == :named("change") { :put_change_back } else { :put_back(which) }
 }
 
-fn read_visit(edit sentence: Sentence) -> Action {
+fn read_visit(edit sentence: Sentence, kept: Set<Text>) -> Action {
   sentence.example = "Take the feather to the fan stall, starting at 20, 15."
-  which = read_which(edit sentence, stop: "to")
+  which = read_which(edit sentence, kept, stop: "to")
   sentence.need(["to", "the"])
   stall = sentence.name(stop: "stall")
   sentence.need(["stall"])
@@ -202,10 +208,10 @@ fn read_rounds(edit sentence: Sentence) -> Rounds {
   :times(times)
 }
 
-fn read_which(edit sentence: Sentence, stop: Str) -> Which {
+fn read_which(edit sentence: Sentence, kept: Set<Text>, stop: Str) -> Which {
   if sentence.eat("it") { return :newest }
   sentence.need(["the"])
-  :named(sentence.name(stop))
+  :named(sentence.eat_name(kept, stop) else sentence.name(stop))
 }
 
 fn read_look(edit sentence: Sentence) -> Look {

@@ -47,6 +47,11 @@ pub fn Sentence.peek(self, ahead: Size = 0) -> Str? { try @words.get(@at + ahead
 
 pub fn Sentence.has(self, word: Str) -> Bool { @words.any(each_word => each_word == word) }
 
+// Whether these words come one after another, anywhere in the line.
+pub fn Sentence.has_phrase(self, phrase: Str) -> Bool {
+  " {@words.join(" ")} ".contains(" {phrase} ")
+}
+
 // Whether the line gives two orders, or two numbers of beans. A name can be any words, so it would
 // swallow one of them.
 pub fn Sentence.is_run_on(self) -> Bool {
@@ -129,6 +134,21 @@ pub fn Sentence.name(edit self, stop: Str = "") -> Text {
   name = rest[..size].join(" ")
   @at += size
   name
+}
+
+// Reads the longest of these names that has `stop` after it. The name may have that word in it too.
+pub fn Sentence.eat_name(edit self, names: Set<Text>, stop: Str) -> Text? {
+  rest = @words[@at..]
+  for size in reverse 0..rest.size {
+    if rest[size] != stop { continue }
+    name = rest[..size].join(" ")
+    if names.has(name) {
+      @at += size
+      return name
+    }
+  }
+
+  none
 }
 
 fn is_digits(word: Str) -> Bool {
