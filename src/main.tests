@@ -82,3 +82,16 @@ test "an errand's control characters reach neither the terminal nor the SVG" wit
     expect printed.contains("eye at 4, 4.") and not printed.contains("\u{1b}")
   })
 }
+
+test "an errand that's piped in isn't saved over" with scenarios {
+  with_tool(() => {
+    expect run_command("draw - -o sun", input: sun)
+      == CommandResult { exit_code: 2, stderr: "beans: --out would overwrite the errand\n" }
+    expect read_file("sun") == sun
+
+    // Another file of the same size is only an old picture.
+    write_file("old.svg", "x".repeat(sun.size))
+    expect run_command("draw - -o old.svg", input: sun) == CommandResult {}
+    expect read_file("old.svg") == run_command("draw sun").stdout
+  })
+}
