@@ -38,4 +38,4 @@
 - The count in the replay changes when a sentence is done, and not as each bean lands.
 - The replay plays once. A viewer that can't animate, or is set to reduce motion, shows its ending.
 - `draw` refuses to save over the errand that it's reading, whether that's named or redirected with
-  `<`. It can't tell where a pipe's text came from.
+  `<`. If the errand is piped in, it refuses to save over a file that has the very same text.

@@ -45,6 +45,13 @@ fn read_source(file: cli.FileOrDash) -> Source {
   }
 }
 
+// A pipe doesn't say where its text came from, so any file with the same text is taken to be it.
+fn Source.is_at(self, path: Path) -> Bool {
+  there = io.stat(path) else return false
+  if @file is some(file) and file.kind is :file { return there.is_same_file(file) }
+  there.kind is :file and there.size == @bytes.size and io.read(path) == @bytes
+}
+
 fn run_errand(source: Source) -> Outcome {
   text = source.bytes.utf8()
     else fail Failure { exit_code: 2, message: "beans: the errand isn't UTF-8" }
@@ -61,10 +68,7 @@ fn quoted_reply(mistake: Mistake, text: Str) -> Text {
 fn draw(file: cli.FileOrDash, options: Draw) {
   source = read_source(file)
   outcome = run_errand(source)
-  if source.file is some(input)
-      and options.out is some(out)
-      and io.stat(out.path()) is some(output)
-      and output.is_same_file(input) {
+  if options.out is some(out) and source.is_at(out.path()) {
     fail Failure { exit_code: 2, message: "beans: --out would overwrite the errand" }
   }
 
