@@ -329,3 +329,12 @@ test "a good and a stall can both have 'to the' in their names" {
   expect errand.steps[1].action
     == :visit(:named("way to the lake"), "road to the temple", Place { column: 1, row: 2 })
 }
+
+test "a stall's name that's taken is reported before a mistake in its shares" {
+  header = "The fan stall takes a disc:\n"
+  stall = header + "Lay 1 share as a disc.\n".repeat(2)
+  expect parse(start + stall + header + "Lay 1 share as a hat.") fails Mistake {
+    line: 6,
+    shortage: :new_name("fan"),
+  }
+}
