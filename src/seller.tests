@@ -38,3 +38,23 @@ fn reply_to_whole(text: Str) -> Text {
 
 expect reply_to_whole("").contains("You are short of beans. ")
 expect reply_to_whole("Bring 1 bean.").contains("You are short of a mat. ")
+
+// Each of these is wrong whatever comes after it. A stall with too few shares isn't.
+const wrong_wordings: List<Text> = [
+  "Dance.",
+  "Put it back. Put it back.",
+  "Trade 1000001 beans for a red disc.",
+  "Trade 1 bean for a pink disc.",
+  "Put it back.\nBring 1 bean.",
+  "Bring 999,903 beans.",
+  "Unroll a mat 2 wide and 2 tall.",
+  share,
+  stall + "Lay 1 share as a hat.",
+  stall + share + share + stall,
+  (stall + share + share).repeat(2),
+]
+
+test "a later mistake in wording never hides an earlier one" {
+  first = each(wrong_wordings)
+  for later in wrong_wordings { expect reply_to("{first}\n{later}") == reply_to(first) }
+}
