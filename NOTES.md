@@ -33,7 +33,9 @@
   just stop early, and "until nothing is left to split" may make none. `count` and the replay show
   each round, so they leave out a sentence that makes none.
 - A stall may be described before or after it's visited.
-- Only the first mistake is reported, and a mistake in wording comes before one in trading.
+- Only the first mistake is reported, and a mistake in wording comes before one in trading. If a
+  stall has too few shares and the next line is wrong too, that line is reported, since it may be a
+  misspelled share.
 - Goods that are never laid stay in the pouch, and the finished picture shows them as plain beans.
 - The count in the replay changes when a sentence is done, and not as each bean lands.
 - The replay plays once. A viewer that can't animate, or is set to reduce motion, shows its ending.

@@ -55,7 +55,6 @@ fn Draft.add_stall(edit self, take open: OpenStall) {
     fail Mistake { line, shortage: :portions(2 - portions.size) }
   }
 
-  if @stalls.any(stall => stall.name == name) { fail Mistake { line, shortage: :new_name(name) } }
   @stalls.push(Stall { line, name, takes, portions })
 }
 
@@ -73,6 +72,9 @@ fn Draft.read(edit self, edit sentence: Sentence) {
   @read_outside_stall(edit sentence)
   sentence.finish()
   if above is some(stall) { @add_stall(stall) }
+  if @open_stall is some(opened) and @stalls.any(stall => stall.name == opened.name) {
+    fail sentence.mistake(:new_name(opened.name))
+  }
 }
 
 fn Draft.read_outside_stall(edit self, edit sentence: Sentence) {
