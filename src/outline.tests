@@ -60,3 +60,27 @@ test "cells off the mat are left out, however far off" {
   expect outline_of(:square, 9, Spot { x: 1.0, y: 1.0 }).cells_within(7, 7).size == 4
   expect outline_of(:disc, 9, Spot { x: 1e30, y: 1.0 }).cells_within(7, 7).is_empty()
 }
+
+test "a shape keeps every cell that's on the mat, over any edge of a tall or a wide one" {
+  (shape, heading) = (each(Shape.all), each(0, 45, 90))
+  (columns, rows) = each((3, 60), (60, 3))
+  for along in -25..=85 {
+    for (x, y) in [(along, 2), (2, along)] {
+      outline = outline_of(shape, 60, Spot { x: F64(x), y: F64(y), heading })
+      expect outline.cells_within(columns, rows)
+        == outline.cells().filter(cell => 1 <= cell.column <= columns and 1 <= cell.row <= rows)
+    }
+  }
+}
+
+test "a shape with a foot stands on its spot, and points up" {
+  shape = each(Shape.all.filter(shape => shape.anchor is :foot))
+  rows = outline_of(shape, 400, center).cells().map(cell => cell.row)
+  (top, bottom) = (rows.min() else panic("it has cells"), rows.max() else panic("it has cells"))
+  expect bottom == 4
+
+  // A triangle is heavier below its middle, and a feather above.
+  upper = rows.count(row => 2 * row < top + bottom)
+  if shape is :triangle { expect upper < 150 }
+  if shape is :feather { expect upper > 220 }
+}
