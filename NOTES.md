@@ -7,6 +7,16 @@
 - **What happens to a bean that another lands on, or that misses the mat?** SPEC.md only says that
   the beans add up. For now it goes back to the pouch, and can be spent again.
 - **Where are the beans that were traded but not yet laid?** For now they count as in the pouch.
+- **Should `it` ever mean beans that were kept back, once something else has happened?** For now it
+  does, and it never means the change. So after `Trade the change for a blue disc`, `Lay it at 5, 5`
+  lays the eye if that's the newest good, and the seller says nothing. The seller could ask for
+  its name instead.
+- **How large may a replay be?** Every bean in a piece hops in every round. A stall that lays 1 share
+  and gives back 99 writes 80 MB for 4,000 beans, and 426 MB for 20,000. A slower stall and a full
+  pouch would fill a disk. For now there's no limit. `draw` could refuse, and offer `--still`.
+- **Should `draw` ever save over an errand?** For now it only protects the one that it's reading, and
+  can't trace one that's changed in a pipe, as in `sed … a.beans | beans draw - -o a.beans`. It
+  could refuse to replace any file that reads as an errand.
 
 ## Rules that must always hold
 1. The beans on the mat and in my pouch always add up to what I brought.
@@ -20,7 +30,7 @@
 - If two goods have the same name, a sentence means the newer one. Trading a good renames it for its
   new shape.
 - Beans that were kept back, and never traded, are laid or taken to a stall as a brown disc. Their
-  name can't be "change" or begin with "rest", which have their own meanings.
+  name can't begin with the word "change" or "rest", which have their own meanings.
 - A line with two orders, or two numbers of beans, is a mistake. So a name can't hold either, as
   "take a number" or "three bean salad" would.
 - A spot written as `100,200` is column 100, row 200. If a column or row has a comma of its own, a

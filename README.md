@@ -21,7 +21,8 @@ Open out/turkey.svg in a browser to watch Xochitl and her grandfather turn their
 turkey, which takes about a minute. When it's over, point at a pixel to see the line that placed it.
 
 - `draw` prints or saves the replay. With `--still` it draws only the finished mat. A replay takes
-  about 130 bytes for each hop (the turkey is under 6 MB), so use `--still` for a very large errand.
+  about 130 bytes for each hop (the turkey is under 6 MB), so use `--still` for an errand with very
+  many beans or rounds.
 - `why` names the line that placed the pixel at a column and row, and the trades on its way.
 - `count` shows what's in the pouch and on the mat after each sentence.
 
@@ -51,9 +52,9 @@ Ask for 950 beans' worth, and you get:
 
 ## The language
 
-Write one sentence on each line. Capitals, commas, indentation and the final period don't matter,
-and `#` begins a comment. Numbers are whole, from 1 to 1,000,000, and one to ten may be spelled out.
-Beans and the mat come first. Columns and rows count from 1 at the top left.
+Write one sentence on each line. Capitals, commas between words, indentation and the final period
+don't matter, and `#` begins a comment. Numbers are whole, from 1 to 1,000,000, and one to ten may be
+spelled out. Beans and the mat come first. Columns and rows count from 1 at the top left.
 
 | Sentence | What it does |
 |-|-|
@@ -69,8 +70,8 @@ Beans and the mat come first. Columns and rows count from 1 at the top left.
 | `Trade the change for green leaves.` | Gives each piece a new color and shape. |
 | `Lay the change.` or `Put the change back.` | Lays each piece where its stall said, or loosens it. |
 
-`it` is the newest thing that you traded for or kept back, and still have. A bean that misses the
-mat, or that another lands on, goes back to the pouch loose.
+`it` is the newest thing that you traded for or kept back, and still have, but never the change. A
+bean that misses the mat, or that another lands on, goes back to the pouch loose.
 
 **Colors** are brown, red, orange, yellow, green, blue, black and white. **Shapes** are disc, egg,
 ring, square and diamond, which are laid by their middle, and triangle, feather, leaf and stick,
@@ -104,8 +105,9 @@ waiting for a file or a pipe.
 
 **A pixel names its line.** Proved: a pixel that a sentence lays holds that sentence's line. One that
 a stall lays holds the very `Lay` line whose share its bean came from, in the stall that the sentence
-went to. When a shape is laid, it takes over each of its cells on the mat. That a sentence lays the
-right shapes in the right spots, and the trades that `why` lists, are only tested.
+went to. When a shape is laid, it takes over each cell that was worked out for it. That those are all
+of its cells on the mat, that a sentence lays the right shapes in the right spots, and the trades
+that `why` lists, are only tested.
 
 **Kept beans stay kept.** Proved: beans that are kept back, like any good, are all still there until
 a sentence picks them, by their name or as `it`, and that only ever picks the newest that fits.
