@@ -95,3 +95,17 @@ test "an errand that's piped in isn't saved over" with scenarios {
     expect read_file("old.svg") == run_command("draw sun").stdout
   })
 }
+
+const not_a_picture = CommandResult {
+  exit_code: 2,
+  stderr: "beans: --out would overwrite a file that isn't one of my pictures\n",
+}
+
+test "another errand isn't saved over, and nor is one that's changed in a pipe" with scenarios {
+  with_tool(() => {
+    moon = sun.replace("yellow", "white")
+    write_file("moon", moon)
+    expect run_command(each("draw moon -o sun", "draw - -o sun"), input: moon) == not_a_picture
+    expect read_file("sun") == sun
+  })
+}
