@@ -1,5 +1,5 @@
 // These tests run the real main on a simulated machine.
-import server/scenarios { CommandResult, read_file, run_command, write_file }
+import server/scenarios { CommandResult, read_file, read_file_bytes, run_command, write_file }
 
 const sun = """
   Bring 30 beans.
@@ -107,5 +107,46 @@ test "another errand isn't saved over, and nor is one that's changed in a pipe" 
     write_file("moon", moon)
     expect run_command(each("draw moon -o sun", "draw - -o sun"), input: moon) == not_a_picture
     expect read_file("sun") == sun
+  })
+}
+
+const ways_to_draw: List<Text> = ["draw sun", "draw sun --still", "draw -", "draw - --still"]
+
+fn check_left_alone(contents: [u8]) {
+  write_file("out", contents)
+  for command in ways_to_draw {
+    expect run_command("{command} -o out", input: sun) == not_a_picture
+    expect read_file_bytes("out") == contents
+  }
+}
+
+test "no errand is saved over, however it begins, and even with a mistake" with scenarios {
+  with_tool(() => {
+    start =
+      each("", "\n", "\u{feff}", "# <svg\n", "<svg brings 1 bean.\n", "<svg> bring 2 beans #\r\n")
+    expect run_command("count -", input: start + sun).exit_code == 0
+    check_left_alone(start + sun + each("", "\nDance.", "\nLay the change."))
+  })
+}
+
+test "no file is saved over for being nearly a picture" with scenarios {
+  with_tool(() => check_left_alone(each("\n", "<", "<sv", " <svg", "<SVG", "<?xml?><svg")))
+}
+
+test "no other file is saved over" (contents: List<u8>) with scenarios {
+  if contents.is_empty() or contents.starts_with("<svg") { return }
+  with_tool(() => check_left_alone(contents))
+}
+
+test "an empty file or a picture is replaced" (rest: List<u8>) with scenarios {
+  with_tool(() => {
+    pictures = ways_to_draw.map(command => run_command(command, input: sun).stdout)
+    olds = ["", "<svg", "<svg><text>Ana brings 5 beans.</text></svg>", pictures[0], pictures[1]]
+    at = each(0..ways_to_draw.size)
+    for contents in olds.map(text => copy text.bytes) + [concat(["<svg", rest])] {
+      write_file("out", contents)
+      expect run_command("{ways_to_draw[at]} -o out", input: sun) == CommandResult {}
+      expect read_file("out") == pictures[at]
+    }
   })
 }
