@@ -14,9 +14,6 @@
 - **How large may a replay be?** Every bean in a piece hops in every round. A stall that lays 1 share
   and gives back 99 writes 80 MB for 4,000 beans, and 426 MB for 20,000. A slower stall and a full
   pouch would fill a disk. For now there's no limit. `draw` could refuse, and offer `--still`.
-- **Should `draw` ever save over an errand?** For now it only protects the one that it's reading, and
-  can't trace one that's changed in a pipe, as in `sed … a.beans | beans draw - -o a.beans`. It
-  could refuse to replace any file that reads as an errand.
 
 ## Rules that must always hold
 1. The beans on the mat and in my pouch always add up to what I brought.
@@ -25,6 +22,7 @@
 4. I get a pixel for each bean that I pay, and can't spend beans that I don't have or have kept back.
 5. If I make a mistake, the seller tells me the line and what I'm short of, and nothing is drawn.
 6. The replay shows each of my beans going through its trades, and ends in my picture, in eight colors.
+7. Saving a picture never destroys an errand, and a refused `draw` changes no file.
 
 ## Other rules
 - If two goods have the same name, a sentence means the newer one. Trading a good renames it for its
@@ -49,5 +47,7 @@
 - Goods that are never laid stay in the pouch, and the finished picture shows them as plain beans.
 - The count in the replay changes when a sentence is done, and not as each bean lands.
 - The replay plays once. A viewer that can't animate, or is set to reduce motion, shows its ending.
-- `draw` refuses to save over the errand that it's reading, whether that's named or redirected with
-  `<`. If the errand is piped in, it refuses to save over a file that has the very same text.
+- A file that begins with `<svg` still isn't a picture if its first line is a sentence, such as
+  `<svg brings 9 beans.` Rule 7 protects it.
+- If `draw` can't read a file to see whether it's a picture, it leaves it alone and exits with 3.
+- `/dev/stdout` and `/dev/stderr` count as devices, even if the shell has sent them to a file.

@@ -26,8 +26,13 @@ turkey, which takes about a minute. When it's over, point at a pixel to see the 
 - `why` names the line that placed the pixel at a column and row, and the trades on its way.
 - `count` shows what's in the pouch and on the mat after each sentence.
 
+`draw` only replaces a file that's empty, or is a picture and so begins with `<svg`. It refuses to
+save over any other, such as an errand, even one with a mistake in it. That doesn't apply to devices,
+or to the shell's own `>` and `>>`.
+
 An errand named `-` is read from standard input. The exit code is 1 for a mistake in the errand, 2
-for a wrong command line or an unreadable errand, and 3 if the output couldn't be saved.
+for a wrong command line, an unreadable errand or a refusal to draw, and 3 if the output couldn't be
+saved.
 
 ## A first errand
 

@@ -43,6 +43,13 @@ pub fn parse(text: Str) -> Errand {
   }
 }
 
+// Whether a line could be an errand's first sentence.
+pub fn begins_errand(line: Str) -> Bool {
+  var draft = Draft {}, sentence = Sentence.new(1, line)
+  draft.read(edit sentence) catch _ { return false }
+  true
+}
+
 // Nobody can set out without beans and a mat.
 fn Draft.ready_mat(self, line: Line) -> Mat {
   if @brought == 0 { fail Mistake { line, shortage: :savings } }

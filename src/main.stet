@@ -1,6 +1,8 @@
-// The `beans` command. It exits with 1 for a mistake in the errand, with 2 for a wrong command line
-// or an errand that can't be read, and with 3 if the output couldn't be written.
+// The `beans` command. It exits with 1 for a mistake in the errand, with 2 for a wrong command
+// line, an errand that can't be read or a refusal to draw, and with 3 if the output couldn't be
+// written.
 import cli
+import file_details
 import io
 import printf
 import ./grammar
@@ -10,6 +12,13 @@ import ./replay
 import ./report
 import ./seller { Mistake }
 import ./still
+
+// No file is changed unless it has been looked at, and can be replaced.
+claim before io.save_or_print(out, _) {
+  if out is some(path) { last can_save_to(path) returned true }
+}
+
+claim never uses files except [files.read, io.save_or_print]
 
 // Runs an errand through the market, where each cacao bean buys one pixel. Prices are invented.
 type Command =
@@ -28,33 +37,12 @@ Draw is cli.Cli { out as "-o --out" }
 
 type Failure { exit_code: u8, message: Text }
 
-// An errand's bytes, and the file that they came from, unless they were piped or typed.
-type Source { bytes: List<u8>, file: io.Stat? }
-
-fn read_source(file: cli.FileOrDash) -> Source {
-  {
-    if file.path() is some(path) {
-      Source { bytes: io.reader(path).read_all(), file: io.stat(path) }
-    } else if io.open_stdin() is some(redirected) {
-      Source { bytes: redirected.read_all(), file: redirected.stat() }
-    } else {
-      Source { bytes: io.stdin().read_all(), file: none }
-    }
-  } catch e {
+fn run_errand(file: cli.FileOrDash) -> Outcome {
+  bytes = io.reader_or_stdin(file.path()).read_all() catch e {
     fail Failure { exit_code: 2, message: "beans: {e}" }
   }
-}
 
-// A pipe doesn't say where its text came from, so any file with the same text is taken to be it.
-fn Source.is_at(self, path: Path) -> Bool {
-  there = io.stat(path) else return false
-  if @file is some(file) and file.kind is :file { return there.is_same_file(file) }
-  there.kind is :file and there.size == @bytes.size and io.read(path) == @bytes
-}
-
-fn run_errand(source: Source) -> Outcome {
-  text = source.bytes.utf8()
-    else fail Failure { exit_code: 2, message: "beans: the errand isn't UTF-8" }
+  text = bytes.utf8() else fail Failure { exit_code: 2, message: "beans: the errand isn't UTF-8" }
   market.run(grammar.parse(text)) catch mistake {
     fail Failure { exit_code: 1, message: quoted_reply(mistake, text) }
   }
@@ -65,20 +53,49 @@ fn quoted_reply(mistake: Mistake, text: Str) -> Text {
   "Line {mistake.line}: {said.trim()}\nThe seller says, \"{mistake.reply()}\""
 }
 
+// Whether a picture can go to this path without destroying anything but an older picture.
+fn can_save_to(path: Path) -> Bool {
+  there = io.stat(path) else return true
+  there.kind is not :file or there.size == 0 or is_stream(path) or is_picture(path)
+}
+
+const stream_names: List<Text> = [
+  "/dev/stdout", "/dev/stderr", "/dev/fd/1", "/dev/fd/2", "/proc/self/fd/1", "/proc/self/fd/2",
+]
+
+// A standard stream looks like a file if the shell has sent it to one, but it's never replaced.
+fn is_stream(path: Path) -> Bool {
+  if stream_names.has(path.display()) { return true }
+  target = file_details.link_target(path) catch io.Error { reason: :invalid, .. } { return false }
+  stream_names.has(target.utf8_lossy())
+}
+
+fn is_picture(path: Path) -> Bool {
+  file = io.open(path)
+  if file.read_exact(0, 4) != "<svg".bytes { return false }
+
+  // Anyone can bring beans, so "<svg brings 9 beans." begins an errand too.
+  first_line = file.reader().read_line() else return false
+  not grammar.begins_errand(first_line.utf8_lossy())
+}
+
 fn draw(file: cli.FileOrDash, options: Draw) {
-  source = read_source(file)
-  outcome = run_errand(source)
-  if options.out is some(out) and source.is_at(out.path()) {
-    fail Failure { exit_code: 2, message: "beans: --out would overwrite the errand" }
+  outcome = run_errand(file)
+  out = options.out?.path()
+  if out is some(path) and not can_save_to(path) {
+    fail Failure {
+      exit_code: 2,
+      message: "beans: --out would overwrite a file that isn't one of my pictures",
+    }
   }
 
-  io.save_or_print(options.out?.path(), add => {
+  io.save_or_print(out, add => {
     if options.still { add(still.picture(outcome)) } else { replay.write(outcome, add) }
   })
 }
 
 fn why(file: cli.FileOrDash, cell: Cell) {
-  outcome = run_errand(read_source(file))
+  outcome = run_errand(file)
   mat = outcome.errand.mat
   story = report.why(outcome, cell) else fail Failure {
     exit_code: 2,
@@ -99,7 +116,7 @@ fn perform(command: Command) {
   match command {
     :draw(file, options) => draw(file, options)
     :why(file, column, row) => why(file, Cell { column, row })
-    :count(file) => print_safely(report.count(run_errand(read_source(file))))
+    :count(file) => print_safely(report.count(run_errand(file)))
     :prices => print_safely(report.prices())
   }
 }

@@ -8,6 +8,11 @@ const sun = """
   Lay it at 4, 4.
   """
 
+const not_a_picture = CommandResult {
+  exit_code: 2,
+  stderr: "beans: --out would overwrite a file that isn't one of my pictures\n",
+}
+
 fn with_tool(scene: fn()) {
   scenarios.run(main, autostart: false, files: [("sun", sun)], scene)
 }
@@ -85,20 +90,9 @@ test "an errand's control characters reach neither the terminal nor the SVG" wit
 
 test "an errand that's piped in isn't saved over" with scenarios {
   with_tool(() => {
-    expect run_command("draw - -o sun", input: sun)
-      == CommandResult { exit_code: 2, stderr: "beans: --out would overwrite the errand\n" }
+    expect run_command("draw - -o sun", input: sun) == not_a_picture
     expect read_file("sun") == sun
-
-    // Another file of the same size is only an old picture.
-    write_file("old.svg", "x".repeat(sun.size))
-    expect run_command("draw - -o old.svg", input: sun) == CommandResult {}
-    expect read_file("old.svg") == run_command("draw sun").stdout
   })
-}
-
-const not_a_picture = CommandResult {
-  exit_code: 2,
-  stderr: "beans: --out would overwrite a file that isn't one of my pictures\n",
 }
 
 test "another errand isn't saved over, and nor is one that's changed in a pipe" with scenarios {
