@@ -215,3 +215,14 @@ test "any errand agrees with the model" (plan: Plan) {
 test "long errands agree with the model" {
   for text in long_plan(u8(each(0..20))).attempts() { compare_with_model(text) }
 }
+
+const ask_for_the_eye = "You are short of something for 'it' to mean. You kept beans back for the "
+  + "eye. If you mean those, ask for them by name."
+
+test "'it' doesn't lay the eye in place of the change, or when it's said once too often" {
+  eye = "Keep 1 bean back for the eye.\n"
+  expect reply_to(eye + after_visit(8, "Trade the change for a blue disc.\nLay it at 5, 5."))
+    == "10: {ask_for_the_eye}"
+  expect reply_to(eye + "Trade 1 bean for a red disc.\nLay it at 1, 1.\nLay it at 2, 2.")
+    == "6: {ask_for_the_eye}"
+}
