@@ -48,10 +48,13 @@ pub spec fn Errand.lays_at(self, line: Int) -> Bool {
   @steps.any(step => step.line == line and step.lays()) or @stalls.any(stall => stall.lays_at(line))
 }
 
-// Whether none of these steps picks a good by this name, or by "it".
-pub spec fn Errand.is_unmentioned(self, name: Str, from: Int, upto: Int) -> Bool {
+// Whether the steps after the one that kept beans back, and before `upto`, leave them alone: none
+// names them, and the very next one doesn't say "it".
+pub spec fn Errand.is_unmentioned(self, name: Str, kept_at: Int, upto: Int) -> Bool {
   every at, step in @steps {
-    if from <= at < upto and step.good() is some(which) { which is :named(other) and other != name }
+    if kept_at < at < upto and step.good() is some(which) {
+      if which is :named(other) { other != name } else { at != kept_at + 1 }
+    }
   }
 }
 

@@ -86,11 +86,12 @@ pub fn run(take errand: Errand) -> Outcome {
     every scene in result.scenes { scene.tally.pouch + scene.tally.mat == (old errand).brought }
   }
 
-  // Beans that are kept back, and never mentioned again, are all there at the end.
+  // Beans that are kept back are all there at the end, unless a sentence names them or the very
+  // next one says "it".
   claim if succeeds {
     every at, step in (old errand).steps {
       if step.action is :keep(beans, name)
-          and (old errand).is_unmentioned(name, at + 1, (old errand).steps.size) {
+          and (old errand).is_unmentioned(name, at, (old errand).steps.size) {
         result.ledger.bundles.any(bundle => bundle.label.line == step.line and bundle.left == beans)
       }
     }
@@ -99,8 +100,7 @@ pub fn run(take errand: Errand) -> Outcome {
   var market = Market { mat: errand.mat, ledger: Ledger.new(errand.brought) }
   for done, step in errand.steps {
     invariant every at in 0..done {
-      if errand.steps[at].action is :keep(beans, name)
-          and errand.is_unmentioned(name, at + 1, done) {
+      if errand.steps[at].action is :keep(beans, name) and errand.is_unmentioned(name, at, done) {
         market.goods.any(good => market.is_kept(good, errand.steps[at].line, name, beans))
       }
     }

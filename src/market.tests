@@ -226,3 +226,53 @@ test "'it' doesn't lay the eye in place of the change, or when it's said once to
   expect reply_to(eye + "Trade 1 bean for a red disc.\nLay it at 1, 1.\nLay it at 2, 2.")
     == "6: {ask_for_the_eye}"
 }
+
+// Lines 3 to 5.
+const dot_stall =
+  "The dot stall takes a disc:\nLay 1 share as a disc.\nGive back 1 share as an egg.\n"
+
+const uses_of_it: List<Text> = [
+  "Lay it at 4, 3.",
+  "Trade it for a brown disc.",
+  "Put it back.",
+  "Take it to the dot stall, starting at 4, 3.",
+]
+
+test "'it' means kept beans in the very next sentence, and their name always does" {
+  (eye, use) = ("Keep 4 beans back for the eye.\n", each(uses_of_it))
+  expect run_small("{eye}\n# For later.\n{dot_stall}{use}").ledger.bundles[0].left == 0
+
+  later =
+    "{dot_stall}Trade 9 beans for a red disc.\n{eye}Keep 1 bean back for the beak.\nPut it back.\n"
+  expect reply_to(later + use) == "10: {ask_for_the_eye}"
+  expect run_small(later + use.replace(" it ", " the eye ")).ledger.bundles[1].left == 0
+}
+
+test "a sentence that makes no rounds still comes between 'Keep' and 'it'" {
+  expect reply_to(after_visit(2, """
+    Keep 1 bean back for the eye.
+    Send the change around until nothing is left to split.
+    Put it back.
+    """))
+    == "10: {ask_for_the_eye}"
+}
+
+test "every four sentences about kept beans and 'it' agree with the model" {
+  sentences: List<Text> = uses_of_it + [
+    "Keep 4 beans back for the eye.",
+    "Keep 2 beans back for the disc.",
+    "Trade 6 beans for a brown disc.",
+    "Trade the eye for a black disc.",
+    "Lay the disc at 1, 1.",
+    "Trade the change for blue discs.",
+    "# For later.",
+  ]
+
+  start = "Bring 100 beans.\nUnroll a mat 7 wide and 5 tall.\n{dot_stall}"
+    + after_visit(8, each(sentences))
+  for second in sentences {
+    for third in sentences {
+      for fourth in sentences { compare_with_model("{start}\n{second}\n{third}\n{fourth}") }
+    }
+  }
+}

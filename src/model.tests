@@ -129,6 +129,16 @@ fn Model.pay(edit self, line: Line, beans: Beans) -> Heap {
 fn Model.pick(edit self, line: Line, which: Which) -> Heap {
   :named(name) = which else {
     newest = @goods.pop() else fail Refusal { line, short_of: "something for 'it' to mean" }
+    for at, step in @errand.steps {
+      is_only_kept = step.action is :keep(_, _) and newest.1.trades.last()?.0 == step.line
+      if is_only_kept and @errand.steps[at + 1].line != line {
+        fail Refusal {
+          line,
+          short_of: "something for 'it' to mean. You kept beans back for the {newest.0}",
+        }
+      }
+    }
+
     return newest.1
   }
 
