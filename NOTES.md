@@ -7,10 +7,6 @@
 - **What happens to a bean that another lands on, or that misses the mat?** SPEC.md only says that
   the beans add up. For now it goes back to the pouch, and can be spent again.
 - **Where are the beans that were traded but not yet laid?** For now they count as in the pouch.
-- **Should `it` ever mean beans that were kept back, once something else has happened?** For now it
-  does, and it never means the change. So after `Trade the change for a blue disc`, `Lay it at 5, 5`
-  lays the eye if that's the newest good, and the seller says nothing. The seller could ask for
-  its name instead.
 - **How large may a replay be?** Every bean in a piece hops in every round. A stall that lays 1 share
   and gives back 99 writes 80 MB for 4,000 beans, and 426 MB for 20,000. A slower stall and a full
   pouch would fill a disk. For now there's no limit. `draw` could refuse, and offer `--still`.
@@ -23,6 +19,7 @@
 5. If I make a mistake, the seller tells me the line and what I'm short of, and nothing is drawn.
 6. The replay shows each of my beans going through its trades, and ends in my picture, in eight colors.
 7. Saving a picture never destroys an errand, and a refused `draw` changes no file.
+8. Beans that I keep back stay kept until I name them, or say `it` in the very next sentence.
 
 ## Other rules
 - If two goods have the same name, a sentence means the newer one. Trading a good renames it for its

@@ -75,8 +75,12 @@ spelled out. Beans and the mat come first. Columns and rows count from 1 at the 
 | `Trade the change for green leaves.` | Gives each piece a new color and shape. |
 | `Lay the change.` or `Put the change back.` | Lays each piece where its stall said, or loosens it. |
 
-`it` is the newest thing that you traded for or kept back, and still have, but never the change. A
-bean that misses the mat, or that another lands on, goes back to the pouch loose.
+`it` is the newest thing that you traded for or kept back, and still have, but never the change. If
+that's beans that were kept back and never traded, `it` only works in the sentence straight after
+their own `Keep`, not counting blank lines, comments and descriptions of stalls. Later it's a mistake,
+and the seller asks for their name. Once traded, they're a good like any other.
+
+A bean that misses the mat, or that another lands on, goes back to the pouch loose.
 
 **Colors** are brown, red, orange, yellow, green, blue, black and white. **Shapes** are disc, egg,
 ring, square and diamond, which are laid by their middle, and triangle, feather, leaf and stick,
@@ -115,7 +119,9 @@ of its cells on the mat, that a sentence lays the right shapes in the right spot
 that `why` lists, are only tested.
 
 **Kept beans stay kept.** Proved: beans that are kept back, like any good, are all still there until
-a sentence picks them, by their name or as `it`, and that only ever picks the newest that fits.
+a sentence picks them, by their name or as `it`, and that only ever picks the newest that fits. Kept
+beans are all there at the end, unless a later sentence names them or the very next one says `it`.
+That `it` does work in that next sentence, and gets the seller's reply after it, is only tested.
 
 **A bean buys a pixel.** Proved: keeping or trading a number of beans is refused just when fewer are
 loose, and otherwise takes exactly that many. No shape covers a cell twice. Checked as it runs: a

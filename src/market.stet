@@ -31,6 +31,7 @@ type Market {
   goods: List<Good> = [],
   change: List<Piece> = [],
   last_stall: Text? = none,
+  just_kept: BundleId? = none,  // The beans that the last sentence kept back, if it kept any.
   scenes: List<Scene> = [],
 }
   claim every scene in @scenes { scene.tally.pouch + scene.tally.mat == @ledger.brought }
@@ -51,18 +52,19 @@ spec fn is_apart(bundle: BundleId, goods: [Good], ledger: Ledger) -> Bool {
 spec fn Market.is_kept(self, good: Good, line: Line, name: Str, beans: Int) -> Bool {
   good.name == name
     and @ledger.bundles.get(good.bundle) is some(bundle)
-    and bundle.label.line == line
+    and bundle.label == Label { line, look: none }
     and bundle.beans == beans
 }
 
 // Whether the good at this index is the newest that fits a sentence's words.
-spec fn is_meant(goods: [Good], at: Int, which: Which?) -> Bool {
+spec fn Market.is_meant(self, at: Int, which: Which?) -> Bool {
+  good = @goods.get(at) else return false
   match which {
     none => false
-    some(:newest) => at == goods.size - 1
-    some(:named(name)) => 0 <= at < goods.size
-      and goods[at].name == name
-      and every later in at + 1..goods.size { goods[later].name != name }
+    some(:newest) => at == @goods.size - 1
+      and (@just_kept == good.bundle or @ledger.bundles.get(good.bundle)?.label.look is not none)
+    some(:named(name)) => good.name == name
+      and every later in at + 1..@goods.size { @goods[later].name != name }
   }
 }
 
@@ -101,7 +103,10 @@ pub fn run(take errand: Errand) -> Outcome {
   for done, step in errand.steps {
     invariant every at in 0..done {
       if errand.steps[at].action is :keep(beans, name) and errand.is_unmentioned(name, at, done) {
-        market.goods.any(good => market.is_kept(good, errand.steps[at].line, name, beans))
+        market.goods.any(good => {
+          market.is_kept(good, errand.steps[at].line, name, beans)
+            and (market.just_kept != good.bundle or at == done - 1)
+        })
       }
     }
 
@@ -119,10 +124,12 @@ fn Market.act(edit self, step: Step, stalls: [Stall]) {
   claim @ledger.continues(old @ledger)
 
   // A good only leaves the pouch if this sentence means it.
-  claim every at, good in old @goods { @goods.has(good) or is_meant(old @goods, at, step.good()) }
+  claim every at, good in old @goods { @goods.has(good) or (old self).is_meant(at, step.good()) }
   claim if succeeds and step.action is :keep(beans, name) {
     @goods.last() is some(good) and @is_kept(good, step.line, name, beans)
   }
+
+  claim if succeeds and @just_kept is some(bundle) { bundle == (old @ledger.bundles).size }
 
   // A price is refused just when there are too few loose beans, and otherwise it's paid exactly.
   claim if step.action is :keep(price, _) | :trade(:beans(price), _) {
@@ -213,6 +220,8 @@ fn Market.act(edit self, step: Step, stalls: [Stall]) {
       @end_scene(line)
     }
   }
+
+  @just_kept = if step.action is :keep(_, _) { @goods.last()?.bundle } else { none }
 }
 
 spec fn booth_of(step: Step, last_stall: Text?) -> Booth? {
@@ -250,7 +259,7 @@ fn Market.trade(edit self, line: Line, payment: Payment, look: Look) {
 
 fn Market.take_good(edit self, line: Line, which: Which) -> Good {
   claim if succeeds { is_apart(result.bundle, @goods, @ledger) }
-  claim every at, good in old @goods { @goods.has(good) or is_meant(old @goods, at, which) }
+  claim every at, good in old @goods { @goods.has(good) or (old self).is_meant(at, which) }
 
   name: Text? = match which {
     :newest => none
@@ -260,7 +269,17 @@ fn Market.take_good(edit self, line: Line, which: Which) -> Good {
   index = @goods.find_last_where(good => name is none or name == good.name)
     else fail Mistake { line, shortage: :good(name, Set.of(@goods.map(good => good.name)).keys()) }
 
+  if which is :newest and @needs_name(@goods[index]) {
+    fail Mistake { line, shortage: :kept_name(@goods[index].name) }
+  }
+
   @goods.remove(index)
+}
+
+// Beans that were kept back, and never traded, are only "it" in the sentence after their own
+// "Keep".
+fn Market.needs_name(self, good: Good) -> Bool {
+  @ledger.bundles[good.bundle].label.look is none and @just_kept != good.bundle
 }
 
 fn Market.spot_at(self, line: Line, place: Place) -> Spot {

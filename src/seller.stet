@@ -22,6 +22,7 @@ pub type Shortage =
   | new_name(Text)
   | beans(price: Int, loose: Int, bundled: Int)
   | good(name: Text?, in_pouch: List<Text>)
+  | kept_name(Text)
   | mat_room(columns: Int, rows: Int)
   | stall(name: Text, in_market: List<Text>)
   | visit
@@ -84,6 +85,10 @@ fn explain(shortage: Shortage) -> (Text, Text) {
       if name is some(wanted) { "the {wanted}" } else { "something for 'it' to mean" },
       "Apart from loose beans and change, you have {listed(in_pouch.map(good => "the {good}"))}. "
         + "Trade for what you need first.",
+    )
+    :kept_name(name) => (
+      "something for 'it' to mean",
+      "You kept beans back for the {name}. If you mean those, ask for them by name.",
     )
     :mat_room(columns, rows) => {
       var sides = List<Text>()
