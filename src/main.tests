@@ -144,3 +144,35 @@ test "an empty file or a picture is replaced" (rest: List<u8>) with scenarios {
     }
   })
 }
+
+const crowd = """
+  Bring 500,000 beans.
+  Unroll a mat 20 wide and 20 tall.
+  Trade 499,999 beans for a red square.
+  Trade 1 bean for a black disc.
+  Lay it at 5, 5.
+  """
+
+test "a replay with too many hops is refused, and no file is made or changed" with scenarios {
+  with_tool(() => {
+    write_file("old.svg", "<svg/>")
+    command = each("draw -", "draw - -o old.svg", "draw - -o new.svg")
+    expect run_command(command, input: crowd) == CommandResult {
+      exit_code: 2,
+      stderr: "beans: the replay would have more than 1,000,000 hops, so draw it with --still\n",
+    }
+
+    expect read_file("old.svg") == "<svg/>" and read_file("new.svg") is none
+  })
+}
+
+test "only a replay has that limit, and a mistake and then a file come before it" with scenarios {
+  with_tool(() => {
+    for command in ["draw - --still", "count -", "why - 5 5"] {
+      expect run_command(command, input: crowd).exit_code == 0
+    }
+
+    expect run_command("draw - -o sun", input: "{crowd}\nLay the change.").exit_code == 1
+    expect run_command("draw - -o sun", input: crowd) == not_a_picture
+  })
+}

@@ -20,6 +20,8 @@ const hop_time = 450ms
 const pause = 150ms
 
 pub fn write<E>(outcome: Outcome, add: fn([u8]) fails E) {
+  claim hop.calls.size <= 1_000_000
+
   // A trip goes by way of its own scene's booth.
   claim before animate_trip(_, _, booth, _, _) {
     last Film.play(_, _, scene) returned _ and booth == scene.booth

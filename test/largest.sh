@@ -11,7 +11,7 @@ END
 "$PROGRAM" count full.beans | grep -q '1,000,000 on the mat, and 0 in the pouch'
 "$PROGRAM" why full.beans 999000 999000 | grep -q 'placed by line 4'
 test "$("$PROGRAM" draw full.beans --still | tail -n 1)" = '</svg>'
-test "$("$PROGRAM" draw full.beans | grep -c '^<animateMotion')" = 3000000
+"$PROGRAM" draw full.beans 2>&1 | head -n 1 | grep -q 'more than 1,000,000 hops'
 
 # This stall lays a few beans each time, so its change goes around about 190,000 times.
 cat > slow.beans <<'END'
@@ -26,3 +26,6 @@ Send the change around again until nothing is left to split.
 END
 "$PROGRAM" count slow.beans | tail -n 1 | grep -q '^1,000,000 beans brought'
 "$PROGRAM" why slow.beans 2500 2500 | grep -q 'placed by line 4'
+
+# Its replay would have billions of hops, which are too many to count one by one.
+timeout 60 "$PROGRAM" draw slow.beans 2>&1 | head -n 1 | grep -q 'more than 1,000,000 hops'
