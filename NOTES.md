@@ -7,9 +7,6 @@
 - **What happens to a bean that another lands on, or that misses the mat?** SPEC.md only says that
   the beans add up. For now it goes back to the pouch, and can be spent again.
 - **Where are the beans that were traded but not yet laid?** For now they count as in the pouch.
-- **How large may a replay be?** Every bean in a piece hops in every round. A stall that lays 1 share
-  and gives back 99 writes 80 MB for 4,000 beans, and 426 MB for 20,000. A slower stall and a full
-  pouch would fill a disk. For now there's no limit. `draw` could refuse, and offer `--still`.
 
 ## Rules that must always hold
 1. The beans on the mat and in my pouch always add up to what I brought.
@@ -20,6 +17,7 @@
 6. The replay shows each of my beans going through its trades, and ends in my picture, in eight colors.
 7. Saving a picture never destroys an errand, and a refused `draw` changes no file.
 8. Beans that I keep back stay kept until I name them, or say `it` in the very next sentence.
+9. No replay has more than a million hops.
 
 ## Other rules
 - If two goods have the same name, a sentence means the newer one. Trading a good renames it for its

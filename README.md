@@ -21,14 +21,21 @@ Open out/turkey.svg in a browser to watch Xochitl and her grandfather turn their
 turkey, which takes about a minute. When it's over, point at a pixel to see the line that placed it.
 
 - `draw` prints or saves the replay. With `--still` it draws only the finished mat. A replay takes
-  about 130 bytes for each hop (the turkey is under 6 MB), so use `--still` for an errand with very
-  many beans or rounds.
+  about 130 bytes for each hop (the turkey is under 6 MB).
 - `why` names the line that placed the pixel at a column and row, and the trades on its way.
 - `count` shows what's in the pouch and on the mat after each sentence.
 
 `draw` only replaces a file that's empty, or is a picture and so begins with `<svg`. It refuses to
 save over any other, such as an errand, even one with a mistake in it. That doesn't apply to devices,
 or to the shell's own `>` and `>>`.
+
+A replay has at most 1,000,000 hops. A bean makes two when it's traded or goes to a stall, in each
+round, and one when it's kept back, laid, put back or landed on. So trading 10 beans for a square is
+20 hops, and laying it on an empty mat is 10 more. Over the limit, `draw` refuses and offers `--still`,
+which has no such limit, and nor do `why` and `count`.
+
+A refused `draw` prints no picture and changes no file. It reports a mistake in the errand first,
+then a file that it can't replace, and then too many hops.
 
 An errand named `-` is read from standard input. The exit code is 1 for a mistake in the errand, 2
 for a wrong command line, an unreadable errand or a refusal to draw, and 3 if the output couldn't be
@@ -137,6 +144,13 @@ none if it trades nothing, and for each trip a hop is worked out to that booth, 
 bean's cell or the pouch. Which beans make the trips, where the booths are drawn, the colors, and
 that the hops reach the SVG are only tested.
 
+**A replay has at most a million hops.** Proved: no more than that are written. That an errand with a
+million or fewer isn't refused is only tested.
+
+**Saving spares errands.** Proved: a file is only saved to once it has passed the check that it can be
+replaced. Which files pass, and that a refused `draw` changes none, are only tested. The check comes
+before the drawing, so it doesn't see what another program saves there meanwhile.
+
 How shapes look, and that there are no crashes, are only tested too.
 
 The tests compare the program with a slow, plain market (src/model.tests), which shares only its
@@ -144,5 +158,5 @@ grammar and its geometry. They do that for the examples, for every pair of 22 se
 generated errands, short and long. For the same errands, a viewer (src/viewer.tests) plays the written
 SVG. It checks the eight colors, each subtitle and count, each pixel's line, that no bean jumps, and
 that the bean which ends up as a pixel went through that pixel's trades, by the booths with the right
-signs. Scripts play the examples with a separate XML parser, and run a pouch of a million beans. No
-test uses a real browser.
+signs. Scripts play the examples with a separate XML parser, run a pouch of a million beans, draw
+exactly a million hops, and try to save over errands through links and pipes. No test uses a real browser.

@@ -1,7 +1,9 @@
 // The ledger only counts beans. This numbers them, and follows each one through the ledger's moves.
 import ./goods { Color, cacao }
 import ./ledger { BundleId, Cell, Move }
-import ./market { Outcome, Scene }
+import ./market { Booth, Outcome, Scene }
+
+pub const most_hops = 1_000_000
 
 pub type Bean = Size
 
@@ -17,7 +19,41 @@ pub data Trip {
 // A bean that another lands on. It hops back to the pouch, and is plain cacao again.
 pub data Bumped { bean: Bean, was: Color }
 
-pub type Film {
+pub fn Trip.hops(self, booth: Booth?) -> Int {
+  (if booth is none { 1 } else { 2 }) + (if @bumps is none { 0 } else { 1 })
+}
+
+pub data Shot { scene: Scene, trips: List<Trip> }
+
+pub spec fn hops_in(shots: [Shot]) -> Int {
+  shots.sum(shot => shot.trips.sum(trip => trip.hops(shot.scene.booth)))
+}
+
+// All the trips of an errand that's short enough to replay.
+pub type Reel { pub readonly shots: List<Shot> }
+  claim hops_in(@shots) <= most_hops
+
+// Returns none if there are too many hops. There may be billions, so it stops at the first scene
+// that goes over.
+pub fn Reel.of(outcome: Outcome) -> Reel? {
+  claim if result is some(reel) {
+    reel.shots.map(shot => shot.scene) == outcome.scenes and every shot in reel.shots {
+      any Film.play(_, _, scene) returned trips { shot == Shot { scene, trips } }
+    }
+  }
+
+  var film = Film.new(outcome), shots = List<Shot>(), hops = 0
+  for scene in outcome.scenes {
+    trips = film.play(outcome, scene)
+    hops += trips.sum(trip => trip.hops(scene.booth))
+    if hops > most_hops { return none }
+    shots.push(Shot { scene, trips })
+  }
+
+  Reel { shots }
+}
+
+type Film {
   loose: List<Bean>,
   bundles: List<List<Bean>> = [],
   mat: Map<Cell, Bean> = Map(),
@@ -25,14 +61,14 @@ pub type Film {
   moves_played: Size = 0,
 }
 
-pub fn Film.new(outcome: Outcome) -> Film {
+fn Film.new(outcome: Outcome) -> Film {
   brought = outcome.ledger.brought
   Film { loose: List.filled_by(brought, bean => bean), colors: List.filled(brought, cacao) }
 }
 
 // Returns the next scene's trips, in the order that they set out. Scenes have to be played in
 // order.
-pub fn Film.play(edit self, outcome: Outcome, scene: Scene) -> List<Trip> {
+fn Film.play(edit self, outcome: Outcome, scene: Scene) -> List<Trip> {
   var trips = Map<Bean, Trip>()
   for move in outcome.ledger.moves[@moves_played..scene.moves_end] {
     @apply(outcome, move, edit trips)

@@ -5,6 +5,7 @@ import cli
 import file_details
 import io
 import printf
+import ./film { Reel, most_hops }
 import ./grammar
 import ./ledger { Cell }
 import ./market { Outcome }
@@ -89,9 +90,17 @@ fn draw(file: cli.FileOrDash, options: Draw) {
     }
   }
 
-  io.save_or_print(out, add => {
-    if options.still { add(still.picture(outcome)) } else { replay.write(outcome, add) }
-  })
+  if options.still {
+    return io.save_or_print(out, add => add(still.picture(outcome)))
+  }
+
+  reel = Reel.of(outcome) else fail Failure {
+    exit_code: 2,
+    message: "beans: the replay would have more than {most_hops.with_commas()} hops, so draw it "
+      + "with --still",
+  }
+
+  io.save_or_print(out, add => replay.write(outcome, reel, add))
 }
 
 fn why(file: cli.FileOrDash, cell: Cell) {

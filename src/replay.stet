@@ -7,7 +7,7 @@
 // Html can't hold an animation's timing, so those tags are plain text. They hold only numbers and
 // colors: anything from the errand's own words has to go through Html, to be escaped.
 import markup
-import ./film { Bean, Film, Trip }
+import ./film { Bean, Reel, Trip, hops_in }
 import ./goods { Color, cacao }
 import ./ledger { Line, Tally }
 import ./market { Booth, Outcome }
@@ -19,12 +19,12 @@ const opening_time = 1300ms
 const hop_time = 450ms
 const pause = 150ms
 
-pub fn write<E>(outcome: Outcome, add: fn([u8]) fails E) {
+pub fn write<E>(outcome: Outcome, reel: Reel, add: fn([u8]) fails E) {
   claim hop.calls.size <= 1_000_000
 
   // A trip goes by way of its own scene's booth.
-  claim before animate_trip(_, _, booth, _, _) {
-    last Film.play(_, _, scene) returned _ and booth == scene.booth
+  claim before animate_trip(_, trip, booth, _, _) {
+    reel.shots.any(shot => shot.trips.has(trip) and booth == shot.scene.booth)
   }
 
   (errand, market) = (outcome.errand, Stage.new(outcome.errand))
@@ -37,15 +37,21 @@ pub fn write<E>(outcome: Outcome, add: fn([u8]) fails E) {
     now += opening_time
   }
 
-  var film = Film.new(outcome)
-  for scene in outcome.scenes {
-    trips = film.play(outcome, scene)
+  for done, shot in reel.shots {
+    invariant hop.calls.size == hops_in(reel.shots[..done])
+
+    (scene, trips) = (shot.scene, shot.trips)
 
     // A large crowd of beans takes longer to set out, up to a point. Times are written in whole
     // milliseconds, so a fraction would leave a gap between two subtitles.
     crowd_ms = min(30 * trips.size.isqrt(), 3000)
     var end = now
     for index, trip in trips {
+      invariant hop.calls.size
+        == hops_in(reel.shots[..done]) + trips[..index].sum(made => made.hops(scene.booth))
+
+      prove hop.calls.size + trip.hops(scene.booth) <= hops_in(reel.shots[..done + 1])
+      prove hops_in(reel.shots[..done + 1]) <= hops_in(reel.shots)
       var animations = ""
       departs = now + Duration.from_ms(crowd_ms * index / trips.size)
       end = max(end, animate_trip(market, trip, scene.booth, departs, edit animations))
@@ -59,13 +65,13 @@ pub fn write<E>(outcome: Outcome, add: fn([u8]) fails E) {
   add(closing(now))
 }
 
-// Returns the whole replay at once. A file can keep `write` waiting, so it's this that's proved
-// to end.
-pub fn in_memory(outcome: Outcome) -> List<u8> {
+// Returns the whole replay at once, or none if it has too many hops. A file can keep `write`
+// waiting, so it's this that's proved to end.
+pub fn in_memory(outcome: Outcome) -> List<u8>? {
   claim terminates
 
   var bytes = List<u8>()
-  write(outcome, piece => bytes.extend(piece))
+  write(outcome, try Reel.of(outcome), piece => bytes.extend(piece))
   bytes
 }
 
@@ -129,6 +135,8 @@ fn animate_trip(
   departs: Duration,
   edit animations: Text,
 ) -> Duration {
+  claim hop.calls.size == trip.hops(booth)
+
   // The bean hops to the booth, if there is one, and from there to its cell or its home.
   spec start = market.home(trip.bean)
   spec finish = if trip.lands is some(cell) { market.cell(cell) } else { start }

@@ -6,7 +6,10 @@ import ./market
 import ./model { Leg, Model }
 import ./viewer { Hop, Journey, Stop, Subtitle, Svg }
 
-fn svg_of(outcome: Outcome) -> Text { in_memory(outcome).into_text() else panic("an SVG is text") }
+fn svg_of(outcome: Outcome) -> Text {
+  bytes = in_memory(outcome) else panic("these errands have few hops")
+  bytes.into_text() else panic("an SVG is text")
+}
 
 test "the market has a booth for each stall, and says that its prices are invented" {
   svg = svg_of(run_small("""
