@@ -176,3 +176,23 @@ test "only a replay has that limit, and a mistake and then a file come before it
     expect run_command("draw - -o sun", input: crowd) == not_a_picture
   })
 }
+
+test "count and why print a tab between two words as a space" with scenarios {
+  with_tool(() => {
+    errand = "Bring 30 beans.\nUnroll a mat 20 wide and 20 tall.\n"
+      + "Trade 9\tbeans for a red square.\nLay it at\t5, 5.\n"
+    expect run_command("count -", input: errand).stdout == """
+      Line  Pouch  Mat  Sentence
+         3     30    0  Trade 9 beans for a red square.
+         4     21    9  Lay it at 5, 5.
+      30 beans brought: 9 on the mat, and 21 in the pouch.
+
+      """
+    expect run_command("why - 5 5", input: errand).stdout == """
+      The red bean at 5, 5 was placed by line 4: Lay it at 5, 5.
+      Its way from the pouch:
+        line 3  9 beans  red square  Trade 9 beans for a red square.
+
+      """
+  })
+}
