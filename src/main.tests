@@ -1,5 +1,6 @@
 // These tests run the real main on a simulated machine.
 import server/scenarios { CommandResult, read_file, read_file_bytes, run_command, write_file }
+import ./generated { Plan }
 
 const sun = """
   Bring 30 beans.
@@ -194,5 +195,24 @@ test "count and why print a tab between two words as a space" with scenarios {
         line 3  9 beans  red square  Trade 9 beans for a red square.
 
       """
+  })
+}
+
+test "any errand gets the same reports with tabs as with spaces" (plan: Plan) with scenarios {
+  with_tool(() => {
+    spaced = "{plan.text()}Lay the eye at 1,   1."
+    for command in ["count -", "why - 1 1", "why - 8 9"] {
+      expect run_command(command, input: spaced.replace(" ", "\t"))
+        == CommandResult { stdout: run_command(command, input: spaced).stdout }
+    }
+  })
+}
+
+test "other control characters are replaced, even those that are read as a space" with scenarios {
+  with_tool(() => {
+    control = each("\u{0}", "\u{b}", "\u{c}", "\r", "\u{1b}", "\u{85}")
+    errand = "{sun}\nKeep 1 bean back for the left{control}eye.\nLay it at 4, 4."
+    expect run_command(each("count -", "why - 4 4"), input: errand).stdout
+      .contains("left\u{fffd}eye")
   })
 }
