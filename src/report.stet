@@ -1,7 +1,7 @@
 // Answers in words: the count after each sentence, a pixel's story, and the price list.
 import unicode
 import ./goods { Color, Shape }
-import ./ledger { BundleId, Cell }
+import ./ledger { BundleId, Cell, Line }
 import ./market { Outcome }
 import ./seller { counted, listed }
 import ./still { disclaimer }
@@ -12,7 +12,7 @@ pub fn count(outcome: Outcome) -> Text {
   var rows: List<List<Text>> = [["Line", "Pouch", "Mat", "Sentence"]]
   for scene in outcome.scenes {
     (pouch, mat) = (scene.tally.pouch.with_commas(), scene.tally.mat.with_commas())
-    rows.push(["{scene.line}", pouch, mat, outcome.errand.quote(scene.line)])
+    rows.push(["{scene.line}", pouch, mat, quote(outcome, scene.line)])
   }
 
   unicode.format_table(rows, [:right, :right, :right, :left]) + summary(outcome) + "\n"
@@ -41,13 +41,16 @@ pub fn why(outcome: Outcome, cell: Cell) -> Text? {
     bundle = outcome.ledger.bundles[id]
     what = if bundle.label.look is some(look) { look.words() } else { "kept back" }
     line = bundle.label.line
-    rows.push(["  line {line}", counted(bundle.beans, "bean"), what, errand.quote(line)])
+    rows.push(["  line {line}", counted(bundle.beans, "bean"), what, quote(outcome, line)])
   }
 
   "The {outcome.color_of(pixel.bundle).name} bean at {at} was placed by line {pixel.line}: "
-    + "{errand.quote(pixel.line)}\nIts way from the pouch:\n"
+    + "{quote(outcome, pixel.line)}\nIts way from the pouch:\n"
     + unicode.format_table(rows, [:left, :right, :left, :left])
 }
+
+// A tab was read as a space. If it were left in, it would be replaced as a control character.
+fn quote(outcome: Outcome, line: Line) -> Text { outcome.errand.quote(line).replace("\t", " ") }
 
 // Returns the bundles that a bundle came from, oldest first, and then the bundle itself.
 fn lineage(outcome: Outcome, bundle: BundleId) -> List<BundleId> {
