@@ -1,12 +1,7 @@
 # Notes
 
 ## Open questions
-- **How many beans may a pouch hold?** SPEC.md gives no limit, but every bean is drawn, so a pouch of
-  a trillion would run out of memory and not finish. For now a pouch holds a million, and no number
-  in a sentence is larger.
-- **What happens to a bean that another lands on, or that misses the mat?** SPEC.md only says that
-  the beans add up. For now it goes back to the pouch, and can be spent again.
-- **Where are the beans that were traded but not yet laid?** For now they count as in the pouch.
+None.
 
 ## Rules that must always hold
 1. The beans on the mat and in my pouch always add up to what I brought.
@@ -20,6 +15,11 @@
 9. No replay has more than a million hops.
 
 ## Other rules
+- A pouch holds a million beans, and no number in a sentence is larger. Every bean is drawn, so a
+  pouch with no limit could run out of memory.
+- A bean that another lands on, or that misses the mat, comes back loose and can be spent again.
+- Goods that aren't yet laid count as in the pouch. If they never are, the finished picture shows
+  them as plain beans.
 - If two goods have the same name, a sentence means the newer one. Trading a good renames it for its
   new shape.
 - Beans that were kept back, and never traded, are laid or taken to a stall as a brown disc. Their
@@ -39,7 +39,6 @@
 - Only the first mistake is reported, and a mistake in wording comes before one in trading. If a
   stall has too few shares and the next line is wrong too, that line is reported, since it may be a
   misspelled share.
-- Goods that are never laid stay in the pouch, and the finished picture shows them as plain beans.
 - The count in the replay changes when a sentence is done, and not as each bean lands.
 - The replay plays once. A viewer that can't animate, or is set to reduce motion, shows its ending.
 - A file that begins with `<svg` still isn't a picture if its first line is a sentence, such as

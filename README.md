@@ -25,6 +25,9 @@ turkey, which takes about a minute. When it's over, point at a pixel to see the 
 - `why` names the line that placed the pixel at a column and row, and the trades on its way.
 - `count` shows what's in the pouch and on the mat after each sentence.
 
+`why` and `count` print a space for each tab in a sentence, and a replacement character for any other
+control character.
+
 `draw` only replaces a file that's empty, or is a picture and so begins with `<svg`. It refuses to
 save over any other, such as an errand, even one with a mistake in it. That doesn't apply to devices,
 or to the shell's own `>` and `>>`.
