@@ -42,6 +42,7 @@ None.
 - The count in the replay changes when a sentence is done, and not as each bean lands.
 - The replay plays once. A viewer that can't animate, or is set to reduce motion, shows its ending.
 - A file that begins with `<svg` still isn't a picture if its first line is a sentence, such as
-  `<svg brings 9 beans.` Rule 7 protects it.
+  `<svg brings 9 beans.` Rule 7 protects it. With a mistake on that very line, it can't be told
+  from a picture.
 - If `draw` can't read a file to see whether it's a picture, it leaves it alone and exits with 3.
 - `/dev/stdout` and `/dev/stderr` count as devices, even if the shell has sent them to a file.

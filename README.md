@@ -147,8 +147,8 @@ none if it trades nothing, and for each trip a hop is worked out to that booth, 
 bean's cell or the pouch. Which beans make the trips, where the booths are drawn, the colors, and
 that the hops reach the SVG are only tested.
 
-**A replay has at most a million hops.** Proved: no more than that are written. That an errand with a
-million or fewer isn't refused is only tested.
+**A replay has at most a million hops.** Proved: no more than that are worked out for the SVG. That
+each is written just once, and that an errand with a million or fewer isn't refused, are only tested.
 
 **Saving spares errands.** Proved: a file is only saved to once it has passed the check that it can be
 replaced. Which files pass, and that a refused `draw` changes none, are only tested. The check comes
@@ -162,4 +162,5 @@ generated errands, short and long. For the same errands, a viewer (src/viewer.te
 SVG. It checks the eight colors, each subtitle and count, each pixel's line, that no bean jumps, and
 that the bean which ends up as a pixel went through that pixel's trades, by the booths with the right
 signs. Scripts play the examples with a separate XML parser, run a pouch of a million beans, draw
-exactly a million hops, and try to save over errands through links and pipes. No test uses a real browser.
+exactly a million hops, and try to save over errands through links and pipes. No test uses a real
+browser.

@@ -19,6 +19,7 @@ pub data Trip {
 // A bean that another lands on. It hops back to the pouch, and is plain cacao again.
 pub data Bumped { bean: Bean, was: Color }
 
+// A stop at a booth takes a second hop, and a bean that's bumped makes one of its own.
 pub fn Trip.hops(self, booth: Booth?) -> Int {
   (if booth is none { 1 } else { 2 }) + (if @bumps is none { 0 } else { 1 })
 }

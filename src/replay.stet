@@ -50,8 +50,10 @@ pub fn write<E>(outcome: Outcome, reel: Reel, add: fn([u8]) fails E) {
       invariant hop.calls.size
         == hops_in(reel.shots[..done]) + trips[..index].sum(made => made.hops(scene.booth))
 
+      // This trip's hops are among its shot's, and those are among the reel's.
       prove hop.calls.size + trip.hops(scene.booth) <= hops_in(reel.shots[..done + 1])
       prove hops_in(reel.shots[..done + 1]) <= hops_in(reel.shots)
+
       var animations = ""
       departs = now + Duration.from_ms(crowd_ms * index / trips.size)
       end = max(end, animate_trip(market, trip, scene.booth, departs, edit animations))
