@@ -1,7 +1,9 @@
 # Notes
 
 ## Open questions
-None.
+- Should `Keep 2 beans back for the eyes. Trade them for 2 black discs.`, all on one line, be a
+  mistake, as it is with `it`? It ran before there were sets, keeping beans under one long name, and
+  such errands have to give the same answers. So for now `them` inside a name never begins an order.
 
 ## Rules that must always hold
 1. The beans on the mat and in my pouch always add up to what I brought.
@@ -11,8 +13,12 @@ None.
 5. If I make a mistake, the seller tells me the line and what I'm short of, and nothing is drawn.
 6. The replay shows each of my beans going through its trades, and ends in my picture, in eight colors.
 7. Saving a picture never destroys an errand, and a refused `draw` changes no file.
-8. Beans that I keep back stay kept until I name them, or say `it` in the very next sentence.
+8. Beans that I keep back stay kept until I name them, or say `it` or `them` in the very next
+   sentence.
 9. No replay has more than a million hops.
+10. A mirrored pair covers exactly mirrored cells, whatever its shape and whichever stalls it visits.
+    Its colors mirror too, except where its halves overlap.
+11. A set's pieces have equal beans, and every bean that I paid is in a piece or back loose.
 
 ## Other rules
 - A pouch holds a million beans, and no number in a sentence is larger. Every bean is drawn, so a
@@ -28,8 +34,14 @@ None.
   "take a number" or "three bean salad" would.
 - A spot written as `100,200` is column 100, row 200. If a column or row has a comma of its own, a
   space has to come between them, as in `1,200, 50`.
-- The spot in a sentence has to be on the mat, though the shape may hang over the edge, and a stall
-  may send shares anywhere.
+- A spot in a sentence has to be on the mat, though the shape may hang over the edge, and a fan or a
+  stall may send pieces anywhere. If both ends of a row are off the mat, the first is reported.
+- A name that beans were kept back for is read whole, even if it ends like a pattern. After `Keep 1
+  bean back for the discs mirrored.`, `Lay the discs mirrored at 5, 5.` means that bean, spent or not.
+- If I offer more beans than I have, and they're also too few for the set, I'm short of what I offered.
+- For a missing pattern, set or pair, the seller offers a sentence that works in place of mine. It
+  goes to my stall if that stall can split the good, and otherwise lays it.
+- The seller says "something for 'it' to mean" of `them` too.
 - There's one pile of change, from all stalls, and it stays until it's laid or put back. It's laid
   in the order that it was set aside, and a stall sets aside what it can't split before the rest.
 - A visit to a stall, or a number of rounds, is a mistake if nothing at all can be split. Later rounds
