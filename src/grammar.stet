@@ -67,6 +67,14 @@ fn Draft.add_stall(edit self, take open: OpenStall) {
 
 fn Draft.read(edit self, edit sentence: Sentence) {
   if sentence.is_run_on() { fail sentence.mistake(:own_line) }
+  @read_words(edit sentence) catch mistake {
+    if not sentence.is_run_on_with_them() { fail mistake }
+  }
+
+  if sentence.is_run_on_with_them() { fail sentence.mistake(:own_line) }
+}
+
+fn Draft.read_words(edit self, edit sentence: Sentence) {
   if read_fate(edit sentence) is some(fate) {
     edit stall = @open_stall else fail sentence.mistake(:open_stall)
     stall.portions.push(read_portion(edit sentence, fate))
@@ -158,7 +166,7 @@ fn read_trade(edit sentence: Sentence, kept: Set<Text>) -> Action {
 
   payment: Payment = if sentence.eat_all(["the", "rest"]) {
     :rest
-  } else if sentence.peek() == "the" or sentence.peek() == "it" {
+  } else if sentence.peek() is some("the" | "it" | "them") {
     :good(read_which(edit sentence, kept, stop: "for"))
   } else {
     :beans(sentence.beans())
@@ -218,9 +226,9 @@ fn read_rounds(edit sentence: Sentence) -> Rounds {
 }
 
 fn read_which(edit sentence: Sentence, kept: Set<Text>, stop: Str) -> Which {
-  if sentence.eat("it") { return :newest }
+  if sentence.eat_any(["it", "them"]) { return :newest }
   sentence.need(["the"])
-  :named(sentence.eat_name(kept, stop) else sentence.name(stop))
+  :named(sentence.eat_name(kept, stop) else sentence.phrase(stop))
 }
 
 fn read_look(edit sentence: Sentence) -> Look {
@@ -271,7 +279,7 @@ fn read_fate(edit sentence: Sentence) -> Fate? {
     return :given_back
   }
 
-  names_a_good = sentence.peek(1) is some("the" | "it")
+  names_a_good = sentence.peek(1) is some("the" | "it" | "them")
   names_shares = sentence.has("share") or sentence.has("shares") or sentence.has("as")
   if names_shares and not names_a_good and sentence.eat("lay") {
     sentence.example = "Lay 2 shares as a red disc, moved 1/2 ahead."

@@ -273,7 +273,7 @@ test "a stall's name can have 'bring' in it" {
 
 const grammar_words: List<Text> = [
   "at", "to", "for", "back", "the", "it", "as", "shares", "starting", "turned", "bring", "brings",
-  "takes", "lay", "give", "eye",
+  "takes", "lay", "give", "eye", "them",
 ]
 
 // Returns the names of up to three words that begin with this one, apart from those that read as
@@ -284,7 +284,7 @@ fn names_from(first: Str) -> List<Text> {
   names = ["{first}"] + pairs + triples
   orders = ["bring", "brings", "takes", "lay", "give"].map(verb => "{verb} ")
   names.filter(name => {
-    not orders.any(verb => name.contains(verb + "the") or name.contains(verb + "it"))
+    not orders.any(verb => "{name} ".contains(verb + "the ") or name.contains(verb + "it"))
   })
 }
 
@@ -337,4 +337,26 @@ test "a stall's name that's taken is reported before a mistake in its shares" {
     line: 6,
     shortage: :new_name("fan"),
   }
+}
+
+test "'them' is another word for 'it'" {
+  line = each(sample_sentences.filter(sentence => sentence.contains(" it ")))
+  expect action_of(line.replace(" it ", " them ")) == action_of(line)
+}
+
+test "an order with 'them' needs its own line" {
+  line = each(
+    "Put them back. Lay the change.",
+    "Put the disc back. Put them back.",
+    "Trade 9 beans for a red disc, and lay them at 1, 1.",
+    "Take them to the fan stall, starting at 1, 1.Put them back.",
+    "Bring 5 beans. Trade them for a red disc.",
+  )
+  expect parse(start + line) fails Mistake { line: 3, shortage: :own_line }
+}
+
+test "a name can hold what would be an order with 'them'" {
+  name = each("keep them safe", "eyes. trade them for 2 black discs")
+  expect action_of("Keep 1 bean back for the {name}.") == :keep(1, name)
+  expect parse(start + "Bring them all, says Ana, who brings 5 beans.").brought == 105
 }
