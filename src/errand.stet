@@ -19,7 +19,7 @@ pub data Step { line: Line, action: Action }
 
 pub type Action =
   | keep(Count, name: Text)
-  | trade(Payment, Look)
+  | trade(Payment, Look, pieces: Count)  // More than one piece makes a set.
   | lay(Which, Place)
   | put_back(Which)
   | visit(Which, stall: Text, Place)
@@ -63,7 +63,7 @@ pub spec fn Step.lays(self) -> Bool { @action is :lay(_, _) | :lay_change }
 // Returns the words with which a step picks a good from the pouch.
 pub spec fn Step.good(self) -> Which? {
   match @action {
-    :trade(:good(which), _) | :lay(which, _) | :put_back(which) | :visit(which, _, _) => which
+    :trade(:good(which), _, _) | :lay(which, _) | :put_back(which) | :visit(which, _, _) => which
     else => none
   }
 }

@@ -141,6 +141,8 @@ pub const sample_sentences: List<Text> = [
   "Trade the rest for a yellow square.",
   "Trade the seed for a green feather.",
   "Trade it for an orange disc.",
+  "Trade 41 beans for 2 red discs.",
+  "Trade them for 6 green feathers.",
   "Lay the disc at 8, 8.",
   "Lay the eye at 8, 8.",
   "Lay it at 1, 16, turned 45 right.",

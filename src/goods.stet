@@ -31,6 +31,10 @@ pub table Shape | anchor: Anchor | aspect: F64 | fill: F64 {
   stick         | :foot          | 8.0         | 1.0
 }
 
+pub fn Shape.plural(self) -> Text {
+  if self is :leaf { "leaves" } else { "{@name}s" }
+}
+
 // A thin or wide shape has the same number of beans as a plain one, in other proportions.
 pub table Build | stretch: F64 {
   plain         | 1.0
@@ -41,10 +45,7 @@ pub table Build | stretch: F64 {
 pub data Look { color: Color, shape: Shape, build: Build = :plain }
 
 // Returns words such as "thin red feather".
-pub fn Look.words(self) -> Text {
-  if @build is :plain {
-    "{@color.name} {@shape.name}"
-  } else {
-    "{@build.name} {@color.name} {@shape.name}"
-  }
+pub fn Look.words(self, is_plural: Bool = false) -> Text {
+  noun = if is_plural { @shape.plural() } else { "{@shape.name}" }
+  if @build is :plain { "{@color.name} {noun}" } else { "{@build.name} {@color.name} {noun}" }
 }

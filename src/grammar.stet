@@ -173,7 +173,8 @@ fn read_trade(edit sentence: Sentence, kept: Set<Text>) -> Action {
   }
 
   sentence.need(["for"])
-  :trade(payment, read_look(edit sentence))
+  pieces = if sentence.is_at_number() { sentence.number() } else { 1 }
+  :trade(payment, read_look(edit sentence), pieces)
 }
 
 fn read_lay(edit sentence: Sentence, kept: Set<Text>) -> Action {

@@ -13,7 +13,10 @@ pub data Pixel { line: Line, bundle: BundleId }
 pub data Tally { pouch: Beans, mat: Beans }
 
 // Which line made a bundle, and what it is. Beans that are only kept back have no look.
-pub data Label { line: Line, look: Look? }
+pub data Label { line: Line, look: Look?, role: Role = :single }
+
+// A set's payment is a bundle of its own, since its odd beans go to the seller too.
+pub type Role = single | payment | set(pieces: Beans)
 
 // Beans that travel together. One that's been used up stays in the ledger, as history.
 pub data Bundle {

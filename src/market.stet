@@ -4,6 +4,7 @@ import ./goods { Color, Look, cacao }
 import ./ledger { Beans, Bundle, BundleId, Label, Ledger, Line, Pixel, Tally, most_beans }
 import ./outline { Outline, Spot }
 import ./seller { Mistake }
+import ./sentence { Count }
 import ./stall { Portion, Stall }
 
 // Where a scene's beans are traded.
@@ -19,8 +20,8 @@ pub data Outcome { errand: Errand, ledger: Ledger, scenes: List<Scene> }
 // Beans that were never traded are laid as a plain heap.
 const heap = Look { color: cacao, shape: :disc }
 
-// Something in the pouch that a sentence can name.
-type Good { name: Text, look: Look, bundle: BundleId }
+// Something in the pouch that a sentence can name. It's a set if it has more than one piece.
+type Good { name: Text, look: Look, bundle: BundleId, pieces: Count = 1 }
 
 // A shape that already has its spot on the mat, as all change does.
 type Piece { look: Look, bundle: BundleId, beans: Beans, spot: Spot }
@@ -131,17 +132,20 @@ fn Market.act(edit self, step: Step, stalls: [Stall]) {
 
   claim if succeeds and @just_kept is some(bundle) { bundle == (old @ledger.bundles).size }
 
-  // A price is refused just when there are too few loose beans, and otherwise it's paid exactly.
-  claim if step.action is :keep(price, _) | :trade(:beans(price), _) {
+  // A price is refused just when there are too few loose beans, and otherwise it's paid exactly,
+  // and only a set's odd beans come back.
+  spec parts = if step.action is :trade(_, _, count) { count } else { 1 }
+  claim if step.action is :keep(price, _) | :trade(:beans(price), _, _) {
     if price > old @ledger.loose {
       fails Mistake { shortage: :beans(asked, loose, _), .. }
         and asked == price
         and loose == old @ledger.loose
     } else {
       succeeds
-        and @ledger.loose == old @ledger.loose - price
+        and @ledger.loose == old @ledger.loose - price + price % parts
         and @goods.last() is some(good)
-        and @ledger.bundles[good.bundle].left == price
+        and @ledger.bundles[good.bundle].left == price - price % parts
+        and good.pieces == parts
     }
   }
 
@@ -173,12 +177,13 @@ fn Market.act(edit self, step: Step, stalls: [Stall]) {
       @goods.push(Good { name, look: heap, bundle })
       @end_scene(line)
     }
-    :trade(payment, look) => {
-      @trade(line, payment, look)
+    :trade(payment, look, pieces) => {
+      @trade(line, payment, look, pieces)
       @end_scene(line, :seller)
     }
     :lay(which, place) => {
       good = @take_good(line, which)
+      if good.pieces > 1 { fail Mistake { line, shortage: :pattern } }
       _ = @lay(line, good.bundle, good.look, @spot_at(line, place))
       @end_scene(line)
     }
@@ -189,6 +194,7 @@ fn Market.act(edit self, step: Step, stalls: [Stall]) {
     }
     :visit(which, name, place) => {
       good = @take_good(line, which)
+      if good.pieces > 1 { fail Mistake { line, shortage: :pattern } }
       spot = @spot_at(line, place)
       piece = Piece { look: good.look, bundle: good.bundle, beans: @beans_in(good.bundle), spot }
       @send_around(line, stall_named(line, stalls, name), [piece], :times(1))
@@ -226,7 +232,7 @@ fn Market.act(edit self, step: Step, stalls: [Stall]) {
 
 spec fn booth_of(step: Step, last_stall: Text?) -> Booth? {
   if step.stall(last_stall) is some(name) { return :stall(name) }
-  if step.action is :trade(_, _) | :trade_change(_) { :seller } else { none }
+  if step.action is :trade(_, _, _) | :trade_change(_) { :seller } else { none }
 }
 
 fn Market.end_scene(edit self, line: Line, booth: Booth? = none) {
@@ -243,18 +249,30 @@ fn Market.bundle_loose(edit self, beans: Beans, label: Label) -> BundleId {
   @ledger.bundle(none, beans, label)
 }
 
-fn Market.trade(edit self, line: Line, payment: Payment, look: Look) {
-  label = Label { line, look }
-  bundle = match payment {
+fn Market.trade(edit self, line: Line, payment: Payment, look: Look, pieces: Count) {
+  label = Label { line, look, role: if pieces == 1 { :single } else { :payment } }
+  paid = match payment {
     :beans(beans) => @bundle_loose(beans, label)
-    :rest => @bundle_loose(max(@ledger.loose, 1), label)  // Nothing costs less than a bean.
+    :rest => @bundle_loose(max(@ledger.loose, pieces), label)  // No piece costs less than a bean.
     :good(which) => {
       good = @take_good(line, which)
       @ledger.bundle(good.bundle, @beans_in(good.bundle), label)
     }
   }
 
-  @goods.push(Good { name: look.shape.name, look, bundle })
+  if pieces == 1 {
+    @goods.push(Good { name: look.shape.name, look, bundle: paid })
+    return
+  }
+
+  beans = @beans_in(paid)
+  if beans < pieces {
+    fail Mistake { line, shortage: :beans_for_set(pieces, beans) }
+  }
+
+  bundle = @ledger.bundle(paid, beans - beans % pieces, Label { line, look, role: :set(pieces) })
+  @ledger.loosen(paid)
+  @goods.push(Good { name: look.shape.plural(), look, bundle, pieces })
 }
 
 fn Market.take_good(edit self, line: Line, which: Which) -> Good {

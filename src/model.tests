@@ -14,6 +14,7 @@ pub data Leg { moment: Size, color: Color }
 pub data Heap {
   look: Look = Look { color: :brown, shape: :disc },
   beans: Beans,
+  pieces: Int = 1,
   spot: Spot = Spot { x: 0.0, y: 0.0 },
   trades: List<(Line, Beans)> = [],
   legs: List<Leg> = [],
@@ -50,14 +51,25 @@ fn Model.act(edit self, step: Step) {
       @goods.push((name, @traded(heap, line, heap.look)))
       @record(line, none, [heap])
     }
-    :trade(payment, look) => {
+    :trade(payment, look, pieces) => {
       heap = match payment {
         :beans(beans) => @pay(line, beans)
-        :rest => @pay(line, if @loose == 0 { 1 } else { @loose })
+        :rest => @pay(line, @loose)
         :good(which) => @pick(line, which)
       }
 
-      @goods.push(("{look.shape.name}", @traded(heap, line, look)))
+      if heap.beans < pieces {
+        fail Refusal { line, short_of: several(pieces - heap.beans, "bean") }
+      }
+
+      var beans = heap.beans
+      while beans % pieces != 0 {
+        beans -= 1
+        @loose += 1
+      }
+
+      name = "{look.shape.name}{if pieces > 1 { "s" } else { "" }}".replace("leafs", "leaves")
+      @goods.push((name, @traded(Heap { ..heap, beans, pieces }, line, look)))
       @record(line, "the seller", [heap])
     }
     :lay(which, place) => {
@@ -155,6 +167,7 @@ fn Model.pick_change(edit self, line: Line) -> List<Heap> {
 }
 
 fn Model.placed(self, line: Line, heap: Heap, place: Place) -> Heap {
+  if heap.pieces > 1 { fail Refusal { line, short_of: "a pattern" } }
   beyond = [(place.column - @errand.mat.columns, "column"), (place.row - @errand.mat.rows, "row")]
   sides = beyond.filter(side => side.0 > 0).map(side => several(side.0, side.1))
   if not sides.is_empty() {

@@ -1,7 +1,7 @@
 // Answers in words: the count after each sentence, a pixel's story, and the price list.
 import unicode
 import ./goods { Color, Shape }
-import ./ledger { BundleId, Cell, Line }
+import ./ledger { BundleId, Cell, Label, Line }
 import ./market { Outcome }
 import ./seller { counted, listed }
 import ./still { disclaimer }
@@ -39,7 +39,7 @@ pub fn why(outcome: Outcome, cell: Cell) -> Text? {
   var rows = List<List<Text>>()
   for id in lineage(outcome, pixel.bundle) {
     bundle = outcome.ledger.bundles[id]
-    what = if bundle.label.look is some(look) { look.words() } else { "kept back" }
+    what = describe(bundle.label) else continue
     line = bundle.label.line
     rows.push(["  line {line}", counted(bundle.beans, "bean"), what, quote(outcome, line)])
   }
@@ -47,6 +47,16 @@ pub fn why(outcome: Outcome, cell: Cell) -> Text? {
   "The {outcome.color_of(pixel.bundle).name} bean at {at} was placed by line {pixel.line}: "
     + "{quote(outcome, pixel.line)}\nIts way from the pouch:\n"
     + unicode.format_table(rows, [:left, :right, :left, :left])
+}
+
+// Returns none for a set's payment, since the set is listed without its odd beans.
+fn describe(label: Label) -> Text? {
+  look = label.look else return "kept back"
+  match label.role {
+    :single => look.words()
+    :payment => none
+    :set(pieces) => "{pieces.with_commas()} {look.words(is_plural: true)}"
+  }
 }
 
 // A tab was read as a space. If it were left in, it would be replaced as a control character.

@@ -21,8 +21,10 @@ pub type Shortage =
   | portions(missing: Int)
   | new_name(Text)
   | beans(price: Int, loose: Int, bundled: Int)
+  | beans_for_set(pieces: Int, paid: Int)
   | good(name: Text?, in_pouch: List<Text>)
   | kept_name(Text)
+  | pattern
   | mat_room(columns: Int, rows: Int)
   | stall(name: Text, in_market: List<Text>)
   | visit
@@ -81,6 +83,11 @@ fn explain(shortage: Shortage) -> (Text, Text) {
         "That takes {price.with_commas()}, and you have {loose.with_commas()} loose.{tied_up}",
       )
     }
+    :beans_for_set(pieces, paid) => (
+      counted(pieces - paid, "bean"),
+      "A set of {pieces.with_commas()} needs a bean for each piece, and you offered "
+        + "{paid.with_commas()}.",
+    )
     :good(name, in_pouch) => (
       if name is some(wanted) { "the {wanted}" } else { "something for 'it' to mean" },
       "Apart from loose beans and change, you have {listed(in_pouch.map(good => "the {good}"))}. "
@@ -90,6 +97,7 @@ fn explain(shortage: Shortage) -> (Text, Text) {
       "something for 'it' to mean",
       "You kept beans back for the {name}. If you mean those, ask for them by name.",
     )
+    :pattern => ("a pattern", "A set goes in a row, in a fan or mirrored.")
     :mat_room(columns, rows) => {
       var sides = List<Text>()
       if columns > 0 { sides.push(counted(columns, "column")) }

@@ -202,6 +202,8 @@ pub fn Sentence.number(edit self) -> Count {
   count
 }
 
+pub fn Sentence.is_at_number(self) -> Bool { @peek() is some(word) and is_number(word) }
+
 // Reads "20, 15" or "1,200, 15". With no other number after it, "100,200" is a pair too.
 pub fn Sentence.pair(edit self) -> (Count, Count) {
   word = @peek() else fail @short_of(:number)
