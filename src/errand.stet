@@ -1,7 +1,7 @@
 // A program, once it's been read.
 import ./goods { Color, Look }
+import ./layout { Place }
 import ./ledger { Beans, Line }
-import ./outline { Spot }
 import ./sentence { Count, spoken }
 import ./stall { Stall }
 
@@ -35,11 +35,6 @@ pub type Payment = beans(Count) | rest | good(Which)
 
 // The newest good in the pouch, or the newest that has this name.
 pub type Which = newest | named(Text)
-
-// `turn` is in degrees, clockwise.
-pub data Place { column: Count, row: Count, turn: Int = 0 }
-
-pub fn Place.spot(self) -> Spot { Spot { x: F64(@column), y: F64(@row) }.turned(@turn) }
 
 pub fn Errand.quote(self, line: Line) -> Str { spoken(@lines[line - 1]) }
 

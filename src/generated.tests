@@ -147,6 +147,7 @@ pub const sample_sentences: List<Text> = [
   "Lay the eye at 8, 8.",
   "Lay it at 1, 16, turned 45 right.",
   "Lay the seed at 17, 18.",
+  "Lay them in a row from 16, 3 to 9, 8, turned 20 left.",
   "Put it back.",
   "Put the seed back.",
   "Take the disc to the vine stall, starting at 8, 8.",

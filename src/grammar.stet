@@ -1,6 +1,7 @@
 // Turns a program's text into an errand. README.md lists the sentences.
-import ./errand { Action, Errand, Mat, Payment, Place, Rounds, Step, Which }
+import ./errand { Action, Errand, Mat, Payment, Rounds, Step, Which }
 import ./goods { Build, Color, Look, Shape }
+import ./layout { Pattern, Place }
 import ./ledger { Beans, Line, most_beans }
 import ./seller { Mistake }
 import ./sentence { Count, Sentence }
@@ -167,7 +168,7 @@ fn read_trade(edit sentence: Sentence, kept: Set<Text>) -> Action {
   payment: Payment = if sentence.eat_all(["the", "rest"]) {
     :rest
   } else if sentence.peek() is some("the" | "it" | "them") {
-    :good(read_which(edit sentence, kept, stop: "for"))
+    :good(read_which(edit sentence, kept, words => words[0] == "for"))
   } else {
     :beans(sentence.beans())
   }
@@ -184,26 +185,30 @@ fn read_lay(edit sentence: Sentence, kept: Set<Text>) -> Action {
     return :lay_change
   }
 
-  which = read_which(edit sentence, kept, stop: "at")
-  :lay(which, read_place(edit sentence))
+  which = read_which(edit sentence, kept, begins_place)
+  :lay(which, read_pattern(edit sentence, "Lay them") else read_place(edit sentence))
 }
 
 fn read_put_back(edit sentence: Sentence, kept: Set<Text>) -> Action {
   sentence.example = "Put the disc back."
-  which = read_which(edit sentence, kept, stop: "back")
+  which = read_which(edit sentence, kept, words => words[0] == "back")
   sentence.need(["back"])
   if which == :named("change") { :put_change_back } else { :put_back(which) }
 }
 
 fn read_visit(edit sentence: Sentence, kept: Set<Text>) -> Action {
   sentence.example = "Take the feather to the fan stall, starting at 20, 15."
-  which = read_which(edit sentence, kept, stop: "to")
+  which = read_which(edit sentence, kept, words => words[0] == "to")
   sentence.need(["to", "the"])
   stall = sentence.name(stop: "stall")
   sentence.need(["stall"])
   if which == :named("change") {
     sentence.example = "Take the change to the fan stall."
     return :visit_with_change(stall)
+  }
+
+  if read_pattern(edit sentence, "Take them to the wing stall,") is some(place) {
+    return :visit(which, stall, place)
   }
 
   sentence.need(["starting"])
@@ -226,10 +231,10 @@ fn read_rounds(edit sentence: Sentence) -> Rounds {
   :times(times)
 }
 
-fn read_which(edit sentence: Sentence, kept: Set<Text>, stop: Str) -> Which {
+fn read_which(edit sentence: Sentence, kept: Set<Text>, is_stop: fn([Text]) -> Bool) -> Which {
   if sentence.eat_any(["it", "them"]) { return :newest }
   sentence.need(["the"])
-  :named(sentence.eat_name(kept, stop) else sentence.phrase(stop))
+  :named(sentence.eat_name(kept, is_stop) else sentence.phrase(is_stop))
 }
 
 fn read_look(edit sentence: Sentence) -> Look {
@@ -248,11 +253,29 @@ fn shape_named(word: Str) -> Shape? {
   if word == "leaves" { :leaf } else { Shape.from_name(word.trim_suffix("s")) }
 }
 
+fn begins_place(words: [Text]) -> Bool { words is ["at", ..] | ["in", "a", "row", ..] }
+
+// Returns none, and reads nothing, if no pattern comes next. The seller's examples begin with
+// `order`.
+fn read_pattern(edit sentence: Sentence, order: Str) -> Place? {
+  if not sentence.eat("in") { return none }
+
+  sentence.example = "{order} in a row from 3, 3 to 27, 3."
+  sentence.need(["a", "row", "from"])
+  (column, row) = sentence.pair()
+  sentence.need(["to"])
+  (last_column, last_row) = sentence.pair()
+  Place { column, row, turn: read_any_turn(edit sentence), pattern: :row(last_column, last_row) }
+}
+
 fn read_place(edit sentence: Sentence) -> Place {
   sentence.need(["at"])
   (column, row) = sentence.pair()
-  turn = if sentence.eat("turned") { read_turn(edit sentence) } else { 0 }
-  Place { column, row, turn }
+  Place { column, row, turn: read_any_turn(edit sentence) }
+}
+
+fn read_any_turn(edit sentence: Sentence) -> Int {
+  if sentence.eat("turned") { read_turn(edit sentence) } else { 0 }
 }
 
 // Reads "30 left", and returns degrees clockwise.

@@ -16,7 +16,7 @@ pub data Tally { pouch: Beans, mat: Beans }
 pub data Label { line: Line, look: Look?, role: Role = :single }
 
 // A set's payment is a bundle of its own, since its odd beans go to the seller too.
-pub type Role = single | payment | set(pieces: Beans)
+pub type Role = single | payment | set(pieces: Beans) | piece(number: Beans, pieces: Beans)
 
 // Beans that travel together. One that's been used up stays in the ledger, as history.
 pub data Bundle {

@@ -1,6 +1,7 @@
 // Runs an errand, a sentence at a time.
-import ./errand { Errand, Mat, Payment, Place, Rounds, Step, Which }
+import ./errand { Errand, Mat, Payment, Rounds, Step, Which }
 import ./goods { Color, Look, cacao }
+import ./layout { Place }
 import ./ledger { Beans, Bundle, BundleId, Label, Ledger, Line, Pixel, Tally, most_beans }
 import ./outline { Outline, Spot }
 import ./seller { Mistake }
@@ -183,8 +184,11 @@ fn Market.act(edit self, step: Step, stalls: [Stall]) {
     }
     :lay(which, place) => {
       good = @take_good(line, which)
-      if good.pieces > 1 { fail Mistake { line, shortage: :pattern } }
-      _ = @lay(line, good.bundle, good.look, @spot_at(line, place))
+      @check_place(line, good, place, none)
+      for piece in @arrange(line, good, place) {
+        _ = @lay(line, piece.bundle, piece.look, piece.spot)
+      }
+
       @end_scene(line)
     }
     :put_back(which) => {
@@ -194,10 +198,9 @@ fn Market.act(edit self, step: Step, stalls: [Stall]) {
     }
     :visit(which, name, place) => {
       good = @take_good(line, which)
-      if good.pieces > 1 { fail Mistake { line, shortage: :pattern } }
-      spot = @spot_at(line, place)
-      piece = Piece { look: good.look, bundle: good.bundle, beans: @beans_in(good.bundle), spot }
-      @send_around(line, stall_named(line, stalls, name), [piece], :times(1))
+      @check_place(line, good, place, stalls.first_where(stall => stall.name == name))
+      pieces = @arrange(line, good, place)
+      @send_around(line, stall_named(line, stalls, name), pieces, :times(1))
     }
     :visit_with_change(name) => {
       pieces = @take_change(line)
@@ -300,10 +303,59 @@ fn Market.needs_name(self, good: Good) -> Bool {
   @ledger.bundles[good.bundle].label.look is none and @just_kept != good.bundle
 }
 
-fn Market.spot_at(self, line: Line, place: Place) -> Spot {
-  (columns, rows) = (max(place.column - @mat.columns, 0), max(place.row - @mat.rows, 0))
+// `stall` is the one that the good is being taken to, if any.
+fn Market.check_place(self, line: Line, good: Good, place: Place, stall: read Stall?) {
+  if place.pattern is none and good.pieces > 1 {
+    fail Mistake { line, shortage: :pattern(@working_sentence(good, place, stall)) }
+  }
+
+  if place.pattern is not none and good.pieces == 1 {
+    fail Mistake { line, shortage: :set(@working_sentence(good, place, stall)) }
+  }
+
+  @check_on_mat(line, place.column, place.row)
+  if place.pattern is some(:row(column, row)) { @check_on_mat(line, column, row) }
+}
+
+fn Market.check_on_mat(self, line: Line, column: Count, row: Count) {
+  (columns, rows) = (max(column - @mat.columns, 0), max(row - @mat.rows, 0))
   if columns > 0 or rows > 0 { fail Mistake { line, shortage: :mat_room(columns, rows) } }
-  place.spot()
+}
+
+// Returns what the seller offers when a good doesn't suit its place. The spot or the stall may be
+// wrong too, and this mustn't repeat that.
+fn Market.working_sentence(self, good: Good, place: Place, stall: read Stall?) -> Text {
+  (column, row) = (min(place.column, @mat.columns), min(place.row, @mat.rows))
+  (starting, spot) = if good.pieces == 1 {
+    ("starting ", "at {column}, {row}")
+  } else {
+    ("", "in a row from 1, {row} to {@mat.columns}, {row}")
+  }
+
+  if stall is some(visited) and visited.can_split(good.look.shape, @beans_per_piece(good)) {
+    "Take the {good.name} to the {visited.name} stall, {starting}{spot}."
+  } else {
+    "Lay the {good.name} {spot}."
+  }
+}
+
+fn Market.beans_per_piece(self, good: Good) -> Beans { @beans_in(good.bundle) / good.pieces }
+
+// Returns a good's pieces, in order, each with its spot.
+fn Market.arrange(edit self, line: Line, good: Good, place: Place) -> List<Piece> {
+  (look, beans) = (good.look, @beans_per_piece(good))
+  if good.pieces == 1 {
+    return [Piece { look, bundle: good.bundle, beans, spot: place.spot(0, 1) }]
+  }
+
+  var pieces = List<Piece>()
+  for index in 0..good.pieces {
+    label = Label { line, look, role: :piece(index + 1, good.pieces) }
+    bundle = @ledger.bundle(good.bundle, beans, label)
+    pieces.push(Piece { look, bundle, beans, spot: place.spot(index, good.pieces) })
+  }
+
+  pieces
 }
 
 // Lays a whole bundle. Any beans that miss the mat go back to the pouch.

@@ -1,8 +1,9 @@
 // A slow, plain market, written from README.md and NOTES.md. It has no ledger: each heap of beans
 // carries its own history. Only the grammar and the outlines of shapes are shared with the real
 // one.
-import ./errand { Errand, Place, Rounds, Step, Which }
+import ./errand { Errand, Rounds, Step, Which }
 import ./goods { Color, Look }
+import ./layout { Place }
 import ./ledger { Beans, Cell, Line }
 import ./outline { Outline, Spot }
 import ./stall { Portion, Stall }
@@ -73,9 +74,9 @@ fn Model.act(edit self, step: Step) {
       @record(line, "the seller", [heap])
     }
     :lay(which, place) => {
-      heap = @placed(line, @pick(line, which), place)
-      @lay(line, @carried(heap))
-      @record(line, none, [heap])
+      heaps = @placed(line, @pick(line, which), place)
+      for heap in heaps { @lay(line, @carried(heap)) }
+      @record(line, none, heaps)
     }
     :put_back(which) => {
       heap = @pick(line, which)
@@ -83,8 +84,8 @@ fn Model.act(edit self, step: Step) {
       @record(line, none, [heap])
     }
     :visit(which, name, place) => {
-      heap = @placed(line, @pick(line, which), place)
-      @go_around(line, @stall(line, name), [heap], :times(1))
+      heaps = @placed(line, @pick(line, which), place)
+      @go_around(line, @stall(line, name), heaps, :times(1))
     }
     :visit_with_change(name) => {
       heaps = @pick_change(line)
@@ -166,15 +167,40 @@ fn Model.pick_change(edit self, line: Line) -> List<Heap> {
   replace(edit @change, [])
 }
 
-fn Model.placed(self, line: Line, heap: Heap, place: Place) -> Heap {
-  if heap.pieces > 1 { fail Refusal { line, short_of: "a pattern" } }
-  beyond = [(place.column - @errand.mat.columns, "column"), (place.row - @errand.mat.rows, "row")]
+fn Model.check_spot(self, line: Line, column: Int, row: Int) {
+  beyond = [(column - @errand.mat.columns, "column"), (row - @errand.mat.rows, "row")]
   sides = beyond.filter(side => side.0 > 0).map(side => several(side.0, side.1))
   if not sides.is_empty() {
     fail Refusal { line, short_of: "{sides.join(" and ")} of mat" }
   }
+}
 
-  Heap { ..heap, spot: Spot { x: F64(place.column), y: F64(place.row) }.turned(place.turn) }
+// Returns a heap for each piece.
+fn Model.placed(self, line: Line, heap: Heap, place: Place) -> List<Heap> {
+  written = Spot { x: F64(place.column), y: F64(place.row) }.turned(place.turn)
+  pattern = place.pattern else {
+    if heap.pieces > 1 { fail Refusal { line, short_of: "a pattern" } }
+    @check_spot(line, place.column, place.row)
+    return [Heap { ..heap, spot: written }]
+  }
+
+  if heap.pieces == 1 { fail Refusal { line, short_of: "a set" } }
+  @check_spot(line, place.column, place.row)
+  beans: Beans = heap.beans / heap.pieces
+  piece = Heap { ..heap, beans, pieces: 1, spot: written, trades: heap.trades + [(line, beans)] }
+  var pieces = List.filled(heap.pieces, piece)
+  gaps = F64(heap.pieces - 1)
+  match pattern {
+    :row(column, row) => {
+      @check_spot(line, column, row)
+      for at in 0..pieces.size {
+        pieces[at].spot.x += (F64((column - place.column) * at) / gaps).round()
+        pieces[at].spot.y += (F64((row - place.row) * at) / gaps).round()
+      }
+    }
+  }
+
+  pieces
 }
 
 fn Heap.outline(self) -> Outline { Outline.new(@look, @beans, @spot) }

@@ -56,6 +56,7 @@ fn describe(label: Label) -> Text? {
     :single => look.words()
     :payment => none
     :set(pieces) => "{pieces.with_commas()} {look.words(is_plural: true)}"
+    :piece(number, pieces) => "{look.words()} {number.with_commas()} of {pieces.with_commas()}"
   }
 }
 

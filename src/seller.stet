@@ -24,7 +24,8 @@ pub type Shortage =
   | beans_for_set(pieces: Int, paid: Int)
   | good(name: Text?, in_pouch: List<Text>)
   | kept_name(Text)
-  | pattern
+  | pattern(example: Text)
+  | set(example: Text)
   | mat_room(columns: Int, rows: Int)
   | stall(name: Text, in_market: List<Text>)
   | visit
@@ -97,7 +98,10 @@ fn explain(shortage: Shortage) -> (Text, Text) {
       "something for 'it' to mean",
       "You kept beans back for the {name}. If you mean those, ask for them by name.",
     )
-    :pattern => ("a pattern", "A set goes in a row, in a fan or mirrored.")
+    :pattern(example) =>
+      ("a pattern", "A set goes in a row, in a fan or mirrored. You might say: {example}")
+    :set(example) =>
+      ("a set", "A pattern needs several pieces, and this is one. You might say: {example}")
     :mat_room(columns, rows) => {
       var sides = List<Text>()
       if columns > 0 { sides.push(counted(columns, "column")) }

@@ -142,10 +142,11 @@ pub fn Sentence.eat_as<T: Owned>(edit self, meaning: fn(Str) -> T?) -> T? {
   value
 }
 
-// Reads one or more words, up to `stop` or the end of the sentence.
-pub fn Sentence.phrase(edit self, stop: Str) -> Text {
+// Reads one or more words, until `is_stop` holds for those that are left, or the sentence ends.
+pub fn Sentence.phrase(edit self, is_stop: fn([Text]) -> Bool) -> Text {
   rest = @words[@at..]
-  size = rest.find_where(word => word == stop) else rest.size
+  var size = 0
+  while size < rest.size and not is_stop(rest[size..]) { size += 1 }
   if size == 0 { fail @short_of(:name) }
   phrase = rest[..size].join(" ")
   @at += size
@@ -155,16 +156,16 @@ pub fn Sentence.phrase(edit self, stop: Str) -> Text {
 // Reads a phrase that the errand gives as the name of a person, a stall or kept beans.
 pub fn Sentence.name(edit self, stop: Str = "") -> Text {
   start = @at
-  name = @phrase(stop)
+  name = @phrase(words => words[0] == stop)
   @name_spans.push((start, @at))
   name
 }
 
-// Reads the longest of these names that has `stop` after it. The name may have that word in it too.
-pub fn Sentence.eat_name(edit self, names: Set<Text>, stop: Str) -> Text? {
+// Reads the longest of these names that has a stop after it. The name may have a stop in it too.
+pub fn Sentence.eat_name(edit self, names: Set<Text>, is_stop: fn([Text]) -> Bool) -> Text? {
   rest = @words[@at..]
   for size in reverse 0..rest.size {
-    if rest[size] != stop { continue }
+    if not is_stop(rest[size..]) { continue }
     name = rest[..size].join(" ")
     if names.has(name) {
       @name_spans.push((@at, @at + size))

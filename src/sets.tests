@@ -1,8 +1,10 @@
-// Buying sets, and what the reports say of them.
+// Buying sets, laying them in patterns, and what the reports say of them.
 import ./film { Reel }
-import ./helpers { reply_to, run_small }
+import ./helpers { reply_to, run_small, sketch }
 import ./ledger { Cell }
 import ./report
+
+fn sketch_of(sentences: Str) -> Text { sketch(run_small(sentences)) }
 
 test "any payment buys a set, and the odd beans come back loose" {
   expect run_small("Trade 47 beans for 5 red squares.").ledger.loose == 55
@@ -55,4 +57,104 @@ fn hops_of(sentences: Str) -> List<Int> {
 
 test "the odd beans hop to the seller and back" {
   expect hops_of("Trade 47 beans for 5 red squares.\nPut them back.") == [94, 45]
+}
+
+test "a row runs evenly from its first spot to its last, all turned alike" {
+  expect sketch_of(
+    "Trade 6 beans for 3 red sticks.\nLay them in a row from 1, 1 to 7, 3, turned 180 left."
+  ) == "r...... r..r... ...r..r ......r ......."
+  expect sketch_of("Trade 7 beans for 7 red discs.\nLay the discs in a row from 1,5 to 7,1.")
+    == "......r ....rr. ...r... .rr.... r......"
+}
+
+test "in a row, half a cell goes away from the first spot" {
+  discs = "Trade 3 beans for 3 red discs.\nLay them in a row"
+  expect sketch_of("{discs} from 1, 1 to 4, 2.").starts_with("r...... ..rr... ")
+  expect sketch_of("{discs} from 4, 2 to 1, 1.").starts_with("rr..... ...r... ")
+}
+
+test "later pieces lie on top, and beans that miss or are covered come back loose" {
+  sentences = "Trade 18 beans for 2 red squares.\nLay them in a row from 2, 2 to 1, 2."
+  outcome = run_small(sentences)
+  expect outcome.ledger.loose == 91 and hops_of(sentences) == [36, 24]
+  expect report.why(outcome, Cell { column: 2, row: 2 }) is some(story)
+    and story.contains("red square 2 of 2")
+}
+
+// Lines 3 to 5.
+const dot_stall = """
+  The dot stall takes a disc:
+    Lay 1 share as a disc.
+    Give back 1 share as a green disc, moved 1 back.
+
+  """
+
+test "a stall splits each piece of a set, in one round" {
+  visit = "Take them to the dot stall, in a row from 1, 1 to 7, 1."
+  outcome = run_small("{dot_stall}Trade 9 beans for 3 red discs.\n{visit}\nLay the change.")
+  expect sketch(outcome) == "r..r..r ....... g..g..g ....... ......."
+  expect outcome.scenes.map(scene => scene.line) == [6, 7, 8]
+  expect reply_to("{dot_stall}Trade 5 beans for 3 red discs.\n{visit}")
+    .starts_with("7: You are short of 1 bean. The dot stall needs 2 in one piece")
+}
+
+// Expects that the last sentence is short of something, and that the seller's works in its place.
+fn check_offer(before: Str, last: Str, short_of: Str) {
+  reply = reply_to("{dot_stall}{before}\n{last}")
+  expect reply.starts_with("7: You are short of {short_of}. ")
+  offer = reply.cut_text("You might say: ").1 else panic("the seller offers a sentence")
+  expect run_small("{dot_stall}{before}\n{offer}").ledger.mat.size > 0
+}
+
+const stall_visits: List<Text> = ["Take them to the dot stall,", "Take them to the moon stall,"]
+
+test "a set needs a pattern, even before a spot on the mat" {
+  set = each("2 red discs", "9 red discs", "3 red leaves")
+  order = each(["Lay them"] + stall_visits.map(visit => "{visit} starting"))
+  check_offer("Trade 9 beans for {set}.", "{order} at {each("2, 2", "8, 9")}.", "a pattern")
+}
+
+const patterns: List<Text> = ["in a row from 1, 1 to 2, 2", "in a row from 9, 9 to 8, 8"]
+
+test "a pattern needs a set, even before a spot on the mat" {
+  good = each(
+    "Trade 9 beans for 1 red disc.",
+    "Trade 9 beans for red eggs.",
+    "Keep 1 bean back for the discs.",
+  )
+  check_offer(good, "{each(stall_visits + ["Lay them"])} {each(patterns)}.", "a set")
+}
+
+test "the seller's sentence goes to the stall that was asked for" {
+  expect reply_to(
+    "{dot_stall}Trade 9 beans for 2 red discs.\nTake it to the dot stall, starting at 2, 3."
+  ).ends_with("You might say: Take the discs to the dot stall, in a row from 1, 3 to 7, 3.")
+}
+
+test "a missing good comes first, and both ends of a row have to be on the mat" {
+  expect reply_to("Lay the discs {each(patterns)}.").starts_with("3: You are short of the discs.")
+  discs = "Trade 3 beans for 3 red discs.\nLay them in a row"
+  expect reply_to("{discs} from 1, 1 to 1, 7.").starts_with("4: You are short of 2 rows of mat.")
+  expect reply_to("{discs} from 8, 1 to 1, 7.").starts_with("4: You are short of 1 column of mat.")
+}
+
+test "a pattern for the change is a mistake in wording" {
+  order = each("Lay the change", "Take the change to the dot stall,")
+  expect reply_to("Put it back.\n{order} {each(patterns)}.")
+    .starts_with("4: You are short of an end to the sentence.")
+}
+
+test "a kept name that ends like a pattern is still a name" {
+  name = each(
+    "ducks in a row",
+    "in a row",
+    "discs in a fan",
+    "discs mirrored",
+    "mirrored",
+    "them",
+    "discs",
+  )
+  start = "Trade 8 beans for 2 red discs.\nKeep 1 bean back for the {name}.\nLay the {name}"
+  expect sketch_of("{start} at 1, 1.") == "b...... ....... ....... ....... ......."
+  expect reply_to("{start} {each(patterns)}.").starts_with("5: You are short of a set.")
 }
