@@ -253,13 +253,32 @@ fn shape_named(word: Str) -> Shape? {
   if word == "leaves" { :leaf } else { Shape.from_name(word.trim_suffix("s")) }
 }
 
-fn begins_place(words: [Text]) -> Bool { words is ["at", ..] | ["in", "a", "row", ..] }
+fn begins_place(words: [Text]) -> Bool { words is ["at", ..] | ["in", "a", "row" | "fan", ..] }
 
 // Returns none, and reads nothing, if no pattern comes next. The seller's examples begin with
 // `order`.
 fn read_pattern(edit sentence: Sentence, order: Str) -> Place? {
-  if not sentence.eat("in") { return none }
+  if sentence.eat_all(["in", "a", "fan"]) { return read_fan(edit sentence, order) }
+  if sentence.eat("in") { return read_row(edit sentence, order) }
+  none
+}
 
+fn read_fan(edit sentence: Sentence, order: Str) -> Place {
+  sentence.example = "{order} in a fan, 24 degrees apart, 5 cells out, at 20, 20."
+  degrees_apart = sentence.number()
+  if not sentence.eat("degree") { sentence.need(["degrees"]) }
+  sentence.need(["apart"])
+  var cells_out: Count? = none
+  if sentence.is_at_number() {
+    cells_out = sentence.number()
+    if not sentence.eat("cell") { sentence.need(["cells"]) }
+    sentence.need(["out"])
+  }
+
+  Place { ..read_place(edit sentence), pattern: :fan(degrees_apart, cells_out) }
+}
+
+fn read_row(edit sentence: Sentence, order: Str) -> Place {
   sentence.example = "{order} in a row from 3, 3 to 27, 3."
   sentence.need(["a", "row", "from"])
   (column, row) = sentence.pair()

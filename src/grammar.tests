@@ -234,6 +234,9 @@ fn with_numbers(a: Str, b: Str) -> Text {
     Lay it at {a}, {b}.
     Lay it at {a} {b}, turned {a} right.
     Take it to the fan stall, starting at {b}, {a}, turned {b} degrees left.
+    Lay them in a row from {a}, {b} to {b}, {a}, turned {a} left.
+    Lay them in a fan, {a} degrees apart, {b} cells out, at {a}, {b}, turned {b} right.
+    Trade {a} beans for {b} red discs.
     Send the change around again {a} times.
     """
 }

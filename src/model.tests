@@ -198,6 +198,18 @@ fn Model.placed(self, line: Line, heap: Heap, place: Place) -> List<Heap> {
         pieces[at].spot.y += (F64((row - place.row) * at) / gaps).round()
       }
     }
+    :fan(degrees_apart, cells_out) => for at in 0..pieces.size {
+      turn = (F64(degrees_apart) * (F64(at) - gaps / 2.0)).round().to_int() else panic("it's small")
+      pointed = written.turned(turn)
+
+      // The little extra settles halves.
+      walk = Spot { ..pointed, x: 0.0, y: 0.0 }.moved(F64(cells_out else 0) + 1e-9)
+      pieces[at].spot = Spot {
+        ..pointed,
+        x: written.x + walk.x.round(),
+        y: written.y + walk.y.round(),
+      }
+    }
   }
 
   pieces

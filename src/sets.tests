@@ -73,6 +73,16 @@ test "in a row, half a cell goes away from the first spot" {
   expect sketch_of("{discs} from 4, 2 to 1, 1.").starts_with("rr..... ...r... ")
 }
 
+test "a fan's pieces share a spot or stand out from it, even off the mat" {
+  expect sketch_of("Trade 9 beans for 3 red sticks.\nLay them in a fan, 90 degrees apart, at 4, 3.")
+    == "...r... ...r... .rrrrr. ....... ......."
+  expect sketch_of("""
+    Trade 3 beans for 3 red discs.
+    Lay the discs in a fan, 90 degrees apart, 2 cells out, at 4, 2, turned 90 right.
+    """)
+    == "....... .....r. ....... ...r... ......."
+}
+
 test "later pieces lie on top, and beans that miss or are covered come back loose" {
   sentences = "Trade 18 beans for 2 red squares.\nLay them in a row from 2, 2 to 1, 2."
   outcome = run_small(sentences)
@@ -114,7 +124,11 @@ test "a set needs a pattern, even before a spot on the mat" {
   check_offer("Trade 9 beans for {set}.", "{order} at {each("2, 2", "8, 9")}.", "a pattern")
 }
 
-const patterns: List<Text> = ["in a row from 1, 1 to 2, 2", "in a row from 9, 9 to 8, 8"]
+const patterns: List<Text> = [
+  "in a row from 1, 1 to 2, 2",
+  "in a row from 9, 9 to 8, 8",
+  "in a fan, one degree apart, 1 cell out, at 8, 2",
+]
 
 test "a pattern needs a set, even before a spot on the mat" {
   good = each(
