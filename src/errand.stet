@@ -1,7 +1,7 @@
 // A program, once it's been read.
 import ./goods { Color, Look }
 import ./layout { Place }
-import ./ledger { Beans, Line }
+import ./ledger { Beans, Cell, Line }
 import ./sentence { Count, spoken }
 import ./stall { Stall }
 
@@ -35,6 +35,11 @@ pub type Payment = beans(Count) | rest | good(Which)
 
 // The newest good in the pouch, or the newest that has this name.
 pub type Which = newest | named(Text)
+
+// Returns the cell that answers to this one, across the mat's middle.
+pub fn Mat.opposite(self, cell: Cell) -> Cell {
+  Cell { ..cell, column: @columns + 1 - cell.column }
+}
 
 pub fn Errand.quote(self, line: Line) -> Str { spoken(@lines[line - 1]) }
 

@@ -149,6 +149,7 @@ pub const sample_sentences: List<Text> = [
   "Lay the seed at 17, 18.",
   "Lay them in a row from 16, 3 to 9, 8, turned 20 left.",
   "Take them to the fan stall, in a fan, 25 degrees apart, 3 cells out, at 8, 8, turned 17 right.",
+  "Take them to the vine stall, mirrored at 7, 9, turned 30 left.",
   "Put it back.",
   "Put the seed back.",
   "Take the disc to the vine stall, starting at 8, 8.",

@@ -253,14 +253,19 @@ fn shape_named(word: Str) -> Shape? {
   if word == "leaves" { :leaf } else { Shape.from_name(word.trim_suffix("s")) }
 }
 
-fn begins_place(words: [Text]) -> Bool { words is ["at", ..] | ["in", "a", "row" | "fan", ..] }
+fn begins_place(words: [Text]) -> Bool {
+  words is ["at", ..] | ["mirrored", "at", ..] | ["in", "a", "row" | "fan", ..]
+}
 
 // Returns none, and reads nothing, if no pattern comes next. The seller's examples begin with
 // `order`.
 fn read_pattern(edit sentence: Sentence, order: Str) -> Place? {
   if sentence.eat_all(["in", "a", "fan"]) { return read_fan(edit sentence, order) }
   if sentence.eat("in") { return read_row(edit sentence, order) }
-  none
+  if not sentence.eat("mirrored") { return none }
+
+  sentence.example = "{order} mirrored at 6, 5."
+  Place { ..read_place(edit sentence), pattern: :mirrored }
 }
 
 fn read_fan(edit sentence: Sentence, order: Str) -> Place {

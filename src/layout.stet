@@ -9,13 +9,14 @@ pub data Place { column: Count, row: Count, turn: Int = 0, pattern: Pattern? = n
 pub type Pattern =
   | row(last_column: Count, last_row: Count)
   | fan(degrees_apart: Count, cells_out: Count?)
+  | mirrored
 
-// Returns the spot of one of a good's pieces, counting from 0.
+// Returns the spot of one of a good's pieces, counting from 0. A mirror image has its partner's.
 pub fn Place.spot(self, index: Size, pieces: Count) -> Spot {
   require index < pieces and (@pattern is none) == (pieces == 1)
 
   (right, down, turn) = match @pattern {
-    none => (0, 0, @turn)
+    none | some(:mirrored) => (0, 0, @turn)
     some(:row(last_column, last_row)) => (
       nearest((last_column - @column) * index, pieces - 1),
       nearest((last_row - @row) * index, pieces - 1),

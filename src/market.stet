@@ -2,7 +2,7 @@
 import ./errand { Errand, Mat, Payment, Rounds, Step, Which }
 import ./goods { Color, Look, cacao }
 import ./layout { Place }
-import ./ledger { Beans, Bundle, BundleId, Label, Ledger, Line, Pixel, Tally, most_beans }
+import ./ledger { Beans, Bundle, BundleId, Cell, Label, Ledger, Line, Pixel, Tally, most_beans }
 import ./outline { Outline, Spot }
 import ./seller { Mistake }
 import ./sentence { Count }
@@ -24,8 +24,9 @@ const heap = Look { color: cacao, shape: :disc }
 // Something in the pouch that a sentence can name. It's a set if it has more than one piece.
 type Good { name: Text, look: Look, bundle: BundleId, pieces: Count = 1 }
 
-// A shape that already has its spot on the mat, as all change does.
-type Piece { look: Look, bundle: BundleId, beans: Beans, spot: Spot }
+// A shape that already has its spot on the mat, as all change does. A mirror image goes everywhere
+// with its partner's spot, and only its cells are reflected, so rounding can't tell the two apart.
+type Piece { look: Look, bundle: BundleId, beans: Beans, spot: Spot, is_mirror_image: Bool }
 
 type Market {
   mat: Mat,
@@ -185,10 +186,7 @@ fn Market.act(edit self, step: Step, stalls: [Stall]) {
     :lay(which, place) => {
       good = @take_good(line, which)
       @check_place(line, good, place, none)
-      for piece in @arrange(line, good, place) {
-        _ = @lay(line, piece.bundle, piece.look, piece.spot)
-      }
-
+      for piece in @arrange(line, good, place) { _ = @lay(line, piece) }
       @end_scene(line)
     }
     :put_back(which) => {
@@ -221,7 +219,7 @@ fn Market.act(edit self, step: Step, stalls: [Stall]) {
       @end_scene(line, :seller)
     }
     :lay_change => {
-      for piece in @take_change(line) { _ = @lay(line, piece.bundle, piece.look, piece.spot) }
+      for piece in @take_change(line) { _ = @lay(line, piece) }
       @end_scene(line)
     }
     :put_change_back => {
@@ -313,6 +311,10 @@ fn Market.check_place(self, line: Line, good: Good, place: Place, stall: read St
     fail Mistake { line, shortage: :set(@working_sentence(good, place, stall)) }
   }
 
+  if place.pattern is some(:mirrored) and good.pieces > 2 {
+    fail Mistake { line, shortage: :pair(good.pieces, @working_sentence(good, place, stall)) }
+  }
+
   @check_on_mat(line, place.column, place.row)
   if place.pattern is some(:row(column, row)) { @check_on_mat(line, column, row) }
 }
@@ -345,37 +347,53 @@ fn Market.beans_per_piece(self, good: Good) -> Beans { @beans_in(good.bundle) / 
 fn Market.arrange(edit self, line: Line, good: Good, place: Place) -> List<Piece> {
   (look, beans) = (good.look, @beans_per_piece(good))
   if good.pieces == 1 {
-    return [Piece { look, bundle: good.bundle, beans, spot: place.spot(0, 1) }]
+    return [
+      Piece { look, bundle: good.bundle, beans, spot: place.spot(0, 1), is_mirror_image: false },
+    ]
   }
 
   var pieces = List<Piece>()
   for index in 0..good.pieces {
     label = Label { line, look, role: :piece(index + 1, good.pieces) }
     bundle = @ledger.bundle(good.bundle, beans, label)
-    pieces.push(Piece { look, bundle, beans, spot: place.spot(index, good.pieces) })
+    is_mirror_image = place.pattern is some(:mirrored) and index == 1
+    pieces.push(Piece {
+      look,
+      bundle,
+      beans,
+      spot: place.spot(index, good.pieces),
+      is_mirror_image,
+    })
   }
 
   pieces
 }
 
-// Lays a whole bundle. Any beans that miss the mat go back to the pouch.
-fn Market.lay(edit self, line: Line, bundle: BundleId, look: Look, spot: Spot) -> Outline {
-  proved require is_apart(bundle, @goods, @ledger)
+fn Piece.cell(self, cell: Cell, mat: Mat) -> Cell {
+  if @is_mirror_image { mat.opposite(cell) } else { cell }
+}
+
+// Lays a whole piece. Any beans that miss the mat go back to the pouch.
+fn Market.lay(edit self, line: Line, piece: Piece) -> Outline {
+  proved require is_apart(piece.bundle, @goods, @ledger)
   claim every cell, pixel in @ledger.mat {
-    (old @ledger.mat).get(cell) == pixel or pixel == Pixel { line, bundle }
+    (old @ledger.mat).get(cell) == pixel or pixel == Pixel { line, bundle: piece.bundle }
   }
 
-  // It's on top in each of the shape's cells.
-  claim every cell in Outline.new(look, (old @ledger.bundles)[bundle].left, spot)
+  // It's on top in each of the shape's cells, or in their opposites if it's a mirror image.
+  claim every cell in Outline.new(piece.look, (old @ledger.bundles)[piece.bundle].left, piece.spot)
       .cells_within(@mat.columns, @mat.rows) {
-    @ledger.mat.get(cell) == Pixel { line, bundle }
+    @ledger.mat.get(piece.cell(cell, @mat)) == Pixel { line, bundle: piece.bundle }
   }
 
   claim @ledger.continues(old @ledger) and @ledger.bundles.size == (old @ledger.bundles).size
 
-  outline = Outline.new(look, @beans_in(bundle), spot)
-  for cell in outline.cells_within(@mat.columns, @mat.rows) { @ledger.lay(bundle, cell, line) }
-  @ledger.loosen(bundle)
+  outline = Outline.new(piece.look, @beans_in(piece.bundle), piece.spot)
+  for cell in outline.cells_within(@mat.columns, @mat.rows) {
+    @ledger.lay(piece.bundle, piece.cell(cell, @mat), line)
+  }
+
+  @ledger.loosen(piece.bundle)
   outline
 }
 
@@ -513,12 +531,13 @@ fn Market.split(edit self, stall: Stall, piece: Piece) -> List<Piece> {
     (beans, look) = (amounts[index], portion.look(piece.look.color))
     spot = portion.spot(piece.spot, first_laid else taken, taken.length)
     bundle = @ledger.bundle(piece.bundle, beans, Label { line: portion.line, look })
+    share = Piece { ..piece, look, bundle, beans, spot }
     match portion.fate {
       :laid => {
-        outline = @lay(portion.line, bundle, look, spot)
+        outline = @lay(portion.line, share)
         if first_laid is none { first_laid = outline }
       }
-      :given_back => given_back.push(Piece { look, bundle, beans, spot })
+      :given_back => given_back.push(share)
     }
   }
 

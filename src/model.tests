@@ -17,6 +17,7 @@ pub data Heap {
   beans: Beans,
   pieces: Int = 1,
   spot: Spot = Spot { x: 0.0, y: 0.0 },
+  is_reflected: Bool = false,
   trades: List<(Line, Beans)> = [],
   legs: List<Leg> = [],
 }
@@ -185,12 +186,14 @@ fn Model.placed(self, line: Line, heap: Heap, place: Place) -> List<Heap> {
   }
 
   if heap.pieces == 1 { fail Refusal { line, short_of: "a set" } }
+  if pattern is :mirrored and heap.pieces >= 3 { fail Refusal { line, short_of: "a pair" } }
   @check_spot(line, place.column, place.row)
   beans: Beans = heap.beans / heap.pieces
   piece = Heap { ..heap, beans, pieces: 1, spot: written, trades: heap.trades + [(line, beans)] }
   var pieces = List.filled(heap.pieces, piece)
   gaps = F64(heap.pieces - 1)
   match pattern {
+    :mirrored => pieces[1].is_reflected = true
     :row(column, row) => {
       @check_spot(line, column, row)
       for at in 0..pieces.size {
@@ -220,7 +223,13 @@ fn Heap.outline(self) -> Outline { Outline.new(@look, @beans, @spot) }
 fn Model.lay(edit self, line: Line, heap: Heap) {
   before = @mat.size
   for cell in heap.outline().cells_within(@errand.mat.columns, @errand.mat.rows) {
-    @mat[cell] = Mark { line, color: heap.look.color, trades: heap.trades, legs: heap.legs }
+    column = if heap.is_reflected { @errand.mat.columns - (cell.column - 1) } else { cell.column }
+    @mat[Cell { ..cell, column }] = Mark {
+      line,
+      color: heap.look.color,
+      trades: heap.trades,
+      legs: heap.legs,
+    }
   }
 
   @loose += heap.beans - (@mat.size - before)

@@ -26,6 +26,7 @@ pub type Shortage =
   | kept_name(Text)
   | pattern(example: Text)
   | set(example: Text)
+  | pair(pieces: Int, example: Text)
   | mat_room(columns: Int, rows: Int)
   | stall(name: Text, in_market: List<Text>)
   | visit
@@ -102,6 +103,11 @@ fn explain(shortage: Shortage) -> (Text, Text) {
       ("a pattern", "A set goes in a row, in a fan or mirrored. You might say: {example}")
     :set(example) =>
       ("a set", "A pattern needs several pieces, and this is one. You might say: {example}")
+    :pair(pieces, example) => (
+      "a pair",
+      "Only two pieces can be mirrored, and this set has {pieces.with_commas()}. "
+        + "You might say: {example}",
+    )
     :mat_room(columns, rows) => {
       var sides = List<Text>()
       if columns > 0 { sides.push(counted(columns, "column")) }

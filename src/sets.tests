@@ -128,6 +128,7 @@ const patterns: List<Text> = [
   "in a row from 1, 1 to 2, 2",
   "in a row from 9, 9 to 8, 8",
   "in a fan, one degree apart, 1 cell out, at 8, 2",
+  "mirrored at 2, 2, turned 5 left",
 ]
 
 test "a pattern needs a set, even before a spot on the mat" {
@@ -137,6 +138,11 @@ test "a pattern needs a set, even before a spot on the mat" {
     "Keep 1 bean back for the discs.",
   )
   check_offer(good, "{each(stall_visits + ["Lay them"])} {each(patterns)}.", "a set")
+}
+
+test "mirroring needs a pair, even before a spot on the mat" {
+  last = "{each(stall_visits + ["Lay them"])} mirrored at {each("2, 2", "25, 5")}."
+  check_offer("Trade 9 beans for {each(3, 9)} red discs.", last, "a pair")
 }
 
 test "the seller's sentence goes to the stall that was asked for" {

@@ -1,0 +1,84 @@
+// A mirrored pair is compared with one good that goes the same way alone, so these tests need no
+// model.
+import ./generated { Few, Handful }
+import ./goods { Build, Color, Shape }
+import ./grammar
+import ./ledger { Cell }
+import ./market
+
+fn colors_of(columns: Int, sentences: Str) -> Map<Cell, Color> {
+  outcome = market.run(grammar.parse("""
+    Bring 2,000 beans.
+    Unroll a mat {columns} wide and 20 tall.
+    {sentences}
+    """))
+  Map.of_pairs(outcome.ledger.mat.map((cell, pixel) => (cell, outcome.color_of(pixel.bundle))))
+}
+
+// The sentences say "mirrored at" once.
+fn check_pair(columns: Int, beans: Int, look: Str, sentences: Str) {
+  alone = sentences.replace("stall, mirrored", "stall, starting").replace(" mirrored", "")
+  first = colors_of(columns, "Trade {beans} beans for 1 {look}.\n{alone}")
+  pair = colors_of(columns, "Trade {2 * beans + 1} beans for 2 {look}.\n{sentences}")
+  for row in 1..=20 {
+    for column in 1..=columns {
+      (cell, opposite) = (Cell { column, row }, Cell { column: columns + 1 - column, row })
+      (as_written, reflected) = (first.get(cell), first.get(opposite))
+      expect pair.get(cell) == (as_written else reflected)
+        or pair.get(cell) == (reflected else as_written)
+    }
+  }
+}
+
+test "every small shape is mirrored cell for cell, on an odd or an even mat" {
+  (shape, build, columns) = (each(Shape.all), each(Build.all), each(19, 20))
+  for beans in 1..=20 {
+    for spot in [
+      "6, 9",
+      "1, 2, turned 90 right",
+      "10, 9, turned 30 left",
+      "17, 5, turned 180 left",
+    ] {
+      check_pair(columns, beans, "{build.name} red {shape.name}", "Lay them mirrored at {spot}.")
+    }
+  }
+}
+
+fn check_through_stalls(shape: Shape, beans: Int, columns: Int, spot: Str) {
+  check_pair(
+    columns,
+    beans,
+    "red feathers",
+    """
+      The wing stall takes a feather:
+        Lay 2 shares as a {shape.name}, moved 1/7 right.
+        Give back 3 shares as a feather of the next color, at the tip, turned 125 left.
+        Give back 1 share as a disc, moved 1/3 left, turned 90 right.
+      The down stall takes a disc:
+        Give back 1 share as a wide {shape.name}, moved 1/2 right, turned 20 left.
+        Lay 1 share as a black square.
+      Take them to the wing stall, mirrored at {spot}.
+      Send the change around again 2 times.
+      Take the change to the down stall.
+      Trade the change for blue feathers.
+      Send the change around again until nothing is left to split.
+      Take the change to the wing stall.
+      Send the change around again until nothing is left to split.
+      Lay the change.
+      """,
+  )
+}
+
+test "a pair stays mirrored through rounds, other stalls and trades of the change" {
+  check_through_stalls(each(Shape.all), 120, each(60, 61), "15, 15, turned 10 right")
+}
+
+test "so does any pair, even where it overlaps or misses the mat" (
+  shape: Shape,
+  more: Handful,
+  column: Few,
+  margin: Few,
+  turn: Handful,
+) {
+  check_through_stalls(shape, 60 + more, 2 * column + margin, "{column}, 12, turned {turn} right")
+}
