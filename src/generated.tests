@@ -7,8 +7,8 @@ import ./market { Outcome }
 pub type Few = Int where 1 <= it <= 9
 pub type Handful = Int where 1 <= it <= 200
 
-// Kept beans can have the name of a shape. No outing names the eye.
-pub type Name = seed | feather | disc
+// Kept beans can have the name of a shape or a set. No outing names the eye.
+pub type Name = seed | feather | disc | feathers | discs
 pub type StallName = fan | vine
 
 // One more line for a stall.
@@ -18,6 +18,17 @@ pub data Share {
   shares: Few,
   is_feather: Bool,
   is_next: Bool,
+  turn: Handful,
+}
+
+pub type Arrangement = row(column: Few, row: Few) | fan(apart: Handful, out: Few?) | mirrored
+
+// Where a set goes. With no stall, it's laid.
+pub data Display {
+  stall: StallName?,
+  arrangement: Arrangement,
+  column: Few,
+  row: Few,
   turn: Handful,
 }
 
@@ -33,6 +44,9 @@ pub type Outing =
   | trade_and_lay(Handful, Color, Shape, column: Few, row: Few)
   | trade_and_put_back(Handful)
   | visit(Handful, column: Few, row: Few)
+  | trade_for_set(Name, pieces: Few, Color, is_feather: Bool)
+  | display(Name, Display)
+  | trade_and_display(Handful, pieces: Few, Color, Display)
   | visit_with_change(StallName)
   | around(Few)
   | around_until_done
@@ -61,6 +75,24 @@ fn Share.sentence(self) -> Text {
     + "turned {@turn} left, moved 1/3 back.\n"
 }
 
+fn Display.sentence(self, good: Str) -> Text {
+  order = if @stall is some(stall) {
+    "Take {good} to the {stall.name} stall,"
+  } else {
+    "Lay {good}"
+  }
+
+  spot = "{@column * 2}, {@row}"
+  pattern = match @arrangement {
+    :row(column, row) => "in a row from {spot} to {column}, {row * 2}"
+    :fan(apart, none) => "in a fan, {apart} degrees apart, at {spot}"
+    :fan(apart, some(out)) => "in a fan, {apart} degrees apart, {out} cells out, at {spot}"
+    :mirrored => "mirrored at {spot}"
+  }
+
+  "{order} {pattern}, turned {@turn} right.\n"
+}
+
 fn Outing.sentences(self) -> Text {
   match self {
     :keep(beans, good) => "Keep {beans} beans back for the {good.name}.\n"
@@ -80,6 +112,12 @@ fn Outing.sentences(self) -> Text {
     :trade_and_put_back(beans) => "Trade {beans} beans for a red egg.\nPut it back.\n"
     :visit(beans, column, row) => "Trade {beans} beans for a red feather.\n"
       + "Take it to the fan stall, starting at {column}, {row}.\n"
+    :trade_for_set(good, pieces, color, is_feather) =>
+      "Trade the {good.name} for {pieces} {color.name} {shape_word(is_feather)}s.\n"
+    :display(good, display) => display.sentence("the {good.name}")
+    :trade_and_display(beans, pieces, color, display) =>
+      "Trade {beans} beans for {pieces} {color.name} {shape_word(display.stall is some(:fan))}s.\n"
+        + display.sentence("them")
     :visit_with_change(stall) => "Take the change to the {stall.name} stall.\n"
     :around(times) => "Send the change around again {times} times.\n"
     :around_until_done => "Send the change around again until nothing is left to split.\n"
@@ -173,7 +211,7 @@ pub fn after_stocking(sentences: [Text]) -> Text {
 pub fn long_plan(seed: u8) -> Plan {
   var rng = random.new(seed)
   shares = List.filled_by(rng.below(5), _ => any_share(edit rng))
-  Plan { is_stocked: true, shares, outings: List.filled_by(50, _ => any_outing(edit rng)) }
+  Plan { is_stocked: true, shares, outings: List.filled_by(70, _ => any_outing(edit rng)) }
 }
 
 fn pick<T: Copy>(edit rng: random.Rng, choices: [T]) -> T { choices[rng.below(choices.size)] }
@@ -194,6 +232,15 @@ fn any_outing(edit rng: random.Rng) -> Outing {
   (color, shape) = (pick(edit rng, Color.all), pick(edit rng, Shape.all))
   (few, beans, is_feather) = (1 + rng.below(9), 1 + rng.below(90), rng.below(2) == 0)
   (column, row) = (1 + rng.below(9), 1 + rng.below(9))
+  arrangements: List<Arrangement> = [:row(row, few), :fan(beans, none), :fan(beans, row), :mirrored]
+  display = Display {
+    stall: if rng.below(2) == 0 { stall } else { none },
+    arrangement: pick(edit rng, arrangements),
+    column,
+    row,
+    turn: 1 + rng.below(200),
+  }
+
   outings: List<Outing> = [
     :keep(few, good),
     :trade(beans, color, is_feather),
@@ -204,7 +251,12 @@ fn any_outing(edit rng: random.Rng) -> Outing {
     :bring_to(:disc, :vine, column, row),
     :trade_and_lay(beans, color, shape, column, row),
     :visit(beans, column, row),
+    :trade_for_set(good, few, color, is_feather),
+    :display(good, display),
+    :trade_and_display(beans, few, color, display),
+    :trade_and_display(beans, 2, color, Display { ..display, arrangement: :mirrored }),
     :visit_with_change(stall),
+    :visit_with_change(:fan),
     :around(few),
     :around_until_done,
     :trade_change(color, is_feather),
@@ -220,4 +272,10 @@ test "long plans reach every stall, and every way to use change" {
   words =
     each("to the vine", "change to the fan", "times.", "until", "Lay the change", "change back")
   expect texts.count(text => text.contains(words)) >= 10
+}
+
+test "long plans reach every pattern" {
+  texts = List.filled_by(20, seed => long_plan(u8(seed)).text())
+  words = "{each("Lay them", "stall,")} {each("in a row", "in a fan", "mirrored")}"
+  expect texts.count(text => text.contains(words)) >= 3
 }

@@ -259,3 +259,126 @@ test "once they're traded, kept beans are a good like any other" with scenarios 
       """
   })
 }
+
+const small_market = "Bring 30 beans.\nUnroll a mat 20 wide and 20 tall.\n"
+
+const wing_stall = """
+  The wing stall takes a square:
+    Lay 8 shares as a square.
+    Give back 1 share as a black disc, moved 1 left.
+
+  """
+
+test "count has one row for each sentence about a set" with scenarios {
+  with_tool(() => {
+    errand = """
+      Bring 100 beans.
+      Unroll a mat 30 wide and 20 tall.
+      Trade 47 beans for 5 red squares.
+      Lay the squares in a row from 3, 3 to 27, 3.
+      Trade the rest for two green leaves.
+      Trade the leaves for a blue disc.
+      Lay it at 15, 12.
+      """
+    expect run_command("count -", input: errand).stdout == """
+      Line  Pouch  Mat  Sentence
+         3    100    0  Trade 47 beans for 5 red squares.
+         4     55   45  Lay the squares in a row from 3, 3 to 27, 3.
+         5     55   45  Trade the rest for two green leaves.
+         6     55   45  Trade the leaves for a blue disc.
+         7      1   99  Lay it at 15, 12.
+      100 beans brought: 99 on the mat, and 1 in the pouch.
+
+      """
+  })
+}
+
+test "why lists a set, and then its piece in a row" with scenarios {
+  with_tool(() => {
+    errand = small_market + """
+      Trade 4 beans for three black discs.
+      Lay them in a row from 8, 1 to 3, 6.
+      """
+    expect run_command("why - 5 4", input: errand).stdout == """
+      The black bean at 5, 4 was placed by line 4: Lay them in a row from 8, 1 to 3, 6.
+      Its way from the pouch:
+        line 3  3 beans  3 black discs      Trade 4 beans for three black discs.
+        line 4   1 bean  black disc 2 of 3  Lay them in a row from 8, 1 to 3, 6.
+
+      """
+  })
+}
+
+test "why counts a fan's pieces clockwise" with scenarios {
+  with_tool(() => {
+    errand = small_market + """
+      Trade 4 beans for 4 yellow discs.
+      Lay them in a fan, 60 degrees apart, 5 cells out, at 10, 10.
+      """
+    expect run_command("why - 7 6", input: errand).stdout == """
+      The yellow bean at 7, 6 was placed by line 4: Lay them in a fan, 60 degrees apart, 5 cells out, at 10, 10.
+      Its way from the pouch:
+        line 3  4 beans  4 yellow discs      Trade 4 beans for 4 yellow discs.
+        line 4   1 bean  yellow disc 2 of 4  Lay them in a fan, 60 degrees apart, 5 cells out, at 10, 10.
+
+      """
+  })
+}
+
+test "why follows a mirror image through a stall and a trade" with scenarios {
+  with_tool(() => {
+    errand = small_market + wing_stall + """
+      Trade 18 beans for 2 red squares.
+      Take them to the wing stall, mirrored at 6, 5.
+      Trade the change for blue discs.
+      Lay the change.
+      """
+    expect run_command("why - 18 5", input: errand).stdout == """
+      The blue bean at 18, 5 was placed by line 9: Lay the change.
+      Its way from the pouch:
+        line 6  18 beans  2 red squares      Trade 18 beans for 2 red squares.
+        line 7   9 beans  red square 2 of 2  Take them to the wing stall, mirrored at 6, 5.
+        line 5    1 bean  black disc         Give back 1 share as a black disc, moved 1 left.
+        line 8    1 bean  blue disc          Trade the change for blue discs.
+
+      """
+  })
+}
+
+test "the halves of a pair can overlap" with scenarios {
+  with_tool(() => {
+    errand = small_market + """
+      Keep 2 beans back for the eyes.
+      Trade them for 2 black discs.
+      Trade 18 beans for 2 red squares.
+      Lay them mirrored at 10, 10.
+      Lay the discs mirrored at 8, 5.
+      """
+    expect run_command("count -", input: errand).stdout == """
+      Line  Pouch  Mat  Sentence
+         3     30    0  Keep 2 beans back for the eyes.
+         4     30    0  Trade them for 2 black discs.
+         5     30    0  Trade 18 beans for 2 red squares.
+         6     18   12  Lay them mirrored at 10, 10.
+         7     16   14  Lay the discs mirrored at 8, 5.
+      30 beans brought: 14 on the mat, and 16 in the pouch.
+
+      """
+  })
+}
+
+test "a mistake with a set gets the seller's reply" with scenarios {
+  with_tool(() => {
+    (sentences, short_of) = each(
+      ("Trade 3 beans for 5 red discs.", "2 beans"),
+      ("Trade 27 beans for 3 red squares.\nLay them mirrored at 25, 5.", "a pair"),
+      (
+        "Trade 18 beans for 2 red squares.\nTake the squares to the wing stall, starting at 6, 5.",
+        "a pattern",
+      ),
+    )
+    refusal = run_command("count -", input: small_market + wing_stall + sentences)
+    expect refusal.exit_code == 1 and refusal.stdout.is_empty()
+    expect refusal.stderr.contains("You are short of {short_of}.")
+  })
+}

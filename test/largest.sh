@@ -29,3 +29,14 @@ END
 
 # Its replay would have billions of hops, which are too many to count one by one.
 timeout 60 "$PROGRAM" draw slow.beans 2>&1 | head -n 1 | grep -q 'more than 1,000,000 hops'
+
+# A set of a million pieces, in each pattern that takes that many, and the largest pair.
+check_set() {
+  printf '%s\n' 'Bring 1,000,000 beans.' 'Unroll a mat 1000000 wide and 1000000 tall.' \
+    "Trade the rest for $1 red discs." "Lay them $2." > set.beans
+  "$PROGRAM" why set.beans "$3" "$4" | grep -q "red disc $1 of $1"
+}
+
+check_set 1,000,000 'in a row from 1, 1 to 1000000, 1000000' 1000000 1000000
+check_set 1,000,000 'in a fan, 999,360 degrees apart, 999,999 cells out, at 5, 1000000' 5 1
+check_set 2 'mirrored at 1000, 1000' 999001 1000
