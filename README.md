@@ -13,6 +13,7 @@ money. **The prices here are invented,** as are the stalls and the people.
     stet release -o out/beans
     out/beans draw examples/turkey.beans -o out/turkey.svg
     out/beans draw examples/dahlia.beans --still -o out/dahlia.svg
+    out/beans draw examples/butterfly.beans -o out/butterfly.svg
     out/beans why examples/turkey.beans 54 38
     out/beans count examples/cacao-tree.beans
     out/beans prices
@@ -77,6 +78,7 @@ spelled out. Beans and the mat come first. Columns and rows count from 1 at the 
 | `Unroll a blue mat 40 wide and 30 tall.` | Sets the picture's size. With no color, it's white. |
 | `Keep 1 bean back for the eye.` | Sets beans aside under a name, so that they aren't spent. |
 | `Trade 50 beans for a red disc.` | Buys a shape of exactly 50 pixels. You can also pay with `the rest`, `the eye` or `it`. |
+| `Trade 47 beans for 5 red squares.` | Buys a set, to lay in a pattern. See [Sets](#sets). |
 | `Lay the disc at 20, 15.` | Puts it on the mat. You can add `turned 30 left` or `right`, in degrees. |
 | `Put the disc back.` | Turns it into loose beans again. |
 | `Take the feather to the fan stall, starting at 20, 15.` | Has the stall share it out. This can be `turned` too. |
@@ -88,7 +90,8 @@ spelled out. Beans and the mat come first. Columns and rows count from 1 at the 
 `it` is the newest thing that you traded for or kept back, and still have, but never the change. If
 that's beans that were kept back and never traded, `it` only works in the sentence straight after
 their own `Keep`, not counting blank lines, comments and descriptions of stalls. Later it's a mistake,
-and the seller asks for their name. Once traded, they're a good like any other.
+and the seller asks for their name. Once traded, they're a good like any other. `them` is another
+word for `it`.
 
 A bean that misses the mat, or that another lands on, goes back to the pouch loose.
 
@@ -108,6 +111,40 @@ A share has the piece's color, spot and direction, unless its line says otherwis
 - `at the tip`, of the first shape that the lines above laid, or else of the piece itself.
 - Any number of `turned 30 left` or `right`, and `moved 1/4 ahead`, `back`, `left` or `right`. A move
   is measured in lengths of the piece that the stall took.
+
+## Sets
+
+`Trade 47 beans for 5 red squares.` buys a *set*, which is one good of five equal pieces. You pay all
+47, each piece gets 9, and the 2 odd beans come back loose, so that's 94 hops. You can pay with
+anything but the change, and need a bean for each piece. A count of 1 buys an ordinary good.
+
+This set is `the squares`, and never `the square`. It's traded or put back whole, and is laid in a
+pattern, which may end with `turned`:
+
+    Lay them in a row from 3, 3 to 27, 3.
+    Lay them in a fan, 24 degrees apart, 5 cells out, at 20, 20.
+    Lay them mirrored at 6, 5, turned 30 left.
+
+- **A row** has its first piece at one spot, its last at the other, and the rest evenly between, all
+  turned alike. It may slant, so one-bean pieces draw a line.
+- **A fan** points its pieces that many degrees apart, clockwise from first to last, centered on
+  straight up or on its `turned`. Half a degree rounds away from that center. Each piece stands that
+  many cells out in its own direction, or on the written spot if you leave out `5 cells out`.
+- **`mirrored`** takes a set of two. The first goes as written, and the second is its mirror image,
+  cell for cell, across the mat's middle. On a mat 20 wide, column 6 answers to 15.
+
+In a row or a fan, a piece's column and row round to the nearest cell, and halves go away from the
+first spot written. Pieces are laid in order, with later ones on top. Only the written spots have to
+be on the mat.
+
+A pattern can replace `starting at`, as in `Take them to the wing stall, mirrored at 6, 5.` The stall
+splits each piece separately, in one round. Whatever comes from a mirror image stays a mirror image,
+through every later round, stall and trade of the change. The change itself takes no pattern, since
+its pieces have their spots already.
+
+If you're short of a pattern for a set, a set for a pattern, or a pair to mirror, the seller offers a
+sentence that would work. examples/butterfly.beans uses all three patterns, and takes its wings
+through a stall.
 
 ## What's proved, and what's tested
 
@@ -157,7 +194,7 @@ before the drawing, so it doesn't see what another program saves there meanwhile
 How shapes look, and that there are no crashes, are only tested too.
 
 The tests compare the program with a slow, plain market (src/model.tests), which shares only its
-grammar and its geometry. They do that for the examples, for every pair of 22 sentences, and for
+grammar and its geometry. They do that for the examples, for every pair of 27 sentences, and for
 generated errands, short and long. For the same errands, a viewer (src/viewer.tests) plays the written
 SVG. It checks the eight colors, each subtitle and count, each pixel's line, that no bean jumps, and
 that the bean which ends up as a pixel went through that pixel's trades, by the booths with the right
