@@ -115,8 +115,9 @@ A share has the piece's color, spot and direction, unless its line says otherwis
 ## Sets
 
 `Trade 47 beans for 5 red squares.` buys a *set*, which is one good of five equal pieces. You pay all
-47, each piece gets 9, and the 2 odd beans come back loose, so that's 94 hops. You can pay with
-anything but the change, and need a bean for each piece. A count of 1 buys an ordinary good.
+47, each piece gets 9, and the 2 odd beans come back loose. They go to the seller too, so the trade
+is 94 hops. You can pay with anything but the change, and need a bean for each piece. A count of 1
+buys an ordinary good.
 
 This set is `the squares`, and never `the square`. It's traded or put back whole, and is laid in a
 pattern, which may end with `turned`:
@@ -171,9 +172,18 @@ beans are all there at the end, unless a later sentence names them or the very n
 That `it` does work in that next sentence, and gets the seller's reply after it, is only tested.
 
 **A bean buys a pixel.** Proved: keeping or trading a number of beans is refused just when fewer are
-loose, and otherwise takes exactly that many. No shape covers a cell twice. Checked as it runs: a
-shape has as many cells as beans, and no bean is taken from a bundle that doesn't have it. Paying
-with `the rest`, a good or the change is only tested.
+loose or it's too few for the set, and otherwise takes exactly that many, less a set's odd beans. No
+shape covers a cell twice. Checked as it runs: a shape has as many cells as beans, and no bean is
+taken from a bundle that doesn't have it. How much `the rest`, a good or the change buys is only tested.
+
+**A set shares evenly.** Proved: whatever you pay for a set, each bean is in it or back loose. When
+it's put in a pattern, its pieces have equal beans, and all of the set's between them. Where the
+pieces of a row or a fan go is only tested.
+
+**A pair is mirrored.** Proved: of a set's pieces, just the second of a `mirrored` pair is a mirror
+image, and what a stall gives back for a piece is one just if that piece was. A mirror image takes
+over the opposite of each cell that was worked out for it. That the two halves of the finished
+picture match, in cells and colors, is only tested, against the same good going the same way alone.
 
 **The seller names the mistake.** Proved: a mistake in trading has the line of the sentence that was
 being carried out, and if that's a number of beans you don't have, the price and your loose beans.
@@ -194,10 +204,10 @@ before the drawing, so it doesn't see what another program saves there meanwhile
 How shapes look, and that there are no crashes, are only tested too.
 
 The tests compare the program with a slow, plain market (src/model.tests), which shares only its
-grammar and its geometry. They do that for the examples, for every pair of 27 sentences, and for
+grammar and its outlines. They do that for the examples, for every pair of 27 sentences, and for
 generated errands, short and long. For the same errands, a viewer (src/viewer.tests) plays the written
 SVG. It checks the eight colors, each subtitle and count, each pixel's line, that no bean jumps, and
 that the bean which ends up as a pixel went through that pixel's trades, by the booths with the right
-signs. Scripts play the examples with a separate XML parser, run a pouch of a million beans, draw
-exactly a million hops, and try to save over errands through links and pipes. No test uses a real
-browser.
+signs. Scripts play the examples with a separate XML parser, run a pouch of a million beans and a set
+of a million pieces, draw exactly a million hops, and try to save over errands through links and
+pipes. No test uses a real browser.

@@ -47,6 +47,11 @@ type Market {
   }
 
   claim every piece in @change { is_apart(piece.bundle, @goods, @ledger) }
+  claim every good in @goods { divides_evenly(good, @ledger) }
+
+spec fn divides_evenly(good: Good, ledger: Ledger) -> Bool {
+  good.bundle < ledger.bundles.size and ledger.bundles[good.bundle].beans % good.pieces == 0
+}
 
 spec fn is_apart(bundle: BundleId, goods: [Good], ledger: Ledger) -> Bool {
   bundle < ledger.bundles.size and goods.all(good => good.bundle != bundle)
@@ -134,14 +139,18 @@ fn Market.act(edit self, step: Step, stalls: [Stall]) {
 
   claim if succeeds and @just_kept is some(bundle) { bundle == (old @ledger.bundles).size }
 
-  // A price is refused just when there are too few loose beans, and otherwise it's paid exactly,
-  // and only a set's odd beans come back.
+  // A price is refused just when there are too few loose beans, or it's less than a bean a piece.
+  // Otherwise it's paid exactly, and only a set's odd beans come back.
   spec parts = if step.action is :trade(_, _, count) { count } else { 1 }
   claim if step.action is :keep(price, _) | :trade(:beans(price), _, _) {
     if price > old @ledger.loose {
       fails Mistake { shortage: :beans(asked, loose, _), .. }
         and asked == price
         and loose == old @ledger.loose
+    } else if price < parts {
+      fails Mistake { shortage: :beans_for_set(wanted, paid), .. }
+        and wanted == parts
+        and paid == price
     } else {
       succeeds
         and @ledger.loose == old @ledger.loose - price + price % parts
@@ -251,6 +260,20 @@ fn Market.bundle_loose(edit self, beans: Beans, label: Label) -> BundleId {
 }
 
 fn Market.trade(edit self, line: Line, payment: Payment, look: Look, pieces: Count) {
+  claim if fails mistake { mistake.line == line }
+
+  // Every bean that's paid is in the new good, or back loose.
+  claim if succeeds {
+    @goods.last() is some(bought) and bought.pieces == pieces and match payment {
+      :beans(_) | :rest => @beans_in(bought.bundle) + @ledger.loose == old @ledger.loose
+      :good(which) => any at, given in old @goods {
+        (old self).is_meant(at, which)
+          and @beans_in(bought.bundle) + @ledger.loose
+            == (old self).beans_in(given.bundle) + old @ledger.loose
+      }
+    }
+  }
+
   label = Label { line, look, role: if pieces == 1 { :single } else { :payment } }
   paid = match payment {
     :beans(beans) => @bundle_loose(beans, label)
@@ -278,6 +301,10 @@ fn Market.trade(edit self, line: Line, payment: Payment, look: Look, pieces: Cou
 
 fn Market.take_good(edit self, line: Line, which: Which) -> Good {
   claim if succeeds { is_apart(result.bundle, @goods, @ledger) }
+  claim if succeeds {
+    @ledger.is_whole(result.bundle) and divides_evenly(result, @ledger)
+  }
+
   claim every at, good in old @goods { @goods.has(good) or (old self).is_meant(at, which) }
 
   name: Text? = match which {
@@ -303,6 +330,8 @@ fn Market.needs_name(self, good: Good) -> Bool {
 
 // `stall` is the one that the good is being taken to, if any.
 fn Market.check_place(self, line: Line, good: Good, place: Place, stall: read Stall?) {
+  claim if fails mistake { mistake.line == line }
+
   if place.pattern is none and good.pieces > 1 {
     fail Mistake { line, shortage: :pattern(@working_sentence(good, place, stall)) }
   }
@@ -345,6 +374,22 @@ fn Market.beans_per_piece(self, good: Good) -> Beans { @beans_in(good.bundle) / 
 
 // Returns a good's pieces, in order, each with its spot.
 fn Market.arrange(edit self, line: Line, good: Good, place: Place) -> List<Piece> {
+  proved require is_apart(good.bundle, @goods, @ledger)
+  proved require @ledger.is_whole(good.bundle) and divides_evenly(good, @ledger)
+  claim @ledger.continues(old @ledger)
+  claim every piece in result { is_apart(piece.bundle, @goods, @ledger) }
+
+  // The pieces have equal beans, and between them they have all of the good's.
+  claim result.size == good.pieces
+  claim every piece in result { @beans_in(piece.bundle) == piece.beans }
+  claim every piece in result {
+    piece.beans * good.pieces == (old self).beans_in(good.bundle)
+  }
+
+  claim every index, piece in result {
+    piece.is_mirror_image == (place.pattern is some(:mirrored) and index == 1)
+  }
+
   (look, beans) = (good.look, @beans_per_piece(good))
   if good.pieces == 1 {
     return [
@@ -370,6 +415,13 @@ fn Market.arrange(edit self, line: Line, good: Good, place: Place) -> List<Piece
 }
 
 fn Piece.cell(self, cell: Cell, mat: Mat) -> Cell {
+  // A mirror image's cell is as far from the right edge as its partner's is from the left.
+  claim if @is_mirror_image {
+    result.row == cell.row and mat.columns - result.column == cell.column - 1
+  } else {
+    result == cell
+  }
+
   if @is_mirror_image { mat.opposite(cell) } else { cell }
 }
 
@@ -515,6 +567,7 @@ fn Market.split(edit self, stall: Stall, piece: Piece) -> List<Piece> {
   }
 
   claim every given in result { given.beans < piece.beans }
+  claim every given in result { given.is_mirror_image == piece.is_mirror_image }
   claim every given in result { is_apart(given.bundle, @goods, @ledger) }
 
   taken = Outline.new(piece.look, piece.beans, piece.spot)
