@@ -1,9 +1,9 @@
 # Notes
 
 ## Open questions
-- Should `Keep 2 beans back for the eyes. Trade them for 2 black discs.`, all on one line, be a
-  mistake, as it is with `it`? It ran before there were sets, keeping beans under one long name, and
-  such errands have to give the same answers. So for now `them` inside a name never begins an order.
+- What should `until nothing is left to split` do at a one-line stall that gives back the shape that
+  it takes, as the droop stall does? That change would go around forever, against rule 2. So for now,
+  if any of the change has that shape, it's a mistake, and I'm "short of a number of rounds".
 
 ## Rules that must always hold
 1. The beans on the mat and in my pouch always add up to what I brought.
@@ -19,6 +19,7 @@
 10. A mirrored pair covers exactly mirrored cells, whatever its shape and whichever stalls it visits.
     Its colors mirror too, except where its halves overlap.
 11. A set's pieces have equal beans, and every bean that I paid is in a piece or back loose.
+12. A one-line stall's share has every bean of the piece that it took.
 
 ## Other rules
 - A pouch holds a million beans, and no number in a sentence is larger. Every bean is drawn, so a
@@ -31,7 +32,7 @@
 - Beans that were kept back, and never traded, are laid or taken to a stall as a brown disc. Their
   name can't begin with the word "change" or "rest", which have their own meanings.
 - A line with two orders, or two numbers of beans, is a mistake. So a name can't hold either, as
-  "take a number" or "three bean salad" would.
+  "take a number", "keep them safe" or "three bean salad" would. `them` counts just as `it` does.
 - A spot written as `100,200` is column 100, row 200. If a column or row has a comma of its own, a
   space has to come between them, as in `1,200, 50`.
 - A spot in a sentence has to be on the mat, though the shape may hang over the edge, and a fan or a
@@ -47,9 +48,12 @@
 - A visit to a stall, or a number of rounds, is a mistake if nothing at all can be split. Later rounds
   just stop early, and "until nothing is left to split" may make none. `count` and the replay show
   each round, so they leave out a sentence that makes none.
-- A stall may be described before or after it's visited.
+- A one-line stall counts as splitting any piece of its shape. So if it lays its share, or gives back
+  another shape, "until nothing is left to split" makes one round at most.
+- A stall may be described before or after it's visited. With no lines, it leaves me "short of 1 line
+  of shares".
 - Only the first mistake is reported, and a mistake in wording comes before one in trading. If a
-  stall has too few shares and the next line is wrong too, that line is reported, since it may be a
+  stall has no lines and the next line is wrong too, that line is reported, since it may be a
   misspelled share.
 - The count in the replay changes when a sentence is done, and not as each bean lands.
 - The replay plays once. A viewer that can't animate, or is set to reduce motion, shows its ending.
