@@ -68,14 +68,6 @@ fn Draft.add_stall(edit self, take open: OpenStall) {
 
 fn Draft.read(edit self, edit sentence: Sentence) {
   if sentence.is_run_on() { fail sentence.mistake(:own_line) }
-  @read_words(edit sentence) catch mistake {
-    if not sentence.is_run_on_with_them() { fail mistake }
-  }
-
-  if sentence.is_run_on_with_them() { fail sentence.mistake(:own_line) }
-}
-
-fn Draft.read_words(edit self, edit sentence: Sentence) {
   if read_fate(edit sentence) is some(fate) {
     edit stall = @open_stall else fail sentence.mistake(:open_stall)
     stall.portions.push(read_portion(edit sentence, fate))

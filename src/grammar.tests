@@ -198,8 +198,6 @@ const whole_sentences: List<Text> = sample_sentences + [
 test "any two sentences on one line are a mistake on that line" {
   first = each(whole_sentences)
   for second in whole_sentences {
-    // The name takes this in, as it always has. NOTES.md asks whether it should.
-    if first.starts_with("Keep") and second.contains(" them ") { continue }
     for line in [first + second, "{first} {second}", "{first[..first.size - 1]}, and {second}"] {
       expect parse(start + line + "\nLay 1 share as a disc.".repeat(2)) fails Mistake {
         line: 3,
@@ -289,7 +287,7 @@ fn names_from(first: Str) -> List<Text> {
   names = ["{first}"] + pairs + triples
   orders = ["bring", "brings", "takes", "lay", "give"].map(verb => "{verb} ")
   names.filter(name => {
-    not orders.any(verb => "{name} ".contains(verb + "the ") or name.contains(verb + "it"))
+    not orders.any(verb => ["the ", "it ", "them "].any(word => "{name} ".contains(verb + word)))
   })
 }
 
@@ -360,8 +358,14 @@ test "an order with 'them' needs its own line" {
   expect parse(start + line) fails Mistake { line: 3, shortage: :own_line }
 }
 
-test "a name can hold what would be an order with 'them'" {
-  name = each("keep them safe", "eyes. trade them for 2 black discs")
-  expect action_of("Keep 1 bean back for the {name}.") == :keep(1, name)
-  expect parse(start + "Bring them all, says Ana, who brings 5 beans.").brought == 105
+test "an order with 'them' counts inside a name too, as one with 'it' does" {
+  word = each("it", "them")
+  line = each(
+    "Keep 2 beans back for the eyes. Trade {word} for 2 black discs.",
+    "Keep 1 bean back for the keep {word} safe.",
+    "Bring {word} all, says Ana, who brings 5 beans.",
+    "The lay {word} down stall takes a disc:",
+    "Take the change to the lay {word} down stall.",
+  )
+  expect parse(start + line) fails Mistake { line: 3, shortage: :own_line }
 }

@@ -382,3 +382,12 @@ test "a mistake with a set gets the seller's reply" with scenarios {
     expect refusal.stderr.contains("You are short of {short_of}.")
   })
 }
+
+test "a second order with 'them' isn't taken for part of a name" with scenarios {
+  with_tool(() => {
+    line = "Keep 2 beans back for the eyes. Trade them for 2 black discs."
+    refusal = run_command("count -", input: small_market + line)
+    expect refusal.exit_code == 1 and refusal.stdout.is_empty()
+    expect refusal.stderr.contains("You are short of a line for each sentence.")
+  })
+}

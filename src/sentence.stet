@@ -20,8 +20,7 @@ pub type Sentence {
   pub readonly line: Line,
   words: List<Text>,
   at: Size = 0,
-  name_spans: List<(Size, Size)> = [],  // Where each name that has been read begins and ends.
-  pub example: Text = "",               // The seller offers this if the wording is wrong.
+  pub example: Text = "",  // The seller offers this if the wording is wrong.
 }
 
 // Returns what a line says, without its comment.
@@ -55,27 +54,13 @@ pub fn Sentence.has_phrase(self, phrase: Str) -> Bool {
 
 // Whether the line gives two orders, or two numbers of beans. A name can be any words, so it would
 // swallow one of them.
-pub fn Sentence.is_run_on(self) -> Bool { are_run_on(@words, counts_them: false) }
-
-// A name may hold words such as "keep them", so these only count as an order once the line has been
-// read, and they've turned out not to be in one.
-pub fn Sentence.is_run_on_with_them(self) -> Bool {
-  if not @words.any(word => word.contains("them")) { return false }
-  var words = copy @words
-  for (start, end) in @name_spans {
-    for at in start..end { words[at] = "name" }
-  }
-
-  are_run_on(words, counts_them: true)
-}
-
-fn are_run_on(written: [Text], counts_them: Bool) -> Bool {
-  words = written
+pub fn Sentence.is_run_on(self) -> Bool {
+  words = @words
     .flat_map(word => word.split_in(punctuation).map(part => "{part}"))
     .filter(word => not word.is_empty())
   var orders = 0, amounts = 0
   for at in 0..words.size {
-    if begins_order(words[at..], counts_them) { orders += 1 }
+    if begins_order(words[at..]) { orders += 1 }
     if words[at..] is [number, "bean" | "beans", ..] and is_number(number) { amounts += 1 }
   }
 
@@ -83,11 +68,11 @@ fn are_run_on(written: [Text], counts_them: Bool) -> Bool {
 }
 
 // A verb alone isn't an order, since "the trade stall" and "the castle keep" are names.
-fn begins_order(words: [Text], counts_them: Bool) -> Bool {
+fn begins_order(words: [Text]) -> Bool {
   match words {
     ["give", "back", next, ..] => is_number(next)
-    [verb, "them", ..] => counts_them and verbs.has(verb)
-    [verb, next, ..] => verbs.has(verb) and (next is "the" | "it" | "a" | "an" or is_number(next))
+    [verb, next, ..] =>
+      verbs.has(verb) and (next is "the" | "it" | "them" | "a" | "an" or is_number(next))
     else => false
   }
 }
@@ -154,12 +139,7 @@ pub fn Sentence.phrase(edit self, is_stop: fn([Text]) -> Bool) -> Text {
 }
 
 // Reads a phrase that the errand gives as the name of a person, a stall or kept beans.
-pub fn Sentence.name(edit self, stop: Str = "") -> Text {
-  start = @at
-  name = @phrase(words => words[0] == stop)
-  @name_spans.push((start, @at))
-  name
-}
+pub fn Sentence.name(edit self, stop: Str = "") -> Text { @phrase(words => words[0] == stop) }
 
 // Reads the longest of these names that has a stop after it. The name may have a stop in it too.
 pub fn Sentence.eat_name(edit self, names: Set<Text>, is_stop: fn([Text]) -> Bool) -> Text? {
@@ -168,7 +148,6 @@ pub fn Sentence.eat_name(edit self, names: Set<Text>, is_stop: fn([Text]) -> Boo
     if not is_stop(rest[size..]) { continue }
     name = rest[..size].join(" ")
     if names.has(name) {
-      @name_spans.push((@at, @at + size))
       @at += size
       return name
     }
