@@ -59,10 +59,7 @@ fn Draft.ready_mat(self, line: Line) -> Mat {
 
 fn Draft.add_stall(edit self, take open: OpenStall) {
   OpenStall { line, name, takes, portions } = take open
-  if portions.size < 2 {
-    fail Mistake { line, shortage: :portions(2 - portions.size) }
-  }
-
+  if portions.is_empty() { fail Mistake { line, shortage: :portions } }
   @stalls.push(Stall { line, name, takes, portions })
 }
 

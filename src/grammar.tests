@@ -102,10 +102,15 @@ test "a stall is read, up to the next sentence that isn't a share" {
   expect errand.steps.size == 1
 }
 
-test "a stall needs its own name, and at least two lines of shares" {
+test "a stall needs its own name, and at least one line of shares" {
   (header, share) = ("The fan stall takes a disc:\n", "Give back 1 share as a disc.\n")
   expect parse(start + share) fails Mistake { line: 3, shortage: :open_stall }
-  expect parse(start + header + share) fails Mistake { line: 3, shortage: :portions(1) }
+  expect parse(start + header + each("", "Put it back.")) fails Mistake {
+    line: 3,
+    shortage: :portions,
+  }
+
+  expect parse(start + header + share).stalls[0].portions.size == 1
   expect parse(start + (header + share + share).repeat(2)) fails Mistake {
     line: 6,
     shortage: :new_name("fan"),

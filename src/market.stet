@@ -465,7 +465,8 @@ spec fn is_laid_by(stall: Stall, pixel: Pixel, ledger: Ledger) -> Bool {
 }
 
 // Takes pieces to a stall, and then what it gives back, for each round. Rounds stop early if
-// nothing is left to split, but it's a mistake to ask for a number of them when none can be made.
+// nothing is left to split, but it's a mistake to ask for a number of them when none can be made,
+// or to give no number when they would never stop.
 fn Market.send_around(edit self, line: Line, stall: Stall, pieces: [Piece], rounds: Rounds) {
   proved require every piece in pieces { is_apart(piece.bundle, @goods, @ledger) }
   claim @ledger.continues(old @ledger)
@@ -478,17 +479,27 @@ fn Market.send_around(edit self, line: Line, stall: Stall, pieces: [Piece], roun
     scene.line == line and scene.booth == :stall(stall.name)
   }
 
-  if rounds is :times(_) { check_splittable(line, stall, pieces) }
+  match rounds {
+    :times(_) => check_splittable(line, stall, pieces)
+    :until_done => check_runs_out(line, stall, pieces)
+  }
+
   @last_stall = stall.name
 
   var going = @set_aside_unsplittable(stall, pieces), made = 0
 
-  // No piece that's going around has more beans than this, and each round lowers it.
+  // With no number of rounds, no piece that's going around has more beans than this, and each round
+  // lowers it.
   spec var ceiling = most_beans
   while not going.is_empty() {
-    invariant every piece in going { 1 <= piece.beans <= ceiling }
+    invariant every piece in going { piece.beans >= 1 }
+    invariant match rounds {
+      :times(wanted) => made <= wanted
+      :until_done => ceiling >= 0
+        and every piece in going { piece.beans <= ceiling and not stall.is_endless() }
+    }
+
     invariant every piece in going { is_apart(piece.bundle, @goods, @ledger) }
-    invariant ceiling >= 0
     invariant @ledger.continues(old @ledger)
     invariant every cell, pixel in @ledger.mat {
       (old @ledger.mat).get(cell) == pixel or is_laid_by(stall, pixel, @ledger)
@@ -499,13 +510,16 @@ fn Market.send_around(edit self, line: Line, stall: Stall, pieces: [Piece], roun
       scene.line == line and scene.booth == :stall(stall.name)
     }
 
-    decreases ceiling
+    decreases if rounds is :times(wanted) { wanted - made } else { ceiling }
 
     if rounds is :times(wanted) and made == wanted { break }
     var given_back = List<Piece>()
     for piece in going {
-      invariant every smaller in given_back { smaller.beans < ceiling }
-      invariant every smaller in given_back { is_apart(smaller.bundle, @goods, @ledger) }
+      invariant if rounds is :until_done {
+        every given in given_back { given.beans < ceiling or given.look.shape != stall.takes }
+      }
+
+      invariant every given in given_back { is_apart(given.bundle, @goods, @ledger) }
       invariant @ledger.continues(old @ledger)
       invariant every cell, pixel in @ledger.mat {
         (old @ledger.mat).get(cell) == pixel or is_laid_by(stall, pixel, @ledger)
@@ -529,6 +543,12 @@ fn check_splittable(line: Line, stall: Stall, pieces: [Piece]) {
   least = stall.least_beans()
   if largest < least {
     fail Mistake { line, shortage: :beans_to_split(stall.name, least, largest) }
+  }
+}
+
+fn check_runs_out(line: Line, stall: Stall, pieces: [Piece]) {
+  if stall.is_endless() and pieces.any(piece => piece.look.shape == stall.takes) {
+    fail Mistake { line, shortage: :rounds(stall.name, stall.takes) }
   }
 }
 
@@ -566,7 +586,10 @@ fn Market.split(edit self, stall: Stall, piece: Piece) -> List<Piece> {
         and pixel.line == portion.line)
   }
 
-  claim every given in result { given.beans < piece.beans }
+  claim if not stall.is_endless() {
+    every given in result { given.beans < piece.beans or given.look.shape != stall.takes }
+  }
+
   claim every given in result { given.is_mirror_image == piece.is_mirror_image }
   claim every given in result { is_apart(given.bundle, @goods, @ledger) }
 

@@ -169,6 +169,49 @@ test "a stall that lays nothing still runs out of change to split" {
   for id, bundle in outcome.ledger.bundles { expect parents.has(id) == (bundle.beans >= 10) }
 }
 
+// Lines 3 and 4 are a stall with this one line. Line 6 takes a one-bean square to it, facing right.
+fn after_step(share: Str, sentences: Str) -> Text {
+  "The step stall takes a square:\n{share}\nTrade 1 bean for a red square.\n"
+    + "Take it to the step stall, starting at 1, 1, turned 90 right.\n{sentences}"
+}
+
+const step_ahead = "Give back 7 shares as a square of the next color, moved 1 ahead."
+const until_done = "Send the change around again until nothing is left to split."
+
+test "a one-line stall lays a single bean, or gives it back as often as it's asked" {
+  expect top_row(after_step("Lay 7 shares as a green egg, moved 2 ahead.", "")) == "..g...."
+  expect top_row(after_step(step_ahead, "Lay the change.")) == ".o....."
+  expect top_row(after_step(step_ahead, "Send the change around 5 times.\nLay the change."))
+    == "......o"
+}
+
+test "change that would go around forever needs a number of rounds" {
+  expect reply_to(after_step(step_ahead, until_done))
+    == "7: You are short of a number of rounds. The step stall gives back each square whole, so your "
+      + "change would go around forever. You might say: Send the change around again 3 times."
+}
+
+test "it needs none if the stall would take none of it" {
+  outcome = run_small(
+    after_step(step_ahead, "Trade the change for green eggs.\n{until_done}\nLay the change.")
+  )
+  expect sketch(outcome)[..7] == ".g....."
+  expect outcome.scenes.map(scene => scene.line) == [5, 6, 7, 9]
+}
+
+test "a one-line stall that lays, or gives back another shape, is done after one round" {
+  share = each("Lay 1 share as a square.", "Give back 1 share as an egg.")
+  outcome = run_small(after_visit(8, """
+    The step stall takes a square:
+      {share}
+    Trade 1 bean for a red square.
+    Take it to the step stall, starting at 1, 1.
+    Trade the change for green squares.
+    {until_done}
+    """))
+  expect outcome.scenes.map(scene => scene.line) == [6, 7, 10, 11, 12, 13]
+}
+
 fn sign_of(booth: Booth) -> Text {
   if booth is :stall(name) { "{name} stall" } else { "the seller" }
 }

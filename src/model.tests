@@ -272,7 +272,15 @@ fn Model.go_around(edit self, line: Line, stall: Stall, heaps: [Heap], rounds: R
     waiting = @change.size
     for heap in going { @split(stall, heap) }
     @record(line, "{stall.name} stall", going)
-    going = @change.split_off(waiting)
+    given_back = @change.split_off(waiting)
+
+    // If the stall would take just the same again, every round will be like this one.
+    again = given_back.filter(heap => accepts(stall, heap)).map(heap => heap.beans)
+    if rounds is :until_done and again == going.map(heap => heap.beans) {
+      fail Refusal { line, short_of: "a number of rounds" }
+    }
+
+    going = given_back
     made += 1
   }
 

@@ -18,7 +18,7 @@ pub type Shortage =
   | mat
   | second_mat
   | open_stall
-  | portions(missing: Int)
+  | portions
   | new_name(Text)
   | beans(price: Int, loose: Int, bundled: Int)
   | beans_for_set(pieces: Int, paid: Int)
@@ -33,6 +33,7 @@ pub type Shortage =
   | change
   | shape(stall: Text, takes: Shape)
   | beans_to_split(stall: Text, least: Int, largest: Int)
+  | rounds(stall: Text, takes: Shape)
 
 pub fn Mistake.reply(self) -> Text {
   (short_of, advice) = explain(@shortage)
@@ -68,9 +69,9 @@ fn explain(shortage: Shortage) -> (Text, Text) {
       "a stall for these shares",
       "Open one just above this line, as in: The fan stall takes a feather:",
     )
-    :portions(missing) => (
-      "{counted(missing, "line")} of shares",
-      "A stall has to split what it takes at least two ways, or its change could go around forever.",
+    :portions => (
+      "1 line of shares",
+      "Say just below what the stall lays or gives back, as in: Give back 1 share as a leaf.",
     )
     :new_name(name) => ("a new name", "There is already a {name} stall in this market.")
     :beans(price, loose, bundled) => {
@@ -125,6 +126,11 @@ fn explain(shortage: Shortage) -> (Text, Text) {
       counted(least - largest, "bean"),
       "The {stall} stall needs {least.with_commas()} in one piece to give every share a bean, "
         + "and your largest has {largest.with_commas()}.",
+    )
+    :rounds(stall, takes) => (
+      "a number of rounds",
+      "The {stall} stall gives back each {takes.name} whole, so your change would go around "
+        + "forever. You might say: Send the change around again 3 times.",
     )
   }
 }

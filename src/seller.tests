@@ -24,8 +24,8 @@ test shortage_of {
   "Bring 999,903 beans."                   => "3: room for 3 beans"
   "Unroll a mat 2 wide and 2 tall."        => "3: room for another mat"
   share                                    => "3: a stall for these shares"
-  stall                                    => "3: 2 lines of shares"
-  stall + share                            => "3: 1 line of shares"
+  stall                                    => "3: 1 line of shares"
+  stall + share                            => "no mistake"
   (stall + share + share).repeat(2)        => "6: a new name"
   "Lay the change.\nPut it back."          => "3: change"
   "Lay the change.\n# A comment\n\nDance." => "6: a sentence that I know"
@@ -39,7 +39,7 @@ fn reply_to_whole(text: Str) -> Text {
 expect reply_to_whole("").contains("You are short of beans. ")
 expect reply_to_whole("Bring 1 bean.").contains("You are short of a mat. ")
 
-// Each of these is wrong whatever comes after it. A stall with too few shares isn't.
+// Each of these is wrong whatever comes after it. A stall with no shares isn't.
 const wrong_wordings: List<Text> = [
   "Dance.",
   "Put it back. Put it back.",

@@ -5,9 +5,9 @@ import ./ledger { Beans, Line }
 import ./outline { Outline, Spot }
 import ./sentence { Count }
 
-// With two portions or more, each is smaller than what came in. That's why every errand finishes.
+// With two portions or more, each is smaller than what came in. A lone portion gets all of it.
 pub data Stall { line: Line, name: Text, takes: Shape, portions: List<Portion> }
-  where portions.size >= 2
+  where portions.size >= 1
 
 // One line of a stall.
 pub data Portion {
@@ -41,7 +41,7 @@ pub fn Stall.least_beans(self) -> Int {
 pub fn Stall.share_out(self, beans: Beans) -> List<Beans> {
   claim result.size == @portions.size
   claim result.sum() <= beans
-  claim if beans > 0 {
+  claim if beans > 0 and @portions.size >= 2 {
     every amount in result { amount < beans }
   }
 
@@ -51,6 +51,12 @@ pub fn Stall.share_out(self, beans: Beans) -> List<Beans> {
 
 pub fn Stall.can_split(self, shape: Shape, beans: Beans) -> Bool {
   shape == @takes and beans >= @least_beans()
+}
+
+// Whether the stall gives back a piece whole, and in the shape that it takes. That change never
+// runs out.
+pub fn Stall.is_endless(self) -> Bool {
+  @portions is [only] and only.fate is :given_back and only.shape == @takes
 }
 
 pub fn Portion.look(self, taken: Color) -> Look {

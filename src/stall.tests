@@ -16,3 +16,8 @@ test "the least is just enough to give each portion a bean" (
   expect not stall.share_out(least).has(0)
   expect stall.share_out(least - 1).has(0)
 }
+
+test "a lone portion gets every bean, and one is enough" (shares: Count, beans: Beans) {
+  stall = stall_of([shares])
+  expect stall.share_out(beans) == [beans] and stall.least_beans() == 1
+}
