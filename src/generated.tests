@@ -9,9 +9,9 @@ pub type Handful = Int where 1 <= it <= 200
 
 // Kept beans can have the name of a shape or a set. No outing names the eye.
 pub type Name = seed | feather | disc | feathers | discs
-pub type StallName = fan | vine
+pub type StallName = fan | vine | droop
 
-// One more line for a stall.
+// One more line for a stall. The droop stall has just one, so there it replaces the last.
 pub data Share {
   stall: StallName,
   is_laid: Bool,
@@ -75,6 +75,8 @@ fn Share.sentence(self) -> Text {
     + "turned {@turn} left, moved 1/3 back.\n"
 }
 
+fn Display.takes_feathers(self) -> Bool { @stall is some(:fan | :droop) }
+
 fn Display.sentence(self, good: Str) -> Text {
   order = if @stall is some(stall) {
     "Take {good} to the {stall.name} stall,"
@@ -116,7 +118,7 @@ fn Outing.sentences(self) -> Text {
       "Trade the {good.name} for {pieces} {color.name} {shape_word(is_feather)}s.\n"
     :display(good, display) => display.sentence("the {good.name}")
     :trade_and_display(beans, pieces, color, display) =>
-      "Trade {beans} beans for {pieces} {color.name} {shape_word(display.stall is some(:fan))}s.\n"
+      "Trade {beans} beans for {pieces} {color.name} {shape_word(display.takes_feathers())}s.\n"
         + display.sentence("them")
     :visit_with_change(stall) => "Take the change to the {stall.name} stall.\n"
     :around(times) => "Send the change around again {times} times.\n"
@@ -132,7 +134,13 @@ fn Plan.shares_of(self, stall: StallName) -> Text {
   @shares.filter(share => share.stall == stall).map(share => share.sentence()).join("")
 }
 
-// Returns the errand up to its first outing. It has 600 beans and two stalls.
+fn Plan.droop_share(self) -> Text {
+  share = @shares.last_where(share => share.stall == :droop)
+    else return "Give back 3 shares as a feather of the next color, moved 1/5 left, turned 40 right."
+  share.sentence()
+}
+
+// Returns the errand up to its first outing. It has 600 beans and three stalls.
 fn Plan.opening(self) -> Text {
   """
     Bring 600 beans.
@@ -148,6 +156,8 @@ fn Plan.opening(self) -> Text {
     Lay 1 share as a disc, at the tip.
     Give back 1 share as a feather, at the tip, turned 30 right.
     {@shares_of(:vine)}
+    The droop stall takes a feather:
+    {@droop_share()}
 
     """
 }
@@ -194,6 +204,8 @@ pub const sample_sentences: List<Text> = [
   "Take the seed to the vine stall, starting at 8, 8.",
   "Take it to the fan stall, starting at 3, 12, turned 90 right.",
   "Take the change to the vine stall.",
+  "Take the change to the droop stall.",
+  "Take them to the droop stall, mirrored at 7, 9.",
   "Take the change to the moon stall.",
   "Send the change around again.",
   "Send the change around again until nothing is left to split.",
@@ -278,4 +290,14 @@ test "long plans reach every pattern" {
   texts = List.filled_by(20, seed => long_plan(u8(seed)).text())
   words = "{each("Lay them", "stall,")} {each("in a row", "in a fan", "mirrored")}"
   expect texts.count(text => text.contains(words)) >= 3
+}
+
+test "long plans reach each kind of one-line stall" {
+  texts = List.filled_by(20, seed => long_plan(u8(seed)).text())
+  visited = texts
+    .filter(text => text.contains("to the droop"))
+    .map(text => grammar.parse(text).stalls[2].portions[0])
+  expect visited.any(only => only.fate is :laid)
+  shape: Shape = each(:feather, :disc)
+  expect visited.any(only => only.fate is :given_back and only.shape == shape)
 }

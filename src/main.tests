@@ -391,3 +391,126 @@ test "a second order with 'them' isn't taken for part of a name" with scenarios 
     expect refusal.stderr.contains("You are short of a line for each sentence.")
   })
 }
+
+test "a one-line stall's share has all the beans, however many shares it names" with scenarios {
+  with_tool(() => {
+    errand = small_market + """
+      The nudge stall takes a square:
+        Give back 4 shares as a square of the next color, moved 2 right.
+      Trade 9 beans for a red square.
+      Take it to the nudge stall, starting at 5, 5.
+      Lay the change.
+      """
+    expect run_command("why - 12 6", input: errand).stdout == """
+      The orange bean at 12, 6 was placed by line 7: Lay the change.
+      Its way from the pouch:
+        line 5  9 beans  red square     Trade 9 beans for a red square.
+        line 4  9 beans  orange square  Give back 4 shares as a square of the next color, moved 2 right.
+
+      """
+  })
+}
+
+test "why lists each round that one bean makes" with scenarios {
+  with_tool(() => {
+    errand = small_market + """
+      The step stall takes a square:
+        Give back 1 share as a square of the next color, moved 3 ahead, turned 90 right.
+      Trade 1 bean for a red square.
+      Take it to the step stall, starting at 5, 10.
+      Send the change around again 2 times.
+      Lay the change.
+      """
+    expect run_command("why - 8 10", input: errand).stdout == """
+      The green bean at 8, 10 was placed by line 8: Lay the change.
+      Its way from the pouch:
+        line 5  1 bean  red square     Trade 1 bean for a red square.
+        line 4  1 bean  orange square  Give back 1 share as a square of the next color, moved 3 ahead, turned 90 right.
+        line 4  1 bean  yellow square  Give back 1 share as a square of the next color, moved 3 ahead, turned 90 right.
+        line 4  1 bean  green square   Give back 1 share as a square of the next color, moved 3 ahead, turned 90 right.
+
+      """
+  })
+}
+
+test "a set can go to a one-line stall that lays" with scenarios {
+  with_tool(() => {
+    errand = small_market + """
+      The tile stall takes a disc:
+        Lay 2 shares as a blue square.
+      Trade 29 beans for 3 red discs.
+      Take them to the tile stall, in a row from 1, 5 to 15, 5.
+      """
+    expect run_command("count -", input: errand).stdout == """
+      Line  Pouch  Mat  Sentence
+         5     30    0  Trade 29 beans for 3 red discs.
+         6      6   24  Take them to the tile stall, in a row from 1, 5 to 15, 5.
+      30 beans brought: 24 on the mat, and 6 in the pouch.
+
+      """
+  })
+}
+
+test "why follows a mirror image through a one-line stall" with scenarios {
+  with_tool(() => {
+    errand = small_market + """
+      The nudge stall takes a square:
+        Give back 1 share as a blue square, at the tip, moved 1 left.
+      Trade 18 beans for 2 red squares.
+      Take them to the nudge stall, mirrored at 6, 8.
+      Lay the change.
+      """
+    expect run_command("why - 19 5", input: errand).stdout == """
+      The blue bean at 19, 5 was placed by line 7: Lay the change.
+      Its way from the pouch:
+        line 5  18 beans  2 red squares      Trade 18 beans for 2 red squares.
+        line 6   9 beans  red square 2 of 2  Take them to the nudge stall, mirrored at 6, 8.
+        line 4   9 beans  blue square        Give back 1 share as a blue square, at the tip, moved 1 left.
+
+      """
+  })
+}
+
+test "a one-line stall leaves other shapes of change alone" with scenarios {
+  with_tool(() => {
+    errand = small_market + """
+      The fork stall takes a square:
+        Give back 9 shares as a square, moved 1 left.
+        Give back 5 shares as a disc, moved 1 right.
+      The berry stall takes a disc:
+        Lay 1 share as a black disc.
+      Trade 14 beans for a red square.
+      Take it to the fork stall, starting at 10, 10.
+      Take the change to the berry stall.
+      Lay the change.
+      """
+    expect run_command("count -", input: errand).stdout == """
+      Line  Pouch  Mat  Sentence
+         8     30    0  Trade 14 beans for a red square.
+         9     30    0  Take it to the fork stall, starting at 10, 10.
+        10     25    5  Take the change to the berry stall.
+        11     16   14  Lay the change.
+      30 beans brought: 14 on the mat, and 16 in the pouch.
+
+      """
+  })
+}
+
+test "a mistake with a one-line stall gets the seller's reply" with scenarios {
+  with_tool(() => {
+    header = "The droop stall takes a leaf:\n"
+    stall = "{header}  Give back 1 share as a leaf of the next color, turned 40 right.\n"
+    visit = "Take it to the droop stall, starting at 5, 5.\n"
+    (sentences, short_of) = each(
+      ("{stall}Trade 9 beans for a red square.\n{visit}", "one leaf"),
+      ("{header}Trade 9 beans for a red square.\n", "1 line of shares"),
+      (
+        "{stall}Trade 9 beans for a red leaf.\n{visit}Send the change around until nothing is left to split.",
+        "a number of rounds",
+      ),
+    )
+    refusal = run_command(each("count -", "draw -"), input: small_market + sentences)
+    expect refusal.exit_code == 1 and refusal.stdout.is_empty()
+    expect refusal.stderr.contains("You are short of {short_of}.")
+  })
+}

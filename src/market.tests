@@ -155,6 +155,14 @@ test "no errand spends the beans that were kept back" (plan: Plan) {
   }
 }
 
+test "in any errand, a one-line stall's share has every bean of its piece" (plan: Plan) {
+  outcome = plan.run()
+  (only, bundles) = (outcome.errand.stalls[2].portions[0], outcome.ledger.bundles)
+  for share in bundles.filter(bundle => bundle.label.line == only.line) {
+    expect share.parent.map(piece => bundles[piece].beans) == share.beans
+  }
+}
+
 test "a stall that lays nothing still runs out of change to split" {
   outcome = run_small("""
     The echo stall takes a disc:

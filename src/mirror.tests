@@ -57,6 +57,8 @@ fn check_through_stalls(shape: Shape, beans: Int, columns: Int, spot: Str) {
       The down stall takes a disc:
         Give back 1 share as a wide {shape.name}, moved 1/2 right, turned 20 left.
         Lay 1 share as a black square.
+      The droop stall takes a feather:
+        Give back 1 share as a feather, moved 1/5 left, turned 40 right.
       Take them to the wing stall, mirrored at {spot}.
       Send the change around again 2 times.
       Take the change to the down stall.
@@ -64,6 +66,8 @@ fn check_through_stalls(shape: Shape, beans: Int, columns: Int, spot: Str) {
       Send the change around again until nothing is left to split.
       Take the change to the wing stall.
       Send the change around again until nothing is left to split.
+      Take the change to the droop stall.
+      Send the change around again 2 times.
       Lay the change.
       """,
   )

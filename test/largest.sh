@@ -40,3 +40,18 @@ check_set() {
 check_set 1,000,000 'in a row from 1, 1 to 1000000, 1000000' 1000000 1000000
 check_set 1,000,000 'in a fan, 999,360 degrees apart, 999,999 cells out, at 5, 1000000' 5 1
 check_set 2 'mirrored at 1000, 1000' 999001 1000
+
+# A one-line stall never wears a piece down, so a full pouch can go around a million times.
+cat > whole.beans <<'END'
+Bring 1,000,000 beans.
+Unroll a mat 2000 wide and 2000 tall.
+The dye stall takes a disc:
+  Give back 1,000,000 shares as a disc of the next color, turned 1 right.
+Trade the rest for a red disc.
+Take it to the dye stall, starting at 1000, 1000.
+Send the change around again 1,000,000 times.
+Lay the change.
+END
+"$PROGRAM" count whole.beans | tail -n 1 | grep -q '1,000,000 on the mat, and 0 in the pouch'
+test "$("$PROGRAM" why whole.beans 1000 1000 | grep -c '^  line 4  1,000,000 beans')" = 1000001
+timeout 60 "$PROGRAM" draw whole.beans 2>&1 | head -n 1 | grep -q 'more than 1,000,000 hops'
