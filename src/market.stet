@@ -479,6 +479,15 @@ fn Market.send_around(edit self, line: Line, stall: Stall, pieces: [Piece], roun
     scene.line == line and scene.booth == :stall(stall.name)
   }
 
+  // Rounds with no number are only refused if the stall would give a piece back as it took it.
+  claim if rounds is :until_done {
+    fails
+      == (stall.portions is [only]
+        and only.fate is :given_back
+        and only.shape == stall.takes
+        and pieces.any(piece => piece.look.shape == stall.takes))
+  }
+
   match rounds {
     :times(_) => check_splittable(line, stall, pieces)
     :until_done => check_runs_out(line, stall, pieces)
@@ -574,6 +583,13 @@ fn Market.split(edit self, stall: Stall, piece: Piece) -> List<Piece> {
   claim @ledger.bundles.size == first + stall.portions.size
   claim every index, portion in stall.portions {
     is_share(@ledger.bundles[first + index], portion, piece, stall.share_out(piece.beans)[index])
+  }
+
+  // A one-line stall's share has every bean of the piece, and so does what it gives back.
+  claim if stall.portions is [only] {
+    @ledger.bundles[first].beans == piece.beans
+      and result.size == (if only.fate is :given_back { 1 } else { 0 })
+      and every given in result { given.bundle == first and given.beans == piece.beans }
   }
 
   claim @ledger.continues(old @ledger)

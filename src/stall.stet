@@ -32,6 +32,7 @@ fn Stall.total_shares(self) -> Int { @portions.sum(portion => portion.shares) }
 // Returns the fewest beans that give each portion one.
 pub fn Stall.least_beans(self) -> Int {
   claim result >= 1
+  claim if @portions.size == 1 { result == 1 }
 
   smallest = @portions.min_by(portion => portion.shares) else panic("a stall has portions")
   @total_shares().ceil_div(smallest.shares)
@@ -41,6 +42,7 @@ pub fn Stall.least_beans(self) -> Int {
 pub fn Stall.share_out(self, beans: Beans) -> List<Beans> {
   claim result.size == @portions.size
   claim result.sum() <= beans
+  claim if @portions.size == 1 { result[0] == beans }
   claim if beans > 0 and @portions.size >= 2 {
     every amount in result { amount < beans }
   }
