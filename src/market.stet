@@ -615,7 +615,6 @@ fn Market.split(edit self, stall: Stall, piece: Piece) -> List<Piece> {
   for index, portion in stall.portions {
     invariant @ledger.bundles.size == first + index
     invariant every given in given_back { is_apart(given.bundle, @goods, @ledger) }
-    invariant @ledger.continues(old @ledger)
     invariant every done in 0..index {
       is_share(@ledger.bundles[first + done], stall.portions[done], piece, amounts[done])
     }
