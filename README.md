@@ -22,7 +22,7 @@ Open out/turkey.svg in a browser to watch Xochitl and her grandfather turn their
 turkey, which takes about a minute. When it's over, point at a pixel to see the line that placed it.
 
 - `draw` prints or saves the replay. With `--still` it draws only the finished mat. A replay takes
-  about 130 bytes for each hop (the turkey is under 6 MB).
+  about 130 bytes for each hop, and 600 for each sentence or round (the turkey is under 6 MB).
 - `why` names the line that placed the pixel at a column and row, and the trades on its way.
 - `count` shows what's in the pouch and on the mat after each sentence.
 
@@ -99,11 +99,11 @@ A bean that misses the mat, or that another lands on, goes back to the pouch loo
 ring, square and diamond, which are laid by their middle, and triangle, feather, leaf and stick,
 which are laid by their foot and point up. `thin` or `wide` can go before the color.
 
-**A stall** begins with `The fan stall takes a feather:`, and has two or more lines that each start
+**A stall** begins with `The fan stall takes a feather:`, and has one or more lines that each start
 with `Lay 2 shares as a …` or `Give back 1 share as a …`. It divides a piece's beans by those shares,
 rounding down, and returns any odd beans loose. What it gives back is *change*. A piece that's the
-wrong shape, or too small to give every line a bean, stays as change. Every share is smaller than
-the piece it came from, so the change always runs out of things to split.
+wrong shape, or too small to give every line a bean, stays as change. With two lines or more, every
+share is smaller than the piece it came from, so the change always runs out of things to split.
 
 A share has the piece's color, spot and direction, unless its line says otherwise, in this order:
 - A color, as in `a red feather`, or `a feather of the next color`. That goes red, orange, yellow,
@@ -111,6 +111,24 @@ A share has the piece's color, spot and direction, unless its line says otherwis
 - `at the tip`, of the first shape that the lines above laid, or else of the piece itself.
 - Any number of `turned 30 left` or `right`, and `moved 1/4 ahead`, `back`, `left` or `right`. A move
   is measured in lengths of the piece that the stall took.
+
+**A one-line stall** only nudges, turns or recolors. Its line gets all of a piece's beans, however
+many shares it names, so none are odd and even one is enough. This makes three leaves droop:
+
+    Bring 90 beans.
+    Unroll a mat 61 wide and 30 tall.
+
+    The droop stall takes a leaf:
+      Give back 1 share as a leaf of the next color, turned 40 right.
+
+    Trade 90 beans for 3 red leaves.
+    Take them to the droop stall, in a row from 6, 10 to 46, 10.
+    Send the change around again 2 times.
+    Lay the change.
+
+The droop stall gives back the shape that it takes, so it never runs out of leaves. If you send it
+any `until nothing is left to split`, the seller asks for a number of rounds. Each round is remembered,
+at about 90 bytes for each piece, so a thousand pieces that go around 10,000 times need nearly 1 GB.
 
 ## Sets
 
@@ -157,8 +175,13 @@ reports show what happened, is only tested.
 the mat and in the pouch add up to what the errand brought. A stall never shares out more than it took.
 
 **Errands finish.** Proved: reading and running an errand comes to an end, and so does working out
-the replay, `--still`, `why` and `count`. That doesn't say how soon, rule out a crash, or cover
-waiting for a file or a pipe.
+the replay, `--still`, `why` and `count`. That doesn't say how soon, rule out a crash or running out
+of memory, or cover waiting for a file or a pipe.
+
+**A one-line stall keeps a piece whole.** Proved: one bean is enough for it, and its share has as many
+beans as the piece, as does any change that it gives back. Given a stall and some change, `until
+nothing is left to split` is refused just when the stall's only line gives back the shape that it
+takes, and a piece has that shape. The share's color, shape and spot are only tested.
 
 **A pixel names its line.** Proved: a pixel that a sentence lays holds that sentence's line. One that
 a stall lays holds the very `Lay` line whose share its bean came from, in the stall that the sentence
@@ -204,10 +227,10 @@ before the drawing, so it doesn't see what another program saves there meanwhile
 How shapes look, and that there are no crashes, are only tested too.
 
 The tests compare the program with a slow, plain market (src/model.tests), which shares only its
-grammar and its outlines. They do that for the examples, for every pair of 27 sentences, and for
+grammar and its outlines. They do that for the examples, for every pair of 29 sentences, and for
 generated errands, short and long. For the same errands, a viewer (src/viewer.tests) plays the written
 SVG. It checks the eight colors, each subtitle and count, each pixel's line, that no bean jumps, and
 that the bean which ends up as a pixel went through that pixel's trades, by the booths with the right
-signs. Scripts play the examples with a separate XML parser, run a pouch of a million beans and a set
-of a million pieces, draw exactly a million hops, and try to save over errands through links and
-pipes. No test uses a real browser.
+signs. Scripts play the examples with a separate XML parser, run a pouch of a million beans, a set
+of a million pieces and a million rounds, draw exactly a million hops, and try to save over errands
+through links and pipes. No test uses a real browser.
