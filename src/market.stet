@@ -479,6 +479,8 @@ fn Market.send_around(edit self, line: Line, stall: Stall, pieces: [Piece], roun
     scene.line == line and scene.booth == :stall(stall.name)
   }
 
+  claim if fails mistake { mistake.line == line }
+
   // Rounds with no number are only refused if the stall would give a piece back as it took it.
   claim if rounds is :until_done {
     fails
@@ -600,6 +602,10 @@ fn Market.split(edit self, stall: Stall, piece: Piece) -> List<Piece> {
       or (stall.portions.get(pixel.bundle - first) is some(portion)
         and portion.fate is :laid
         and pixel.line == portion.line)
+  }
+
+  claim if stall.portions.size >= 2 {
+    every given in result { given.beans < piece.beans }
   }
 
   claim if not stall.is_endless() {
