@@ -480,6 +480,7 @@ fn Market.send_around(edit self, line: Line, stall: Stall, pieces: [Piece], roun
   }
 
   claim if fails mistake { mistake.line == line }
+  claim if succeeds { @last_stall == stall.name }
 
   // Rounds with no number are only refused if the stall would give a piece back as it took it.
   claim if rounds is :until_done {
