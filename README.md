@@ -167,64 +167,65 @@ through a stall.
 
 ## What's proved, and what's tested
 
-The proofs hold for every errand. They begin once its text has been read, and stop before anything
-is written: that the sentences, numbers and line numbers are read rightly, and that the SVG and the
-reports show what happened, is only tested.
+The proofs hold for every errand, but they leave out the same things for each rule below. These are
+only tested:
+- That sentences, numbers and line numbers are read rightly.
+- Where a piece goes, its color and shape, and so which cells it covers.
+- Which pieces a stall splits, and how many rounds it makes.
+- That the SVG and the reports show what happened.
+- That there are no crashes.
 
 **Beans add up.** Proved: after each bean moves, and in the count after each sentence, the beans on
 the mat and in the pouch add up to what the errand brought. A stall never shares out more than it took.
 
 **Errands finish.** Proved: reading and running an errand comes to an end, and so does working out
-the replay, `--still`, `why` and `count`. That doesn't say how soon, rule out a crash or running out
-of memory, or cover waiting for a file or a pipe.
+the replay, `--still`, `why` and `count`. That doesn't say how soon, rule out running out of memory,
+or cover waiting for a file or a pipe.
 
-**A one-line stall keeps a piece whole.** Proved: one bean is enough for it, and its share has as many
-beans as the piece, as does any change that it gives back. Given a stall and some change, `until
-nothing is left to split` is refused just when the stall's only line gives back the shape that it
-takes, and a piece has that shape. The share's color, shape and spot are only tested.
+**A one-line stall keeps a piece whole.** Proved: its share has as many beans as the piece that it
+took, and so does any change that it gives back. Once you've visited a stall and have change, `until
+nothing is left to split` is refused only if it would never end: the stall's one line gives back the
+shape that it takes, and you have a piece of that shape. Then it's always refused. That the stall
+takes even a one-bean piece is only tested.
 
-**A pixel names its line.** Proved: a pixel that a sentence lays holds that sentence's line. One that
-a stall lays holds the very `Lay` line whose share its bean came from, in the stall that the sentence
-went to. When a shape is laid, it takes over each cell that was worked out for it. That those are all
-of its cells on the mat, that a sentence lays the right shapes in the right spots, and the trades
-that `why` lists, are only tested.
+**A pixel names its line.** Proved: a pixel that a sentence lays names that sentence's line. One that
+a stall lays names the `Lay` line whose share its bean came from, in the stall that you went to. A
+shape always lands on top of what was there. The trades that `why` lists are only tested.
 
-**Kept beans stay kept.** Proved: beans that are kept back, like any good, are all still there until
-a sentence picks them, by their name or as `it`, and that only ever picks the newest that fits. Kept
-beans are all there at the end, unless a later sentence names them or the very next one says `it`.
-That `it` does work in that next sentence, and gets the seller's reply after it, is only tested.
+**Kept beans stay kept.** Proved: kept beans are all there at the end, unless a later sentence names
+them or the very next one says `it`. They, and any other good, stay whole until a sentence picks them,
+and a sentence only picks the newest that fits its words. That `it` does work straight after `Keep`,
+and what the seller says if you use it later, are only tested.
 
-**A bean buys a pixel.** Proved: keeping or trading a number of beans is refused just when fewer are
-loose or it's too few for the set, and otherwise takes exactly that many, less a set's odd beans. No
-shape covers a cell twice. Checked as it runs: a shape has as many cells as beans, and no bean is
-taken from a bundle that doesn't have it. How much `the rest`, a good or the change buys is only tested.
+**A bean buys a pixel.** Proved: if you keep or trade a number of beans, exactly that many are taken,
+less a set's odd beans. You're refused if you have too few loose, or offer too few for the set, and
+never otherwise. No shape covers a cell twice. Checked on every run: a shape has as many cells as
+beans, and no good or piece gives up a bean that it doesn't have. How much `the rest`, a good or the
+change buys is only tested.
 
 **A set shares evenly.** Proved: whatever you pay for a set, each bean is in it or back loose. When
-it's put in a pattern, its pieces have equal beans, and all of the set's between them. Where the
-pieces of a row or a fan go is only tested.
+it's put in a pattern, its pieces have equal beans, and none are left over.
 
-**A pair is mirrored.** Proved: of a set's pieces, just the second of a `mirrored` pair is a mirror
-image, and what a stall gives back for a piece is one just if that piece was. A mirror image takes
-over the opposite of each cell that was worked out for it. That the two halves of the finished
-picture match, in cells and colors, is only tested, against the same good going the same way alone.
+**A pair is mirrored.** Proved: the second piece of a `mirrored` pair is marked as a mirror image, and
+no other piece of a set is. The change that a stall gives back keeps its piece's mark, and a marked
+piece is laid reflected across the mat's middle. That the two halves of the finished picture match,
+in cells and colors, is only tested.
 
-**The seller names the mistake.** Proved: a mistake in trading has the line of the sentence that was
-being carried out, and if that's a number of beans you don't have, the price and your loose beans.
-Mistakes in wording, the seller's words, and that nothing is drawn are only tested.
+**The seller names the mistake.** Proved: a mistake in trading names the line of the sentence that was
+being carried out. If you asked for more beans than are loose, it has both numbers right. Mistakes in
+wording, the seller's words, and that nothing is drawn are only tested.
 
-**The replay follows each bean.** Proved: a sentence's scenes are at the booth that it names, or at
-none if it trades nothing, and for each trip a hop is worked out to that booth, and from there to the
-bean's cell or the pouch. Which beans make the trips, where the booths are drawn, the colors, and
-that the hops reach the SVG are only tested.
+**The replay follows each bean.** Proved: a bean that sets out from the pouch hops by way of its
+sentence's stall, or of the seller for a trade, and otherwise goes straight. Which beans set out,
+where they land and in what color are only tested, and so is the rule that the replay ends in your
+picture.
 
-**A replay has at most a million hops.** Proved: no more than that are worked out for the SVG. That
-each is written just once, and that an errand with a million or fewer isn't refused, are only tested.
+**A replay has at most a million hops.** Proved: no more than that are made for the SVG. That each is
+written just once, and that an errand with a million or fewer isn't refused, are only tested.
 
-**Saving spares errands.** Proved: a file is only saved to once it has passed the check that it can be
-replaced. Which files pass, and that a refused `draw` changes none, are only tested. The check comes
-before the drawing, so it doesn't see what another program saves there meanwhile.
-
-How shapes look, and that there are no crashes, are only tested too.
+**Saving spares errands.** Proved: `draw` never saves to a file that hasn't passed its check. Which
+files pass, and that a refused `draw` changes none, are only tested. The check comes before the
+drawing, so it doesn't see what another program saves there meanwhile.
 
 The tests compare the program with a slow, plain market (src/model.tests), which shares only its
 grammar and its outlines. They do that for the examples, for every pair of 29 sentences, and for
