@@ -73,3 +73,87 @@
   Interrupting a save keeps the old picture, though it can leave a hidden temporary file.
 - 400,000 sentences, 10,000 stalls, a stall of 20,000 lines, and a million beans split down to ones.
   Each took 3 seconds or so at most, and 50,000 kept names took 9.
+
+## 2027-01-07, second review, at 9a08b3f
+
+The code is as it was for the review above, so its bugs are still open.
+
+### Bugs, worst first
+
+**1. On a large mat, thin shapes vanish when the replay ends.**
+
+    Bring 50 beans.
+    Unroll a mat 1000 wide and 1000 tall.
+    Trade 50 beans for a thin green stick.
+    Lay it at 500, 500.
+
+- Right: the replay ends with the stick on the mat, however faint. Rule 6 says that it "ends in my
+  picture", and `--still` shows all 50 pixels in the same browser.
+- Seen: in Chromium at 1920 by 1080, the beans land and can be seen until the replay ends, at 4.66
+  seconds. Then the mat is bare. With reduced motion, it's bare from the start. At column 501, the
+  stick stays.
+- Of 100 one-wide sticks in a row on that mat, 14 vanish at 1920 by 1080, and 38 at 1366 by 768. On a
+  mat 1920 wide and 1080 tall, 44 and 61 do.
+
+**2. A second number of beans is silently dropped, unless it's directly before the word "beans".**
+
+    Bring 100 beans.
+    Unroll a mat 30 wide and 30 tall.
+    Keep 1 bean back for the eye, and 4 more beans for the beak.
+    Trade the rest for a red disc.
+    Lay it at 15, 15.
+
+- Right: exit 1, "short of a line for each sentence", as for `and 4 beans for the beak`. NOTES.md says
+  that a line with two numbers of beans is a mistake.
+- Seen: `count` exits with 0. One bean is kept, and the beak's 4 are spent on a disc of 99. The same
+  goes for `and 4 for the beak`. `Xochitl saved 500 cacao beans and her grandfather brings 300 beans.`
+  brings 300.
+- This is like the earlier bug 2, but it needs no odd punctuation.
+
+**3. The earlier bug 1 needs no `moved`: `at the tip` alone can turn a stick into a stub.** This is
+the turkey's own leg stall, with one bean fewer.
+
+    Bring 30 beans.
+    Unroll a mat 30 wide and 30 tall.
+    The leg stall takes a stick:
+      Lay 4 shares as a stick.
+      Lay 1 share as a stick, at the tip, turned 90 left.
+      Lay 1 share as a stick, at the tip, turned 90 right.
+    Trade 29 beans for an orange stick.
+    Take it to the leg stall, starting at 15, 5, turned 180 left.
+
+- Right: a foot of two toes, each a stick 4 long and 1 thick. That's what 28 beans give, and their toes
+  have 4 beans too.
+- Seen: `draw --still` gives a lump 3 wide and 2 tall, where the foot should be 7 wide and 1 tall.
+
+### For the owner to decide
+
+- **A one-line stall drops `thin` and `wide`,** unless its line repeats them. README.md says that it
+  "only nudges, turns or recolors", but a thin leaf of 40 beans goes in 3 wide and 20 tall, and comes
+  back 5 by 12. Any stall's line does this, and one line can't keep a mix of thin and wide change.
+- **Any words before `bring` count as a name.** `// Bring 300 beans.` and `Xochitl forgot to bring 300
+  beans.` both bring 300. So does `Xochitl and her grandfather each bring 300 beans.`, and not 600.
+- **`Keep 1 bean back for her eye.` can't be followed by `her eye` or `the eye`.** The seller says that I
+  have "the her eye".
+- **`Lay it at 1,050.` means column 1, row 50,** by NOTES.md's rule for spots, so a forgotten row isn't
+  noticed.
+- **A one-bean piece's length depends on its shape.** Ten rounds of `moved 1 right` take a square 10
+  cells, a disc 11, a triangle 13, a diamond 14 and a ring 15.
+- **Small thin shapes can come apart.** A thin feather of 10 or 30 beans, `turned 30 right`, has a gap
+  above its foot, and an upright one of 7 to 11 misses its spot by a cell.
+- **Memory grows with every bean laid, even with no stall.** Covering a mat of 700 by 700 fifty times
+  took 660 MB for `count`.
+- **Each round takes a second to replay, even for one bean.** 360 rounds last over six minutes.
+
+### What I tried, and found sound
+
+- 1,200 random shapes, sizes and turns. Each covered the same cells at the far corner of the largest
+  mat, turned the other way around, through a stall that changes nothing, moved there and back, and
+  sent around a hexagon. Squares of 1 to 39 a side are square at each quarter turn.
+- Frames in Chromium of a stall that lays on its own beans, white beans, change that misses the mat, a
+  tiny mat and long names.
+- Saving to a short file, a folder, a pipe, a dangling or looping link, and names that are very long or
+  not UTF-8. A save that ran out of room kept the old picture, and two at once left one whole picture.
+- Windows line endings, escape codes in the seller's replies, and characters that XML forbids.
+- Exactly a million hops by way of a stall, a stall of 1,000 lines on a full pouch, and a fan with every
+  number at its limit.
