@@ -514,3 +514,45 @@ test "a mistake with a one-line stall gets the seller's reply" with scenarios {
     expect refusal.stderr.contains("You are short of {short_of}.")
   })
 }
+
+const square_market = "Bring 30 beans.\nUnroll a mat 30 wide and 30 tall.\n"
+
+test "a leg of 29 beans has a flat foot" with scenarios {
+  with_tool(() => {
+    errand = square_market + """
+      The leg stall takes a stick:
+        Lay 4 shares as a stick.
+        Lay 1 share as a stick, at the tip, turned 90 left.
+        Lay 1 share as a stick, at the tip, turned 90 right.
+      Trade 29 beans for an orange stick.
+      Take it to the leg stall, starting at 15, 5, turned 180 left.
+      """
+    expect run_command("why - 18 15", input: errand).stdout == """
+      The orange bean at 18, 15 was placed by line 5: Lay 1 share as a stick, at the tip, turned 90 left.
+      Its way from the pouch:
+        line 7  29 beans  orange stick  Trade 29 beans for an orange stick.
+        line 5   4 beans  orange stick  Lay 1 share as a stick, at the tip, turned 90 left.
+
+      """
+    expect run_command("draw - --still", input: errand).stdout.contains(`d="M11 14h4v1h-4z"`)
+  })
+}
+
+test "a square that's moved half a cell is still square" with scenarios {
+  with_tool(() => {
+    errand = square_market + """
+      The nudge stall takes a square:
+        Give back 1 share as a square, moved 1/2 left.
+      Trade 9 beans for a red square.
+      Take it to the nudge stall, starting at 10, 15.
+      Lay the change.
+      """
+    expect run_command("why - 7 14", input: errand).stdout == """
+      The red bean at 7, 14 was placed by line 7: Lay the change.
+      Its way from the pouch:
+        line 5  9 beans  red square  Trade 9 beans for a red square.
+        line 4  9 beans  red square  Give back 1 share as a square, moved 1/2 left.
+
+      """
+  })
+}
