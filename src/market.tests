@@ -327,3 +327,20 @@ test "every four sentences about kept beans and 'it' agree with the model" {
     }
   }
 }
+
+test "sticks and squares that turn square corners agree with the model" (beans: Handful) {
+  pattern = each("mirrored at 20, 30", "in a fan, 180 degrees apart, 3 cells out, at 25, 30")
+  compare_with_model("""
+    Bring 400 beans.
+    Unroll a mat 60 wide and 60 tall.
+    The twig stall takes a stick:
+      Give back 1 share as a square, at the tip, moved 1/2 left.
+      Lay 3 shares as a stick, moved 1/4 ahead.
+      Give back 2 shares as a stick of the next color, at the tip, turned 90 left.
+      Give back 2 shares as a thin stick, moved 1/2 ahead, turned 90 right.
+    Trade {2 * beans} beans for 2 red sticks.
+    Take them to the twig stall, {pattern}.
+    Send the change around again until nothing is left to split.
+    Lay the change.
+    """)
+}

@@ -17,6 +17,7 @@ pub data Heap {
   beans: Beans,
   pieces: Int = 1,
   spot: Spot = Spot { x: 0.0, y: 0.0 },
+  started: Spot = Spot { x: 0.0, y: 0.0 },
   is_reflected: Bool = false,
   trades: List<(Line, Beans)> = [],
   legs: List<Leg> = [],
@@ -182,7 +183,7 @@ fn Model.placed(self, line: Line, heap: Heap, place: Place) -> List<Heap> {
   pattern = place.pattern else {
     if heap.pieces > 1 { fail Refusal { line, short_of: "a pattern" } }
     @check_spot(line, place.column, place.row)
-    return [Heap { ..heap, spot: written }]
+    return [Heap { ..heap, spot: written, started: written }]
   }
 
   if heap.pieces == 1 { fail Refusal { line, short_of: "a set" } }
@@ -215,14 +216,28 @@ fn Model.placed(self, line: Line, heap: Heap, place: Place) -> List<Heap> {
     }
   }
 
-  pieces
+  pieces.map(placed => Heap { ..placed, started: placed.spot })
 }
 
 fn Heap.outline(self) -> Outline { Outline.new(@look, @beans, @spot) }
 
+// Returns the heap as it lies on the mat.
+fn Heap.settled(self) -> Heap {
+  if @look.shape is not :stick | :square or not [0, 90, 180, 270].has(@spot.heading.abs()) {
+    return self
+  }
+
+  // The little extra settles halves.
+  (right, down) = ((@spot.x - @started.x) * (1.0 + 1e-11), (@spot.y - @started.y) * (1.0 + 1e-11))
+  Heap {
+    ..self,
+    spot: Spot { ..@spot, x: @started.x + right.round(), y: @started.y + down.round() },
+  }
+}
+
 fn Model.lay(edit self, line: Line, heap: Heap) {
   before = @mat.size
-  for cell in heap.outline().cells_within(@errand.mat.columns, @errand.mat.rows) {
+  for cell in heap.settled().outline().cells_within(@errand.mat.columns, @errand.mat.rows) {
     column = if heap.is_reflected { @errand.mat.columns - (cell.column - 1) } else { cell.column }
     @mat[Cell { ..cell, column }] = Mark {
       line,
@@ -312,7 +327,7 @@ fn Model.split(edit self, stall: Stall, heap: Heap) {
       @change.push(shared_out)
     } else {
       @lay(portion.line, shared_out)
-      if first_laid is none { first_laid = shared_out }
+      if first_laid is none { first_laid = shared_out.settled() }
     }
   }
 }

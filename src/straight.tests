@@ -1,0 +1,145 @@
+// A stick or a square that points straight up, down, left or right is compared with one that's laid
+// by hand, so these tests need no model. They work out its cell in whole numbers.
+import ./generated { Few, Handful }
+import ./goods { Build }
+import ./grammar
+import ./ledger { Cell }
+import ./market
+
+fn cells_of(sentences: Str) -> Set<Cell> {
+  outcome = market.run(grammar.parse("""
+    Bring 1,000 beans.
+    Unroll a mat 1,000,000 wide and 1,000,000 tall.
+    {sentences}
+    """))
+  Set.of(outcome.ledger.mat.keys())
+}
+
+fn by_hand(beans: Int, look: Str, column: Int, row: Int, turn: Int = 360) -> Set<Cell> {
+  cells_of("Trade {beans} beans for a {look}.\nLay it at {column}, {row}, turned {turn} right.")
+}
+
+// Halves go away from zero.
+fn nearest(numerator: Int, denominator: Int) -> Int {
+  numerator.sign() * ((2 * numerator.abs() + denominator) / (2 * denominator))
+}
+
+// The steps are for a piece that points up.
+table Way | columns: Int | rows: Int {
+  ahead   | 0            | -1
+  right   | 1            | 0
+  back    | 0            | 1
+  left    | -1           | 0
+}
+
+type Quarters = Int where 1 <= it <= 4
+
+// A move of some sixths of a length, and then some quarter turns to the right.
+data Stride { sixths: Few, way: Way, quarters: Quarters }
+
+// Has a stall take a square of `side` by `side`, and move it as `look`.
+fn check_strides(side: Int, look: Str, strides: [Stride], start: Int, is_laid: Bool) {
+  var motions = "", right = 0, down = 0, quarters = 4
+  for stride in strides {
+    motions.add(", moved {stride.sixths}/6 {stride.way.name}, turned {90 * stride.quarters} right")
+    way = Way.all[(Int(stride.way) + quarters) % 4]
+    right += side * stride.sixths * way.columns
+    down += side * stride.sixths * way.rows
+    quarters += stride.quarters
+  }
+
+  through_stall = cells_of("""
+    The nudge stall takes a square:
+      {if is_laid { "Lay" } else { "Give back" }} 1 share as a {look}{motions}.
+    Trade {side * side} beans for a red square.
+    Take it to the nudge stall, starting at {start}, {start}.
+    {if is_laid { "" } else { "Lay the change." }}
+    """)
+  (column, row) = (start + nearest(right, 6), start + nearest(down, 6))
+  expect through_stall == by_hand(side * side, look, column, row, 90 * quarters)
+}
+
+test "each small move leaves an outline alone, near the mat's corner or far from it" {
+  (look, way, start) = (each("red stick", "red square"), each(Way.all), each(20, 999_000))
+  for side in 1..=5 {
+    for sixths in 1..=6 {
+      for quarters in 1..=4 {
+        check_strides(side, look, [Stride { sixths, way, quarters }], start, is_laid: true)
+      }
+    }
+  }
+}
+
+test "so do any moves, whether the stall lays the piece or gives it back" (
+  side: Few,
+  build: Build,
+  is_stick: Bool,
+  strides: List<Stride>,
+  is_far: Bool,
+  is_laid: Bool,
+) {
+  look = "{build.name} red {if is_stick { "stick" } else { "square" }}"
+  check_strides(side, look, strides, if is_far { 900_000 } else { 20_000 }, is_laid)
+}
+
+test "a piece keeps its outline after slanting moves too" (beans: Handful, turn: Handful) {
+  look = each("red stick", "red square")
+  moved = cells_of("""
+    The slant stall takes a disc:
+      Lay 1 share as a {look}, turned {turn} left, moved 1 ahead, turned {turn} right.
+    Trade {beans} beans for a red disc.
+    Take it to the slant stall, starting at 100, 100.
+    """)
+  unmoved = by_hand(beans, look, 100, 100)
+  expect from_first_cell(moved) == from_first_cell(unmoved)
+}
+
+fn from_first_cell(cells: Set<Cell>) -> List<(Int, Int)> {
+  sorted = cells.map(cell => (cell.column, cell.row)).sorted()
+  sorted.map(((column, row)) => (column - sorted[0].0, row - sorted[0].1))
+}
+
+test "change isn't rounded until it's laid, and halves go away from where its own piece started" {
+  // Each round moves the pieces half a cell.
+  (rounds, way) = (each(1..=8), each(Way.all))
+  expect cells_of("""
+    The nudge stall takes a stick:
+      Give back 1 share as a stick, moved 1/18 {way.name}.
+    Trade 27 beans for 3 red sticks.
+    Take them to the nudge stall, in a row from 20, 20 to 60, 60.
+    Trade the change for blue sticks.
+    Send the change around again {rounds} times.
+    Lay the change.
+    """)
+    == Set.of([20, 40, 60].flat_map(start => {
+      cells = nearest(rounds + 1, 2)
+      by_hand(9, "red stick", start + cells * way.columns, start + cells * way.rows).keys()
+    }))
+}
+
+test "a tip goes with the stick that's laid" {
+  // The first stick's foot goes from row 45.5 to 45, which takes its tip from 42.5 to 42. The
+  // others then start at 42.25 and 42.5. If the tip had stayed behind, they'd both be in row 43.
+  expect cells_of("""
+    The mast stall takes a stick:
+      Lay 1 share as a stick, moved 1/2 ahead.
+      Lay 1 share as a stick, at the tip, moved 1/36 back, turned 90 right.
+      Lay 1 share as a stick, at the tip, moved 1/18 back, turned 90 left.
+    Trade 9 beans for a red stick.
+    Take it to the mast stall, starting at 50, 50.
+    """)
+    == by_hand(3, "red stick", 50, 45)
+      .union(by_hand(3, "red stick", 50, 42, 90))
+      .union(by_hand(3, "red stick", 50, 42, 270))
+}
+
+test "no other shape is rounded, and nor is a stick or a square that slants" {
+  (look, turn) = each(("red disc", 360), ("red leaf", 90), ("red stick", 45), ("red square", 30))
+  moved = cells_of("""
+    The nudge stall takes a square:
+      Lay 1 share as a {look}, moved 1/2 right, turned {turn} right.
+    Trade 81 beans for a red square.
+    Take it to the nudge stall, starting at 50, 50.
+    """)
+  expect moved != by_hand(81, look, each(54, 55), 50, turn)
+}
