@@ -24,6 +24,8 @@
     Its colors mirror too, except where its halves overlap.
 11. A set's pieces have equal beans, and every bean that I paid is in a piece or back loose.
 12. A one-line stall's share has every bean of the piece that it took.
+13. A stick or square that points straight up, down, left or right has the same outline wherever a
+    stall puts it.
 
 ## Other rules
 - A pouch holds a million beans, and no number in a sentence is larger. Every bean is drawn, so a
@@ -41,6 +43,7 @@
   space has to come between them, as in `1,200, 50`.
 - A spot in a sentence has to be on the mat, though the shape may hang over the edge, and a fan or a
   stall may send pieces anywhere. If both ends of a row are off the mat, the first is reported.
+- When a stick or square is rounded, a spot within a ten-millionth of a cell of a half counts as one.
 - A name that beans were kept back for is read whole, even if it ends like a pattern. After `Keep 1
   bean back for the discs mirrored.`, `Lay the discs mirrored at 5, 5.` means that bean, spent or not.
 - If I offer more beans than I have, and they're also too few for the set, I'm short of what I offered.

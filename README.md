@@ -112,6 +112,12 @@ A share has the piece's color, spot and direction, unless its line says otherwis
 - Any number of `turned 30 left` or `right`, and `moved 1/4 ahead`, `back`, `left` or `right`. A move
   is measured in lengths of the piece that the stall took.
 
+A stall can leave a piece between cells. A stick or a square that's laid pointing straight up, down,
+left or right still has the outline that you'd get by laying it yourself. Its column and row round to
+the nearest cell, and halves go away from the cell where its good, or its piece of a set, started.
+Once it's laid, its tip goes with it, so sticks still join. A stall rounds nothing else, and change
+keeps its exact spot until it's laid.
+
 **A one-line stall** only nudges, turns or recolors. Its line gets all of a piece's beans, however
 many shares it names, so none are odd and even one is enough. This makes three leaves droop:
 

@@ -26,7 +26,14 @@ type Good { name: Text, look: Look, bundle: BundleId, pieces: Count = 1 }
 
 // A shape that already has its spot on the mat, as all change does. A mirror image goes everywhere
 // with its partner's spot, and only its cells are reflected, so rounding can't tell the two apart.
-type Piece { look: Look, bundle: BundleId, beans: Beans, spot: Spot, is_mirror_image: Bool }
+type Piece {
+  look: Look,
+  bundle: BundleId,
+  beans: Beans,
+  spot: Spot,
+  start: Spot,  // Where its good, or its piece of a set, was before any stall moved it.
+  is_mirror_image: Bool,
+}
 
 type Market {
   mat: Mat,
@@ -392,9 +399,8 @@ fn Market.arrange(edit self, line: Line, good: Good, place: Place) -> List<Piece
 
   (look, beans) = (good.look, @beans_per_piece(good))
   if good.pieces == 1 {
-    return [
-      Piece { look, bundle: good.bundle, beans, spot: place.spot(0, 1), is_mirror_image: false },
-    ]
+    spot = place.spot(0, 1)
+    return [Piece { look, bundle: good.bundle, beans, spot, start: spot, is_mirror_image: false }]
   }
 
   var pieces = List<Piece>()
@@ -402,13 +408,8 @@ fn Market.arrange(edit self, line: Line, good: Good, place: Place) -> List<Piece
     label = Label { line, look, role: :piece(index + 1, good.pieces) }
     bundle = @ledger.bundle(good.bundle, beans, label)
     is_mirror_image = place.pattern is some(:mirrored) and index == 1
-    pieces.push(Piece {
-      look,
-      bundle,
-      beans,
-      spot: place.spot(index, good.pieces),
-      is_mirror_image,
-    })
+    spot = place.spot(index, good.pieces)
+    pieces.push(Piece { look, bundle, beans, spot, start: spot, is_mirror_image })
   }
 
   pieces
@@ -425,6 +426,10 @@ fn Piece.cell(self, cell: Cell, mat: Mat) -> Cell {
   if @is_mirror_image { mat.opposite(cell) } else { cell }
 }
 
+fn Piece.laid_outline(self, beans: Beans) -> Outline {
+  Outline.new(@look, beans, @spot.settled(@look.shape, @start))
+}
+
 // Lays a whole piece. Any beans that miss the mat go back to the pouch.
 fn Market.lay(edit self, line: Line, piece: Piece) -> Outline {
   proved require is_apart(piece.bundle, @goods, @ledger)
@@ -433,14 +438,14 @@ fn Market.lay(edit self, line: Line, piece: Piece) -> Outline {
   }
 
   // It's on top in each of the shape's cells, or in their opposites if it's a mirror image.
-  claim every cell in Outline.new(piece.look, (old @ledger.bundles)[piece.bundle].left, piece.spot)
+  claim every cell in piece.laid_outline((old @ledger.bundles)[piece.bundle].left)
       .cells_within(@mat.columns, @mat.rows) {
     @ledger.mat.get(piece.cell(cell, @mat)) == Pixel { line, bundle: piece.bundle }
   }
 
   claim @ledger.continues(old @ledger) and @ledger.bundles.size == (old @ledger.bundles).size
 
-  outline = Outline.new(piece.look, @beans_in(piece.bundle), piece.spot)
+  outline = piece.laid_outline(@beans_in(piece.bundle))
   for cell in outline.cells_within(@mat.columns, @mat.rows) {
     @ledger.lay(piece.bundle, piece.cell(cell, @mat), line)
   }

@@ -25,6 +25,22 @@ pub type Outline { shape: Shape, beans: Beans, middle: Spot, width: F64, pub rea
 
 fn is_boxy(shape: Shape) -> Bool { shape is :square | :stick }
 
+fn is_straight_box(shape: Shape, spot: Spot) -> Bool { is_boxy(shape) and spot.heading % 90 == 0 }
+
+// Returns where a shape lies if it's laid on this spot. A straight box would lose its outline
+// between cells, so it goes to the nearest. Halves go away from `start`, which is a cell's middle.
+pub fn Spot.settled(self, shape: Shape, start: Spot) -> Spot {
+  if not is_straight_box(shape, self) { return self }
+  Spot { ..self, x: start.x + whole_cells(@x - start.x), y: start.y + whole_cells(@y - start.y) }
+}
+
+// Moves that add up to a half can fall this far short of one, since floats can't hold a third.
+const half_slack = 1e-7
+
+fn whole_cells(distance: F64) -> F64 {
+  (if distance < 0.0 { distance - half_slack } else { distance + half_slack }).round()
+}
+
 pub fn Outline.new(look: Look, beans: Beans, spot: Spot) -> Outline {
   require beans > 0
 
@@ -61,7 +77,7 @@ fn remoteness(shape: Shape, across: F64, along: F64) -> F64 {
 
 // An upright box with an even side only has straight edges if its middle is between two cells.
 fn Outline.aligned_middle(self) -> Spot {
-  if not is_boxy(@shape) or @middle.heading % 90 != 0 { return @middle }
+  if not is_straight_box(@shape, @middle) { return @middle }
   nudge_back = if @shape.anchor is :middle { nudge(@length) } else { 0.0 }
   @middle.moved(-nudge_back, nudge(@width))
 }

@@ -84,3 +84,17 @@ test "a shape with a foot stands on its spot, and points up" {
   if shape is :triangle { expect upper < 150 }
   if shape is :feather { expect upper > 220 }
 }
+
+test "a straight stick or square has the same outline on every cell, on the mat or off it" {
+  (shape, build): (Shape, Build) = (each(:stick, :square), each(Build.all))
+  for beans in 1..=150 {
+    for heading in [0, 90, -90, -180] {
+      at_zero = outline_of(shape, beans, Spot { x: 0.0, y: 0.0, heading }, build).cells()
+      for (x, y) in [(1, 1), (-3, 70), (999_999, 524_288)] {
+        cells = outline_of(shape, beans, Spot { x: F64(x), y: F64(y), heading }, build).cells()
+        expect Set.of(cells.map(cell => Cell { column: cell.column - x, row: cell.row - y }))
+          == Set.of(at_zero)
+      }
+    }
+  }
+}
