@@ -556,3 +556,39 @@ test "a square that's moved half a cell is still square" with scenarios {
       """
   })
 }
+
+const droop_stall = """
+  The droop stall takes a leaf:
+    Give back 1 share as a leaf of the next color, turned 40 right.
+
+  """
+
+test "stalls split two million pieces, and not one more" with scenarios {
+  set_time_limit(120s)
+  with_tool(() => {
+    errand = "Bring 500,001 beans.\nUnroll a mat 30 wide and 30 tall.\n{droop_stall}" + """
+      Trade 500,000 beans for 500,000 red leaves.
+      Take them to the droop stall, in a row from 6, 10 to 26, 10.
+      Send the change around again 3 times.
+
+      """
+    expect run_command("count -", input: errand).stdout == """
+      Line    Pouch  Mat  Sentence
+         5  500,001    0  Trade 500,000 beans for 500,000 red leaves.
+         6  500,001    0  Take them to the droop stall, in a row from 6, 10 to 26, 10.
+         7  500,001    0  Send the change around again 3 times.
+         7  500,001    0  Send the change around again 3 times.
+         7  500,001    0  Send the change around again 3 times.
+      500,001 beans brought: 0 on the mat, and 500,001 in the pouch.
+
+      """
+
+    one_more = "Trade 1 bean for a red leaf.\nTake it to the droop stall, starting at 5, 5.\n"
+    expect run_command("count -", input: errand + one_more) == CommandResult {
+      exit_code: 1,
+      stderr: "Line 9: Take it to the droop stall, starting at 5, 5.\nThe seller says, \"No hurry, "
+        + "friend. You are short of time at the market. The stalls can split 2,000,000 pieces in one "
+        + "errand, counting a piece again in each round.\"\n",
+    }
+  })
+}
