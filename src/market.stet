@@ -85,6 +85,7 @@ spec fn Market.is_meant(self, at: Int, which: Which?) -> Bool {
 
 pub fn run(take errand: Errand) -> Outcome {
   claim terminates
+  claim Market.split.calls.size <= 2_000_000
   claim if fails mistake { (old errand).steps.any(step => step.line == mistake.line) }
   claim if succeeds {
     every _, pixel in result.ledger.mat { (old errand).lays_at(pixel.line) }
