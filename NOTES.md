@@ -1,13 +1,7 @@
 # Notes
 
 ## Open questions
-- What should `until nothing is left to split` do at a one-line stall that gives back the shape that
-  it takes, as the droop stall does? That change would go around forever, against rule 2. So for now,
-  if any of the change has that shape, it's a mistake, and I'm "short of a number of rounds".
-- Should there be a limit on pieces times rounds? A one-line stall never wears its change down, and
-  `why` needs each round of each piece, at about 90 bytes. One piece can go around a million times in
-  a second, but a thousand would need 90 GB, and running out of memory is hardly finishing. The ticket
-  gives no limit, so there's none yet.
+None.
 
 ## Rules that must always hold
 1. The beans on the mat and in my pouch always add up to what I brought.
@@ -26,6 +20,7 @@
 12. A one-line stall's share has every bean of the piece that it took.
 13. A stick or square that points straight up, down, left or right has the same outline wherever a
     stall puts it.
+14. The stalls of one errand never split more than 2,000,000 pieces.
 
 ## Other rules
 - A pouch holds a million beans, and no number in a sentence is larger. Every bean is drawn, so a

@@ -133,8 +133,11 @@ many shares it names, so none are odd and even one is enough. This makes three l
     Lay the change.
 
 The droop stall gives back the shape that it takes, so it never runs out of leaves. If you send it
-any `until nothing is left to split`, the seller asks for a number of rounds. Each round is remembered,
-at about 90 bytes for each piece, so a thousand pieces that go around 10,000 times need nearly 1 GB.
+any `until nothing is left to split`, the seller asks for a number of rounds.
+
+**The stalls of one errand may split 2,000,000 pieces in all,** counting a piece again in each round
+that splits it. The sentence that would go over is a mistake, in every command, and you're "short of
+time at the market". Any other mistake in that sentence comes first.
 
 ## Sets
 
@@ -188,11 +191,15 @@ the mat and in the pouch add up to what the errand brought. A stall never shares
 the replay, `--still`, `why` and `count`. That doesn't say how soon, rule out running out of memory,
 or cover waiting for a file or a pipe.
 
+**Stalls split at most 2,000,000 pieces.** Proved: no errand splits more, and you're only short of
+time once every split that's allowed has been made. That each command allows all 2,000,000, and that
+other mistakes come first, are only tested.
+
 **A one-line stall keeps a piece whole.** Proved: its share has as many beans as the piece that it
 took, and so does any change that it gives back. Once you've visited a stall and have change, `until
-nothing is left to split` is refused only if it would never end: the stall's one line gives back the
-shape that it takes, and you have a piece of that shape. Then it's always refused. That the stall
-takes even a one-bean piece is only tested.
+nothing is left to split` is refused only for lack of time, or if it would never end: the stall's one
+line gives back the shape that it takes, and you have a piece of that shape. Then you're always asked
+for a number of rounds. That the stall takes even a one-bean piece is only tested.
 
 **A pixel names its line.** Proved: a pixel that a sentence lays names that sentence's line. One that
 a stall lays names the `Lay` line whose share its bean came from, in the stall that you went to. A
@@ -239,5 +246,5 @@ generated errands, short and long. For the same errands, a viewer (src/viewer.te
 SVG. It checks the eight colors, each subtitle and count, each pixel's line, that no bean jumps, and
 that the bean which ends up as a pixel went through that pixel's trades, by the booths with the right
 signs. Scripts play the examples with a separate XML parser, run a pouch of a million beans, a set
-of a million pieces and a million rounds, draw exactly a million hops, and try to save over errands
-through links and pipes. No test uses a real browser.
+of a million pieces, a million rounds and two million splits, draw exactly a million hops, and try to
+save over errands through links and pipes. No test uses a real browser.

@@ -3,6 +3,9 @@ import ./goods { Look }
 
 pub const most_beans = 1_000_000  // NOTES.md says why there's a limit.
 
+// How many pieces the stalls of one errand may split. The ledger remembers every one.
+pub const most_splits = 2_000_000
+
 pub type Beans = Int where 0 <= it <= most_beans
 pub type Line = Int where it >= 1
 pub type BundleId = Size

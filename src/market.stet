@@ -2,11 +2,15 @@
 import ./errand { Errand, Mat, Payment, Rounds, Step, Which }
 import ./goods { Color, Look, cacao }
 import ./layout { Place }
-import ./ledger { Beans, Bundle, BundleId, Cell, Label, Ledger, Line, Pixel, Tally, most_beans }
+import ./ledger {
+  Beans, Bundle, BundleId, Cell, Label, Ledger, Line, Pixel, Tally, most_beans, most_splits,
+}
 import ./outline { Outline, Spot }
 import ./seller { Mistake }
 import ./sentence { Count }
 import ./stall { Portion, Stall }
+
+pub type Splits = Int where 0 <= it <= most_splits
 
 // Where a scene's beans are traded.
 pub type Booth = seller | stall(name: Text)
@@ -38,6 +42,7 @@ type Piece {
 type Market {
   mat: Mat,
   ledger: Ledger,
+  splits_left: Splits,
   goods: List<Good> = [],
   change: List<Piece> = [],
   last_stall: Text? = none,
@@ -83,9 +88,14 @@ spec fn Market.is_meant(self, at: Int, which: Which?) -> Bool {
   }
 }
 
-pub fn run(take errand: Errand) -> Outcome {
+// Tests allow fewer splits, to reach the limit sooner.
+pub fn run(take errand: Errand, splits: Splits = most_splits) -> Outcome {
   claim terminates
+
+  // Time only runs out when all the splits have been made.
   claim Market.split.calls.size <= 2_000_000
+  claim if fails Mistake { shortage: :time, .. } { Market.split.calls.size == splits }
+
   claim if fails mistake { (old errand).steps.any(step => step.line == mistake.line) }
   claim if succeeds {
     every _, pixel in result.ledger.mat { (old errand).lays_at(pixel.line) }
@@ -115,8 +125,9 @@ pub fn run(take errand: Errand) -> Outcome {
     }
   }
 
-  var market = Market { mat: errand.mat, ledger: Ledger.new(errand.brought) }
+  var market = Market { mat: errand.mat, ledger: Ledger.new(errand.brought), splits_left: splits }
   for done, step in errand.steps {
+    invariant Market.split.calls.size == splits - market.splits_left
     invariant every at in 0..done {
       if errand.steps[at].action is :keep(beans, name) and errand.is_unmentioned(name, at, done) {
         market.goods.any(good => {
@@ -138,6 +149,8 @@ pub fn Outcome.color_of(self, bundle: BundleId) -> Color {
 
 fn Market.act(edit self, step: Step, stalls: [Stall]) {
   claim @ledger.continues(old @ledger)
+  claim Market.split.calls.size == old @splits_left - @splits_left
+  claim if fails Mistake { shortage: :time, .. } { @splits_left == 0 }
 
   // A good only leaves the pouch if this sentence means it.
   claim every at, good in old @goods { @goods.has(good) or (old self).is_meant(at, step.good()) }
@@ -472,7 +485,7 @@ spec fn is_laid_by(stall: Stall, pixel: Pixel, ledger: Ledger) -> Bool {
 
 // Takes pieces to a stall, and then what it gives back, for each round. Rounds stop early if
 // nothing is left to split, but it's a mistake to ask for a number of them when none can be made,
-// or to give no number when they would never stop.
+// or to give no number when they would never stop. Failing those, it's one to run out of splits.
 fn Market.send_around(edit self, line: Line, stall: Stall, pieces: [Piece], rounds: Rounds) {
   proved require every piece in pieces { is_apart(piece.bundle, @goods, @ledger) }
   claim @ledger.continues(old @ledger)
@@ -488,13 +501,20 @@ fn Market.send_around(edit self, line: Line, stall: Stall, pieces: [Piece], roun
   claim if fails mistake { mistake.line == line }
   claim if succeeds { @last_stall == stall.name }
 
-  // Rounds with no number are only refused if the stall would give a piece back as it took it.
+  claim Market.split.calls.size == old @splits_left - @splits_left
+  claim if fails Mistake { shortage: :time, .. } { @splits_left == 0 }
+
+  // Rounds with no number are refused if the stall would give a piece back as it took it, and
+  // otherwise only for lack of time.
   claim if rounds is :until_done {
-    fails
-      == (stall.portions is [only]
+    if stall.portions is [only]
         and only.fate is :given_back
         and only.shape == stall.takes
-        and pieces.any(piece => piece.look.shape == stall.takes))
+        and pieces.any(piece => piece.look.shape == stall.takes) {
+      fails Mistake { shortage: :rounds(_, _), .. }
+    } else {
+      succeeds or fails Mistake { shortage: :time, .. }
+    }
   }
 
   match rounds {
@@ -510,6 +530,7 @@ fn Market.send_around(edit self, line: Line, stall: Stall, pieces: [Piece], roun
   // lowers it.
   spec var ceiling = most_beans
   while not going.is_empty() {
+    invariant Market.split.calls.size == old @splits_left - @splits_left
     invariant every piece in going { piece.beans >= 1 }
     invariant match rounds {
       :times(wanted) => made <= wanted
@@ -533,6 +554,7 @@ fn Market.send_around(edit self, line: Line, stall: Stall, pieces: [Piece], roun
     if rounds is :times(wanted) and made == wanted { break }
     var given_back = List<Piece>()
     for piece in going {
+      invariant Market.split.calls.size == old @splits_left - @splits_left
       invariant if rounds is :until_done {
         every given in given_back { given.beans < ceiling or given.look.shape != stall.takes }
       }
@@ -543,6 +565,7 @@ fn Market.send_around(edit self, line: Line, stall: Stall, pieces: [Piece], roun
         (old @ledger.mat).get(cell) == pixel or is_laid_by(stall, pixel, @ledger)
       }
 
+      @splits_left = Splits.of(@splits_left - 1) else fail Mistake { line, shortage: :time }
       given_back.append(@split(stall, piece))
     }
 

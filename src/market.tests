@@ -225,10 +225,10 @@ fn sign_of(booth: Booth) -> Text {
 }
 
 // Compares the reply, or else every count, and every pixel's color and line.
-fn compare_with_model(text: Str) {
+fn compare_with_model(text: Str, splits: Splits = most_splits) {
   errand = grammar.parse(text)
-  expected = model.run(errand) catch refusal {
-    _ = run(errand) catch mistake {
+  expected = model.run(errand, splits) catch refusal {
+    _ = run(errand, splits) catch mistake {
       expect mistake.line == refusal.line
       expect mistake.reply().contains("You are short of {refusal.short_of}. ")
       return
@@ -237,7 +237,7 @@ fn compare_with_model(text: Str) {
     panic("line {refusal.line} is short of {refusal.short_of}, and wasn't refused")
   }
 
-  outcome = run(errand)
+  outcome = run(errand, splits)
   expect outcome.ledger.loose == expected.loose
   expect outcome.scenes.map(scene => (scene.line, scene.booth.map(sign_of)))
     == expected.moments.map(moment => (moment.line, moment.booth))
@@ -265,6 +265,18 @@ test "any errand agrees with the model" (plan: Plan) {
 
 test "long errands agree with the model" {
   for text in long_plan(u8(each(0..20))).attempts() { compare_with_model(text) }
+}
+
+test "time runs out just when the model says, and after any other mistake in the sentence" {
+  first = each(sample_sentences)
+  for second in sample_sentences {
+    text = after_stocking([first, second])
+    for splits in 0..=6 { compare_with_model(text, splits) }
+  }
+}
+
+test "so it does in any errand" (plan: Plan, splits: Handful) {
+  for text in plan.attempts() { compare_with_model(text, splits / 8) }
 }
 
 const ask_for_the_eye = "You are short of something for 'it' to mean. You kept beans back for the "

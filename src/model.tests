@@ -33,6 +33,7 @@ pub data Refusal { line: Line, short_of: Text }
 pub data Model {
   errand: Errand,
   loose: Int,
+  splits: Int = 0,
   goods: List<(Text, Heap)> = [],
   change: List<Heap> = [],
   last_stall: Text? = none,
@@ -40,9 +41,15 @@ pub data Model {
   moments: List<Moment> = [],
 }
 
-pub fn run(errand: Errand) -> Model {
+pub fn run(errand: Errand, most_splits: Int = 2_000_000) -> Model {
   var model = Model { errand, loose: errand.brought }
-  for step in errand.steps { model.act(step) }
+  for step in errand.steps {
+    model.act(step)
+    if model.splits > most_splits {
+      fail Refusal { line: step.line, short_of: "time at the market" }
+    }
+  }
+
   model
 }
 
@@ -304,6 +311,7 @@ fn Model.go_around(edit self, line: Line, stall: Stall, heaps: [Heap], rounds: R
 
 fn Model.split(edit self, stall: Stall, heap: Heap) {
   var first_laid: Heap? = none
+  @splits += 1
   @loose += heap.beans
   for portion in stall.portions {
     var spot = if portion.is_at_tip { (first_laid else heap).outline().tip() } else { heap.spot }

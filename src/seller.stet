@@ -1,6 +1,6 @@
 // Every mistake is a shortage of something, and the seller says what.
 import ./goods { Color, Shape }
-import ./ledger { Line, most_beans }
+import ./ledger { Line, most_beans, most_splits }
 
 pub data Mistake { line: Line, shortage: Shortage }
 
@@ -34,6 +34,7 @@ pub type Shortage =
   | shape(stall: Text, takes: Shape)
   | beans_to_split(stall: Text, least: Int, largest: Int)
   | rounds(stall: Text, takes: Shape)
+  | time
 
 pub fn Mistake.reply(self) -> Text {
   (short_of, advice) = explain(@shortage)
@@ -131,6 +132,11 @@ fn explain(shortage: Shortage) -> (Text, Text) {
       "a number of rounds",
       "The {stall} stall gives back each {takes.name} whole, so your change would go around "
         + "forever. You might say: Send the change around again 3 times.",
+    )
+    :time => (
+      "time at the market",
+      "The stalls can split {most_splits.with_commas()} pieces in one errand, counting a piece again "
+        + "in each round.",
     )
   }
 }

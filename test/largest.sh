@@ -55,3 +55,23 @@ END
 "$PROGRAM" count whole.beans | tail -n 1 | grep -q '1,000,000 on the mat, and 0 in the pouch'
 test "$("$PROGRAM" why whole.beans 1000 1000 | grep -c '^  line 4  1,000,000 beans')" = 1000001
 timeout 60 "$PROGRAM" draw whole.beans 2>&1 | head -n 1 | grep -q 'more than 1,000,000 hops'
+
+# The stalls split two million pieces at most, however many more a sentence asks for.
+droop() {
+  printf '%s\n' "Bring $1 beans." 'Unroll a mat 30 wide and 30 tall.' \
+    'The droop stall takes a leaf:' 'Give back 1 share as a leaf of the next color, turned 40 right.' \
+    "Trade the rest for $1 red leaves." 'Take them to the droop stall, in a row from 6, 10 to 26, 10.' \
+    "Send the change around again $2 times." 'Lay the change.' > droop.beans
+}
+
+droop 1,000 1,999
+test "$("$PROGRAM" why droop.beans 26 10 | grep -c '^  line 4')" = 2000
+droop 1,000 1,000,000
+for command in 'count droop.beans' 'why droop.beans 1 1' 'draw droop.beans' 'draw droop.beans --still'
+do
+  status=0
+  timeout 60 "$PROGRAM" $command > printed 2> reply || status=$?
+  test $status = 1
+  test ! -s printed
+  grep -q 'short of time at the market' reply
+done
