@@ -592,3 +592,42 @@ test "stalls split two million pieces, and not one more" with scenarios {
     }
   })
 }
+
+test "half of a line isn't dropped" with scenarios {
+  with_tool(() => {
+    line = each(
+      "Keep 1 bean back for the eye (lay it at 3, 3).",
+      "Keep 2 beans back for the eyes—trade them for 2 black discs.",
+      "Keep 1 bean back for the eye, and 4 more beans for the beak.",
+      "Keep 1 bean back for the eye, and 4 for the beak.",
+      "Xochitl saved 500 cacao beans and her grandfather brings 300 beans.",
+    )
+    refusal = run_command("count -", input: square_market + line)
+    expect refusal.exit_code == 1 and refusal.stdout.is_empty()
+    expect refusal.stderr.contains("You are short of a line for each sentence.")
+  })
+}
+
+test "a name can still have a number or punctuation in it" with scenarios {
+  with_tool(() => {
+    errand = """
+      Xochitl and her two brothers bring 30 beans.
+      Unroll a mat 30 wide and 30 tall.
+      Keep 2 beans back for the two eyes.
+      Keep 1 bean back for the bird's-eye.
+      Trade the two eyes for 2 black discs.
+      Lay them mirrored at 5, 5.
+      Lay the bird's-eye at 9, 9.
+      """
+    expect run_command("count -", input: errand).stdout == """
+      Line  Pouch  Mat  Sentence
+         3     30    0  Keep 2 beans back for the two eyes.
+         4     30    0  Keep 1 bean back for the bird's-eye.
+         5     30    0  Trade the two eyes for 2 black discs.
+         6     28    2  Lay them mirrored at 5, 5.
+         7     27    3  Lay the bird's-eye at 9, 9.
+      30 beans brought: 3 on the mat, and 27 in the pouch.
+
+      """
+  })
+}
