@@ -374,3 +374,76 @@ test "an order with 'them' counts inside a name too, as one with 'it' does" {
   )
   expect parse(start + line) fails Mistake { line: 3, shortage: :own_line }
 }
+
+// Each of ASCII's marks but the one that begins a comment, and some from other keyboards.
+const marks = "!\"$%&'()*+,-./:;<=>?@[\\]^_`\{|}~—–…‘’“”«»¿¡·•、。，（）→"
+
+// Each has a place for a name, and a number of beans of its own.
+const lines_with_beans: List<Text> = ["Keep 1 bean back for the NAME.", "NAME brings 5 beans."]
+
+const lines_with_stalls: List<Text> = [
+  "The NAME stall takes a disc:",
+  "Take the change to the NAME stall.",
+  "Take it to the NAME stall, starting at 1, 1.",
+]
+
+fn is_run_on(line: Str, name: Str) -> Bool {
+  _ = parse(start + line.replace("NAME", name)) catch mistake {
+    return mistake == Mistake { line: 3, shortage: :own_line }
+  }
+
+  false
+}
+
+test "no punctuation hides a second sentence in a name" {
+  line = each(lines_with_beans + lines_with_stalls)
+  for mark in marks.chars {
+    for second in whole_sentences {
+      expect is_run_on(line, "eye{mark}{second}")
+      expect is_run_on(line, "eye {mark}{second.replace(" ", "{mark}")}")
+    }
+  }
+}
+
+type NameWord = eye | two | four | thousand | bean | beans | for_ | more
+
+table spelling(word: NameWord) -> Str {
+  :eye      => "eye"
+  :two      => "Two"
+  :four     => "4"
+  :thousand => "1,000"
+  :bean     => "bean"
+  :beans    => "beans"
+  :for_     => "for"
+  :more     => "more"
+}
+
+test "a line is refused just if a name gives it a second number of beans" (
+  words: List<NameWord>,
+  gap: u8,
+) {
+  gaps = marks.char_list().filter(mark => mark != ',').map(mark => "{mark}") + [" ", ", "]
+  name = (["big"] + words.map(spelling)).join(gaps[gap % gaps.size])
+  var amounts = 0
+  for at, word in words {
+    is_number = word is :two | :four | :thousand
+    if is_number and words[at..].any(later => later is :bean | :beans | :for_) { amounts += 1 }
+  }
+
+  for line in lines_with_beans { expect is_run_on(line, name) == (amounts >= 1) }
+  for line in lines_with_stalls { expect is_run_on(line, name) == (amounts >= 2) }
+}
+
+test "a number's own commas don't make two numbers of it, whatever is around it" {
+  (line, number) = (each(lines_with_stalls), each("1,200", "1,000,000"))
+  for mark in marks.chars {
+    expect not is_run_on(line, "big{mark}{number}{mark}bean")
+    expect is_run_on(line, "1{mark}20 bean")
+    expect is_run_on(line, "1{mark}200 bean") == (mark != ',')
+  }
+}
+
+test "letters and accents don't separate words" {
+  name = each("sōlay it", "o\u{304}lay it", "lay it\u{301}", "2nd bean", "4 forks")
+  expect action_of("Keep 1 bean back for the {name}.") == :keep(1, name)
+}
