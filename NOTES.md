@@ -1,7 +1,9 @@
 # Notes
 
 ## Open questions
-None.
+- May a stall's name hold one number of beans, as "the three bean stall" and "the two for one stall"
+  do? Only a second number on a line is a mistake, and a stall's sentences have none of their own. So
+  for now it may, and it's refused if it holds two. A person's name or kept beans' can hold none.
 
 ## Rules that must always hold
 1. The beans on the mat and in my pouch always add up to what I brought.
@@ -32,8 +34,9 @@ None.
   new shape.
 - Beans that were kept back, and never traded, are laid or taken to a stall as a brown disc. Their
   name can't begin with the word "change" or "rest", which have their own meanings.
-- A line with two orders, or two numbers of beans, is a mistake. So a name can't hold either, as
-  "take a number", "keep them safe" or "three bean salad" would. `them` counts just as `it` does.
+- A name can't hold an order, as "take a number", "give-a-way" or "keep them safe" would, since its
+  line has one already. `them` counts just as `it` does. Symbols such as `+` and `→` count as
+  punctuation. "2 500 beans" is one number of beans in a name, as it is after `Bring`.
 - A spot written as `100,200` is column 100, row 200. If a column or row has a comma of its own, a
   space has to come between them, as in `1,200, 50`.
 - A spot in a sentence has to be on the mat, though the shape may hang over the edge, and a fan or a

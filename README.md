@@ -93,6 +93,12 @@ their own `Keep`, not counting blank lines, comments and descriptions of stalls.
 and the seller asks for their name. Once traded, they're a good like any other. `them` is another
 word for `it`.
 
+A line with a second order, or a second number of beans, leaves you "short of a line for each
+sentence". In looking for those, any punctuation separates words, except a number's own commas. A
+number in the name of a person, a stall or kept beans is a number of beans if `bean`, `beans` or `for`
+comes anywhere after it in that name. So `Keep 1 bean back for the eye, and 4 for the beak.` is a
+mistake, but "the two eyes" and "her two brothers" are names.
+
 A bean that misses the mat, or that another lands on, goes back to the pouch loose.
 
 **Colors** are brown, red, orange, yellow, green, blue, black and white. **Shapes** are disc, egg,

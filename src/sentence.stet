@@ -14,8 +14,6 @@ const verbs: List<Text> = [
   "bring", "brings", "unroll", "keep", "trade", "lay", "put", "take", "takes", "send", "give",
 ]
 
-const punctuation = ascii_set(".:;!?")
-
 pub type Sentence {
   pub readonly line: Line,
   words: List<Text>,
@@ -55,16 +53,53 @@ pub fn Sentence.has_phrase(self, phrase: Str) -> Bool {
 // Whether the line gives two orders, or two numbers of beans. A name can be any words, so it would
 // swallow one of them.
 pub fn Sentence.is_run_on(self) -> Bool {
-  words = @words
-    .flat_map(word => word.split_in(punctuation).map(part => "{part}"))
-    .filter(word => not word.is_empty())
-  var orders = 0, amounts = 0
+  words = without_punctuation(@words)
+  var orders = 0
   for at in 0..words.size {
     if begins_order(words[at..]) { orders += 1 }
+  }
+
+  orders > 1 or amounts_in(words) > 1
+}
+
+// Splits words at any punctuation but a number's own commas.
+fn without_punctuation(words: [Text]) -> List<Text> {
+  var bare = List<Text>(), follows_digits = false
+  for word in words {
+    parts = unicode.split_where(word, separates_words)
+    for at, part in parts {
+      // "1,200-bean" was split at its comma, since it isn't just a number.
+      if at == 0 and follows_digits and is_digit_group(part) {
+        bare[bare.size - 1].add(",{part}")
+      } else if not part.is_empty() {
+        bare.push(part)
+      }
+    }
+
+    follows_digits = is_digits(parts[parts.size - 1].cut(',').0)
+  }
+
+  bare
+}
+
+fn separates_words(c: Char) -> Bool {
+  c is not 'a'..='z' | '0'..='9' | ',' and unicode.is_punctuation_or_symbol(c)
+}
+
+// Counts the numbers that are directly before "bean" or "beans".
+fn amounts_in(words: [Text]) -> Int {
+  var amounts = 0
+  for at in 0..words.size {
     if words[at..] is [number, "bean" | "beans", ..] and is_number(number) { amounts += 1 }
   }
 
-  orders > 1 or amounts > 1
+  amounts
+}
+
+// In a name, a number is one of beans if "bean", "beans" or "for" comes anywhere after it.
+fn amounts_in_name(words: [Text]) -> Int {
+  last = words.find_last_where(word => word is "bean" | "beans" | "for") else return 0
+  words[..last].count(word => is_number(word))
 }
 
 // A verb alone isn't an order, since "the trade stall" and "the castle keep" are names.
@@ -138,8 +173,19 @@ pub fn Sentence.phrase(edit self, is_stop: fn([Text]) -> Bool) -> Text {
   phrase
 }
 
-// Reads a phrase that the errand gives as the name of a person, a stall or kept beans.
-pub fn Sentence.name(edit self, stop: Str = "") -> Text { @phrase(words => words[0] == stop) }
+// Reads a phrase that the errand gives as the name of a person, a stall or kept beans. It may hold
+// a second number of beans, which `is_run_on` can't tell without knowing where the name is.
+pub fn Sentence.name(edit self, stop: Str = "") -> Text {
+  start = @at
+  name = @phrase(words => words[0] == stop)
+  inside = amounts_in_name(without_punctuation(@words[start..@at]))
+  if inside == 0 { return name }
+
+  outside = amounts_in(without_punctuation(@words[..start]))
+    + amounts_in(without_punctuation(@words[@at..]))
+  if inside + outside > 1 { fail @mistake(:own_line) }
+  name
+}
 
 // Reads the longest of these names that has a stop after it. The name may have a stop in it too.
 pub fn Sentence.eat_name(edit self, names: Set<Text>, is_stop: fn([Text]) -> Bool) -> Text? {
