@@ -210,3 +210,16 @@ test "the replay of every two sentences shows what the model did" {
 test "any errand's replay shows what the model did" (plan: Plan) { watch(plan.text()) }
 
 test "a long errand's replay shows what the model did" { watch(long_plan(u8(each(0..20))).text()) }
+
+fn with_thin_stick(columns: Int, rows: Int) -> Outcome {
+  market.run(grammar.parse("""
+    Bring 50 beans.
+    Unroll a mat {columns} wide and {rows} tall.
+    Trade 50 beans for a thin green stick.
+    Lay it at {columns.ceil_div(2)}, {rows.ceil_div(2)}.
+    """))
+}
+
+test "a thin stick on a large mat shows when the replay ends" {
+  expect Svg(svg_of(with_thin_stick(1000, 1000))).shows_every_cell(1920.0, 1080.0)
+}

@@ -232,3 +232,18 @@ pub fn Svg.subtitles(self) -> List<Subtitle> {
   expect showings.map(at => whole(@tags[at].number("dur"))) == [now]
   subtitles
 }
+
+// Whether the pixels are drawn with hard edges, and not blended with what's around them.
+pub fn Svg.is_sharp(self) -> Bool { @tags[@find("pixels")].has("shape-rendering", "crispEdges") }
+
+// Returns how many of the screen's dots a cell of a replay is across, on a page of this size.
+pub fn Svg.cell_dots(self, wide: F64, tall: F64) -> F64 {
+  view = @tags[0].numbers("viewBox")
+  @stop_finder().cell_side * min(wide / view[2], tall / view[3])
+}
+
+// With hard edges, a dot takes the color that's at its very middle. So a cell that's narrower than
+// a dot can fall between two middles, and not be drawn.
+pub fn Svg.shows_every_cell(self, wide: F64, tall: F64) -> Bool {
+  not @is_sharp() or @cell_dots(wide, tall) >= 1.0
+}
