@@ -223,3 +223,35 @@ fn with_thin_stick(columns: Int, rows: Int) -> Outcome {
 test "a thin stick on a large mat shows when the replay ends" {
   expect Svg(svg_of(with_thin_stick(1000, 1000))).shows_every_cell(1920.0, 1080.0)
 }
+
+type Side = Int where 1 <= it <= 4000
+
+// A browser's bars take some of a window's height. Chromium's leave 625 of 768.
+const pages: List<(F64, F64)> = [
+  (1366.0, 600.0),
+  (1366.0, 768.0),
+  (1920.0, 937.0),
+  (3840.0, 2160.0),
+]
+
+fn check_every_cell_shows(columns: Int, rows: Int) {
+  svg = Svg(svg_of(with_thin_stick(columns, rows)))
+  for (wide, tall) in pages { expect svg.shows_every_cell(wide, tall) }
+
+  // Nothing is blurred without need.
+  if svg.cell_dots(pages[0].0, pages[0].1) >= 1.0 { expect svg.is_sharp() }
+}
+
+test "every cell of any mat shows, in a window of 1366 by 768 or more" (columns: Side, rows: Side) {
+  check_every_cell_shows(columns, rows)
+}
+
+test "so it does on the largest mats, and where cells are about a dot across" {
+  check_every_cell_shows(each(1, 580, 581, 1920, 1_000_000), each(1, 480, 481, 1080, 1_000_000))
+}
+
+test "the examples' pixels are sharp, and so are those of any still picture" {
+  example = market.run(grammar.parse(examples[each(0..examples.size)].1.utf8_lossy()))
+  expect Svg(svg_of(example)).is_sharp() and Svg(still.picture(example)).is_sharp()
+  expect Svg(still.picture(with_thin_stick(1920, 1080))).is_sharp()
+}
