@@ -26,6 +26,11 @@ turkey, which takes about a minute. When it's over, point at a pixel to see the 
 - `why` names the line that placed the pixel at a column and row, and the trades on its way.
 - `count` shows what's in the pouch and on the mat after each sentence.
 
+On mats up to 1920 by 1080, in windows from 1366 by 768, even a stick that's one pixel wide shows when
+the replay ends, however faintly. For that, the replay of a mat that's over 580 wide or 480 tall lets
+the browser blend its pixels, though the file keeps to its eight colors. Smaller mats, and `--still`,
+have sharp pixels.
+
 `why` and `count` print a space for each tab in a sentence, and a replacement character for any other
 control character.
 

@@ -80,10 +80,11 @@ pub fn in_memory(outcome: Outcome) -> List<u8>? {
 // Opens the file, and draws the market as it is when the errand is over.
 fn ending(outcome: Outcome, market: Stage) -> Html {
   tally = outcome.ledger.tally()
+  pixels = still.pixels(outcome, is_sharp: market.cells_cover_dots())
   """
     <svg xmlns="http://www.w3.org/2000/svg" viewBox="0 0 {stage.width} {stage.height}" font-family="Georgia, serif" text-anchor="middle" fill="{Color.black.hex}">
     <g id="scenery">{market.scenery()}</g>
-    {market.on_mat(still.pixels(outcome))}<g id="unspent" fill="{cacao.hex}">
+    {market.on_mat(pixels)}<g id="unspent" fill="{cacao.hex}">
     {List.filled_by(tally.pouch, bean => circle(market, bean, "u"))}</g>
     {stage.tally_board(tally)}
     {stage.caption(report.summary(outcome))}

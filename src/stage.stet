@@ -12,6 +12,10 @@ import ./still { bare_mat, disclaimer }
 pub const width = 4800
 pub const height = 3000
 
+// What a browser's bars leave of a window that's 1366 by 768. It's the height that limits the
+// stage.
+const least_page_height = 600.0
+
 pub data Point { x: F64, y: F64 }
 
 // A square of `scale` on the stage for each unit, starting from `corner`.
@@ -82,6 +86,9 @@ fn booth_frame(grid: Frame, column: Int, row: Int) -> Frame {
 }
 
 pub fn Stage.bean_radius(self) -> F64 { max(@mat_frame.scale * 0.58, 2.0) }
+
+// Whether a cell of the mat is at least a dot of the screen across, even in the smallest window.
+pub fn Stage.cells_cover_dots(self) -> Bool { @mat_frame.scale * least_page_height >= F64(height) }
 
 pub fn Stage.cell(self, cell: Cell) -> Point {
   @mat_frame.at(F64(cell.column) - 0.5, F64(cell.row) - 0.5)

@@ -20,7 +20,7 @@ pub fn picture(outcome: Outcome) -> Text {
     <svg xmlns="http://www.w3.org/2000/svg" viewBox="0 0 {mat.columns} {mat.rows}" width="{F64(mat.columns) * scale}" height="{F64(mat.rows) * scale}">
     <desc>{disclaimer}</desc>
     {bare_mat(mat)}
-    {pixels(outcome)}
+    {pixels(outcome, is_sharp: true)}
     </svg>
 
     """
@@ -33,8 +33,9 @@ pub fn bare_mat(mat: Mat) -> Html {
 
 data Placed { line: Line, color: Color, cell: Cell }
 
-// Draws each pixel as a unit square. Pointing at one shows the line that placed it.
-pub fn pixels(outcome: Outcome) -> Html {
+// Draws each pixel as a unit square. Pointing at one shows the line that placed it. A browser may
+// leave out a sharp pixel that's smaller than the screen's dots, but it blends any other in.
+pub fn pixels(outcome: Outcome, is_sharp: Bool) -> Html {
   var placed = outcome.ledger.mat.map((cell, pixel) => {
     Placed { line: pixel.line, color: outcome.color_of(pixel.bundle), cell }
   })
@@ -50,7 +51,8 @@ pub fn pixels(outcome: Outcome) -> Html {
       """)
   }
 
-  "<g id=\"pixels\" shape-rendering=\"crispEdges\">\n{paths}</g>"
+  rendering = if is_sharp { "crispEdges" } else { "geometricPrecision" }
+  "<g id=\"pixels\" shape-rendering=\"{rendering}\">\n{paths}</g>"
 }
 
 // Returns a path with a strip for each run of neighbors in a row. The pixels are in reading order.
