@@ -631,3 +631,17 @@ test "a name can still have a number or punctuation in it" with scenarios {
       """
   })
 }
+
+test "a row of one-bean rings lands along the mat's bottom" with scenarios {
+  with_tool(() => {
+    errand =
+      square_market + "Trade 5 beans for 5 red rings.\nLay them in a row from 2, 30 to 10, 30."
+    expect run_command("count -", input: errand).stdout == """
+      Line  Pouch  Mat  Sentence
+         3     30    0  Trade 5 beans for 5 red rings.
+         4     25    5  Lay them in a row from 2, 30 to 10, 30.
+      30 beans brought: 5 on the mat, and 25 in the pouch.
+
+      """
+  })
+}
