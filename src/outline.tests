@@ -27,11 +27,27 @@ test "small shapes look like themselves" {
     == "....... ....... ....... ...###. ....... ....... ......."
 }
 
-test "a single bean lands on its spot, unless it's a ring" {
-  shape = each(Shape.all)
-  if shape is :ring { return }
-  cells = outline_of(shape, 1, center.turned(each(0, 45, 90, 200)), each(Build.all)).cells()
-  expect cells == [Cell { column: 4, row: 4 }]
+test "a single bean of any shape lands on its spot, however it's turned" {
+  (shape, build) = (each(Shape.all), each(Build.all))
+  for turn in 0..360 {
+    expect outline_of(shape, 1, center.turned(turn), build).cells_within(7, 7)
+      == [Cell { column: 4, row: 4 }]
+  }
+}
+
+test "between cells too, a one-bean ring lands where a disc would" (
+  right: i8,
+  down: i8,
+  turn: i16,
+) {
+  (build, start) = (each(Build.all), each(50.0, 999_000.0))
+  spot = Spot { x: start + F64(right) / 6.0, y: start + F64(down) / 6.0 }.turned(turn)
+  expect outline_of(:ring, 1, spot, build).cells_within(1_000_000, 1_000_000)
+    == outline_of(:disc, 1, spot, build).cells_within(1_000_000, 1_000_000)
+}
+
+test "a one-bean ring has a ring's length, for a stall to move it by" {
+  expect outline_of(:ring, 1, center).length.to_fixed(2) == "1.41"
 }
 
 test "every small shape covers one cell for each bean" {
