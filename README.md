@@ -108,7 +108,8 @@ A bean that misses the mat, or that another lands on, goes back to the pouch loo
 
 **Colors** are brown, red, orange, yellow, green, blue, black and white. **Shapes** are disc, egg,
 ring, square and diamond, which are laid by their middle, and triangle, feather, leaf and stick,
-which are laid by their foot and point up. `thin` or `wide` can go before the color.
+which are laid by their foot and point up. `thin` or `wide` can go before the color. A one-bean ring
+lands where a one-bean disc would, however it's turned.
 
 **A stall** begins with `The fan stall takes a feather:`, and has one or more lines that each start
 with `Lay 2 shares as a …` or `Give back 1 share as a …`. It divides a piece's beans by those shares,

@@ -21,7 +21,7 @@ pub fn Spot.moved(self, ahead: F64, right: F64 = 0.0) -> Spot {
   }
 }
 
-pub type Outline { shape: Shape, beans: Beans, middle: Spot, width: F64, pub readonly length: F64 }
+pub type Outline { look: Look, beans: Beans, middle: Spot, width: F64, pub readonly length: F64 }
 
 fn is_boxy(shape: Shape) -> Bool { shape is :square | :stick }
 
@@ -53,12 +53,12 @@ pub fn Outline.new(look: Look, beans: Beans, spot: Spot) -> Outline {
     :foot => spot.moved((length - 1.0) / 2.0)
   }
 
-  Outline { shape: look.shape, beans, middle, width, length }
+  Outline { look, beans, middle, width, length }
 }
 
 // Sticks join end to end, so a box's tip is the cell past its last. A rounded end needs an overlap.
 pub fn Outline.tip(self) -> Spot {
-  @middle.moved(@length / 2.0 + if is_boxy(@shape) { 0.5 } else { -0.5 })
+  @middle.moved(@length / 2.0 + if is_boxy(@look.shape) { 0.5 } else { -0.5 })
 }
 
 // Returns about 1 on the outline, less inside it and more outside. The shape fills the box where
@@ -77,8 +77,8 @@ fn remoteness(shape: Shape, across: F64, along: F64) -> F64 {
 
 // An upright box with an even side only has straight edges if its middle is between two cells.
 fn Outline.aligned_middle(self) -> Spot {
-  if not is_straight_box(@shape, @middle) { return @middle }
-  nudge_back = if @shape.anchor is :middle { nudge(@length) } else { 0.0 }
+  if not is_straight_box(@look.shape, @middle) { return @middle }
+  nudge_back = if @look.shape.anchor is :middle { nudge(@length) } else { 0.0 }
   @middle.moved(-nudge_back, nudge(@width))
 }
 
@@ -117,7 +117,7 @@ fn Outline.cells(self) -> List<Cell> {
       if across.abs() > @width / 2.0 + 2.0 or along.abs() > @length / 2.0 + 2.0 { continue }
 
       // Rounding makes mirror images tie, and the rest of the key then keeps them together.
-      depth = remoteness(@shape, 2.0 * across / @width, 2.0 * along / @length)
+      depth = remoteness(@look.shape, 2.0 * across / @width, 2.0 * along / @length)
       key = (whole(depth * 1e8), whole(along * 1e4), whole(across.abs() * 1e4))
       ranked.push((key, Cell { column: x, row: y }))
     }
@@ -138,5 +138,12 @@ pub fn Outline.cells_within(self, columns: Int, rows: Int) -> List<Cell> {
     -margin <= @middle.x <= F64(columns) + margin and -margin <= @middle.y <= F64(rows) + margin
   if not is_near { return [] }
 
-  @cells().filter(cell => 1 <= cell.column <= columns and 1 <= cell.row <= rows)
+  // One bean can't go around a hole, so it lands as a disc does.
+  filled = if @look.shape is :ring and @beans == 1 {
+    Outline.new(Look { ..@look, shape: :disc }, 1, @middle)
+  } else {
+    self
+  }
+
+  filled.cells().filter(cell => 1 <= cell.column <= columns and 1 <= cell.row <= rows)
 }
