@@ -149,7 +149,8 @@ any `until nothing is left to split`, the seller asks for a number of rounds.
 
 **The stalls of one errand may split 2,000,000 pieces in all,** counting a piece again in each round
 that splits it. The sentence that would go over is a mistake, in every command, and you're "short of
-time at the market". Any other mistake in that sentence comes first.
+time at the market". Any other mistake in that sentence comes first. Each split is remembered, and
+reaching the limit can take up to 1 GB.
 
 ## Sets
 
@@ -257,6 +258,9 @@ grammar and its outlines. They do that for the examples, for every pair of 29 se
 generated errands, short and long. For the same errands, a viewer (src/viewer.tests) plays the written
 SVG. It checks the eight colors, each subtitle and count, each pixel's line, that no bean jumps, and
 that the bean which ends up as a pixel went through that pixel's trades, by the booths with the right
-signs. Scripts play the examples with a separate XML parser, run a pouch of a million beans, a set
-of a million pieces, a million rounds and two million splits, draw exactly a million hops, and try to
-save over errands through links and pipes. No test uses a real browser.
+signs. On generated mats, it checks that no sharp pixel is smaller than a dot of the screen. Straight
+sticks and squares that a stall has moved are compared with ones that are laid by hand.
+
+Scripts play the examples with a separate XML parser, run a pouch of a million beans, a set of a
+million pieces, a million rounds and two million splits, draw exactly a million hops, and try to save
+over errands through links and pipes. No test uses a real browser.
