@@ -645,3 +645,81 @@ test "a row of one-bean rings lands along the mat's bottom" with scenarios {
       """
   })
 }
+
+// Has a stall lay a red square, and a green stick or leaf at its tip.
+fn flag_errand(square: Int, pole: Int, shape: Str, place: Str, stall: Str = "flag") -> Text {
+  """
+    Bring {square + pole} beans.
+    Unroll a mat 20 wide and 20 tall.
+    The {stall} stall takes a disc:
+      Lay {square} shares as a red square.
+      Lay {pole} shares as a green {shape}, at the tip.
+    Trade the rest for a red disc.
+    Take it to the {stall} stall, starting at {place}.
+    """
+}
+
+test "a flagpole stands on its square" with scenarios {
+  with_tool(() => {
+    (square, place, column, row) = each(
+      (16, "10, 15", 10, 13),
+      (36, "10, 10, turned 180 left", 10, 13),
+      (17, "10, 15, turned 90 left", 8, 15),
+    )
+    errand = flag_errand(square, 5, "stick", place)
+    expect run_command("why - {column} {row}", input: errand).stdout == """
+      The green bean at {column}, {row} was placed by line 5: Lay 5 shares as a green stick, at the tip.
+      Its way from the pouch:
+        line 6  {square + 5} beans  red disc     Trade the rest for a red disc.
+        line 5   5 beans  green stick  Lay 5 shares as a green stick, at the tip.
+
+      """
+  })
+}
+
+test "a flagpole that just reaches the mat's top loses no bean" with scenarios {
+  with_tool(() => {
+    expect run_command("count -", input: flag_errand(16, 5, "stick", "10, 7")).stdout == """
+      Line  Pouch  Mat  Sentence
+         6     21    0  Trade the rest for a red disc.
+         7      0   21  Take it to the flag stall, starting at 10, 7.
+      21 beans brought: 21 on the mat, and 0 in the pouch.
+
+      """
+  })
+}
+
+test "a leaf stands on its square too" with scenarios {
+  with_tool(() => {
+    errand = flag_errand(4, 20, "leaf", "5, 10, turned 90 right")
+    expect run_command("why - 6 10", input: errand).stdout == """
+      The green bean at 6, 10 was placed by line 5: Lay 20 shares as a green leaf, at the tip.
+      Its way from the pouch:
+        line 6  24 beans  red disc    Trade the rest for a red disc.
+        line 5  20 beans  green leaf  Lay 20 shares as a green leaf, at the tip.
+
+      """
+  })
+}
+
+test "a square that a stall takes, and doesn't lay, has the same tip" with scenarios {
+  with_tool(() => {
+    errand = """
+      Bring 8 beans.
+      Unroll a mat 20 wide and 20 tall.
+      The mast stall takes a square:
+        Give back 1 share as a green stick, at the tip.
+      Trade 8 beans for 2 red squares.
+      Take them to the mast stall, mirrored at 6, 10.
+      Lay the change.
+      """
+    expect run_command("why - 15 9", input: errand).stdout == """
+      The green bean at 15, 9 was placed by line 7: Lay the change.
+      Its way from the pouch:
+        line 5  8 beans  2 red squares      Trade 8 beans for 2 red squares.
+        line 6  4 beans  red square 2 of 2  Take them to the mast stall, mirrored at 6, 10.
+        line 4  4 beans  green stick        Give back 1 share as a green stick, at the tip.
+
+      """
+  })
+}
