@@ -1,5 +1,5 @@
 import ./generated { Handful, Plan, after_stocking, long_plan, sample_sentences }
-import ./goods { Shape }
+import ./goods { Build, Shape }
 import ./helpers { examples, reply_to, run_small, sketch }
 import ./grammar
 import ./ledger { Cell }
@@ -353,6 +353,28 @@ test "sticks and squares that turn square corners agree with the model" (beans: 
     Trade {2 * beans} beans for 2 red sticks.
     Take them to the twig stall, {pattern}.
     Send the change around again until nothing is left to split.
+    Lay the change.
+    """)
+}
+
+test "any shape at the tip of any other, laid or only taken, agrees with the model" (
+  beans: Handful,
+  build: Build,
+  topping: Shape,
+) {
+  (stem, turn) = (each(Shape.all), each(30, 90, 180, 270, 360))
+  compare_with_model("""
+    Bring 400 beans.
+    Unroll a mat 200 wide and 200 tall.
+    The nudge stall takes a disc:
+      Give back 1 share as a {build.name} red {stem.name}, moved 1/3 right.
+    The mast stall takes a {stem.name}:
+      Give back 1 share as a green {topping.name}, at the tip, moved 1 left.
+      Lay 2 shares as a {build.name} red {stem.name}.
+      Lay 1 share as a blue {topping.name}, at the tip.
+    Trade {beans + 3} beans for a red disc.
+    Take it to the nudge stall, starting at 100, 100, turned {turn} right.
+    Take the change to the mast stall.
     Lay the change.
     """)
 }

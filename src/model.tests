@@ -228,11 +228,24 @@ fn Model.placed(self, line: Line, heap: Heap, place: Place) -> List<Heap> {
 
 fn Heap.outline(self) -> Outline { Outline.new(@look, @beans, @spot) }
 
+fn Heap.is_straight(self) -> Bool { [0, 90, 180, 270].has(@spot.heading.abs()) }
+
+fn Heap.tip(self) -> Spot {
+  length = @outline().length
+  middle = if @look.shape.anchor is :foot { @spot.moved((length - 1.0) / 2.0) } else { @spot }
+  is_even = (length.round().to_int() else panic("it's small")) % 2 == 0
+  past_end = match @look.shape {
+    :square if @is_straight() and is_even => 0.0
+    :square | :stick => 0.5
+    else => -0.5
+  }
+
+  middle.moved(length / 2.0 + past_end)
+}
+
 // Returns the heap as it lies on the mat.
 fn Heap.settled(self) -> Heap {
-  if @look.shape is not :stick | :square or not [0, 90, 180, 270].has(@spot.heading.abs()) {
-    return self
-  }
+  if @look.shape is not :stick | :square or not @is_straight() { return self }
 
   // The little extra settles halves.
   (right, down) = ((@spot.x - @started.x) * (1.0 + 1e-11), (@spot.y - @started.y) * (1.0 + 1e-11))
@@ -314,7 +327,7 @@ fn Model.split(edit self, stall: Stall, heap: Heap) {
   @splits += 1
   @loose += heap.beans
   for portion in stall.portions {
-    var spot = if portion.is_at_tip { (first_laid else heap).outline().tip() } else { heap.spot }
+    var spot = if portion.is_at_tip { (first_laid else heap).tip() } else { heap.spot }
     length = heap.outline().length
     for motion in portion.motions {
       if motion is :turn(degrees) { spot = spot.turned(degrees) }

@@ -1,5 +1,6 @@
 // A stick or a square that points straight up, down, left or right is compared with one that's laid
-// by hand, so these tests need no model. They work out its cell in whole numbers.
+// by hand, so these tests need no model. They work out its cell in whole numbers. The last ones
+// look at how a stick meets the square that it stands on.
 import ./generated { Few, Handful }
 import ./goods { Build }
 import ./grammar
@@ -37,11 +38,15 @@ type Quarters = Int where 1 <= it <= 4
 // A move of some sixths of a length, and then some quarter turns to the right.
 data Stride { sixths: Few, way: Way, quarters: Quarters }
 
+fn Stride.words(self) -> Text {
+  ", moved {@sixths}/6 {@way.name}, turned {90 * @quarters} right"
+}
+
 // Has a stall take a square of `side` by `side`, and move it as `look`.
 fn check_strides(side: Int, look: Str, strides: [Stride], start: Int, is_laid: Bool) {
   var motions = "", right = 0, down = 0, quarters = 4
   for stride in strides {
-    motions.add(", moved {stride.sixths}/6 {stride.way.name}, turned {90 * stride.quarters} right")
+    motions.add(stride.words())
     way = Way.all[(Int(stride.way) + quarters) % 4]
     right += side * stride.sixths * way.columns
     down += side * stride.sixths * way.rows
@@ -142,4 +147,49 @@ test "no other shape is rounded, and nor is a stick or a square that slants" {
     Take it to the nudge stall, starting at 50, 50.
     """)
   expect moved != by_hand(81, look, each(54, 55), 50, turn)
+}
+
+// Has a stall lay a red square after some motions, and then a green stick at its tip.
+fn check_flagpole(square: Int, build: Build, motions: Str, stick: Int, stick_build: Build) {
+  outcome = market.run(grammar.parse("""
+    Bring {square + stick} beans.
+    Unroll a mat 1,000,000 wide and 1,000,000 tall.
+    The flag stall takes a disc:
+      Lay {square} shares as a {build.name} red square{motions}.
+      Lay {stick} shares as a {stick_build.name} green stick, at the tip.
+    Trade the rest for a red disc.
+    Take it to the flag stall, starting at 500,000, 500,000.
+    """))
+  mat = outcome.ledger.mat
+  red = Set.of(mat.keys().filter(cell => outcome.color_of(mat[cell].bundle) == :red))
+  expect red.size == square and mat.size == square + stick
+  expect mat.any((cell, _) => not red.has(cell) and touches(cell, red))
+}
+
+// By a side or a corner.
+fn touches(cell: Cell, cells: Set<Cell>) -> Bool {
+  [-1, 0, 1].any(right => {
+    [-1, 0, 1].any(down => cells.has(Cell { column: cell.column + right, row: cell.row + down }))
+  })
+}
+
+test "a stick at the tip of each small square touches it, and covers none of it" {
+  (build, turn) = (each(Build.all), each(90, 180, 270, 360))
+  for square in 1..=200 {
+    for stick in [1, 5, 40] {
+      check_flagpole(square, build, ", turned {turn} right", stick, :wide)
+    }
+  }
+}
+
+test "so does any stick, wherever the stall has moved the square" (
+  square: Handful,
+  times: Few,
+  build: Build,
+  stick: Handful,
+  stick_build: Build,
+  strides: List<Stride>,
+) {
+  motions = strides.map(stride => stride.words()).join("")
+  check_flagpole(square * times, build, motions, stick, stick_build)
 }
