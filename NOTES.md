@@ -4,9 +4,6 @@
 - May a stall's name hold one number of beans, as "the three bean stall" and "the two for one stall"
   do? Only a second number on a line is a mistake, and a stall's sentences have none of their own. So
   for now it may, and it's refused if it holds two. A person's name or kept beans' can hold none.
-- Should a stick join the tip of a square with an even side? That tip is half a cell beyond the cell
-  past the square's edge, and halves go away from the start. So a stick there leaves a gap of one cell,
-  as it does above a square of 16 beans. Moving the tip would move other shapes too, so it stays.
 
 ## Rules that must always hold
 1. The beans on the mat and in my pouch always add up to what I brought.
@@ -26,6 +23,8 @@
 13. A stick or square that points straight up, down, left or right has the same outline wherever a
     stall puts it.
 14. The stalls of one errand never split more than 2,000,000 pieces.
+15. When a stall lays a square that points straight up, down, left or right, a stick that's laid `at
+    the tip`, with no turn or move, touches it by a side or a corner, and covers none of it.
 
 ## Other rules
 - A pouch holds a million beans, and no number in a sentence is larger. Every bean is drawn, so a

@@ -130,6 +130,13 @@ the nearest cell, and halves go away from the cell where its good, or its piece 
 Once it's laid, its tip goes with it, so sticks still join. A stall rounds nothing else, and change
 keeps its exact spot until it's laid.
 
+**A square's tip** is half its length ahead of its spot, and half a cell more. But if it points
+straight up, down, left or right, and its length rounds to an even number of cells, the square lies
+half a cell back, so its tip is just half its length ahead. That goes for thin and wide squares, and
+for one that a stall takes and doesn't lay. A square of 16 beans at 10, 15 covers rows 14 to 17, and
+its tip is 10, 13. So a stick at the tip of a straight square that the stall has laid touches it, by
+a side or a corner, and covers none of it.
+
 **A one-line stall** only nudges, turns or recolors. Its line gets all of a piece's beans, however
 many shares it names, so none are odd and even one is enough. This makes three leaves droop:
 
@@ -259,7 +266,8 @@ generated errands, short and long. For the same errands, a viewer (src/viewer.te
 SVG. It checks the eight colors, each subtitle and count, each pixel's line, that no bean jumps, and
 that the bean which ends up as a pixel went through that pixel's trades, by the booths with the right
 signs. On generated mats, it checks that no sharp pixel is smaller than a dot of the screen. Straight
-sticks and squares that a stall has moved are compared with ones that are laid by hand.
+sticks and squares that a stall has moved are compared with ones that are laid by hand, and a stick at
+a straight square's tip is checked to touch it and cover none of it.
 
 Scripts play the examples with a separate XML parser, run a pouch of a million beans, a set of a
 million pieces, a million rounds and two million splits, draw exactly a million hops, and try to save

@@ -58,7 +58,7 @@ pub fn Outline.new(look: Look, beans: Beans, spot: Spot) -> Outline {
 
 // Sticks join end to end, so a box's tip is the cell past its last. A rounded end needs an overlap.
 pub fn Outline.tip(self) -> Spot {
-  @middle.moved(@length / 2.0 + if is_boxy(@look.shape) { 0.5 } else { -0.5 })
+  @middle.moved(@length / 2.0 + if is_boxy(@look.shape) { 0.5 - @nudge_back() } else { -0.5 })
 }
 
 // Returns about 1 on the outline, less inside it and more outside. The shape fills the box where
@@ -78,8 +78,13 @@ fn remoteness(shape: Shape, across: F64, along: F64) -> F64 {
 // An upright box with an even side only has straight edges if its middle is between two cells.
 fn Outline.aligned_middle(self) -> Spot {
   if not is_straight_box(@look.shape, @middle) { return @middle }
-  nudge_back = if @look.shape.anchor is :middle { nudge(@length) } else { 0.0 }
-  @middle.moved(-nudge_back, nudge(@width))
+  @middle.moved(-@nudge_back(), nudge(@width))
+}
+
+// Returns how far that sets a shape back, and its tip with it. One with a foot stays on its foot.
+fn Outline.nudge_back(self) -> F64 {
+  is_straight_square = is_straight_box(@look.shape, @middle) and @look.shape.anchor is :middle
+  if is_straight_square { nudge(@length) } else { 0.0 }
 }
 
 fn nudge(side: F64) -> F64 {
