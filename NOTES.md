@@ -1,6 +1,11 @@
 # Notes
 
 ## Open questions
+- May two squares change their outline, so that rule 15 has no exception? When a plain square of 512
+  beans points down, 2 of its odd beans lie past its front edge, and not behind it with the others. A
+  stick of 1,089 beans or more (if it's wide, or 2,178 if plain) covers one or both. A square of 104,448
+  has 45 such beans, and it takes a stick of 219,961. The cause is float error in `Outline.cells`, which
+  breaks a tie between two rows. Mending it would change errands that use no tip, so for now they stay.
 - May a stall's name hold one number of beans, as "the three bean stall" and "the two for one stall"
   do? Only a second number on a line is a mistake, and a stall's sentences have none of their own. So
   for now it may, and it's refused if it holds two. A person's name or kept beans' can hold none.
@@ -24,7 +29,8 @@
     stall puts it.
 14. The stalls of one errand never split more than 2,000,000 pieces.
 15. When a stall lays a square that points straight up, down, left or right, a stick that's laid `at
-    the tip`, with no turn or move, touches it by a side or a corner, and covers none of it.
+    the tip`, with no turn or move, touches it by a side or a corner, and covers none of it. The open
+    question above has the only exceptions.
 
 ## Other rules
 - A pouch holds a million beans, and no number in a sentence is larger. Every bean is drawn, so a

@@ -135,7 +135,8 @@ straight up, down, left or right, and its length rounds to an even number of cel
 half a cell back, so its tip is just half its length ahead. That goes for thin and wide squares, and
 for one that a stall takes and doesn't lay. A square of 16 beans at 10, 15 covers rows 14 to 17, and
 its tip is 10, 13. So a stick at the tip of a straight square that the stall has laid touches it, by
-a side or a corner, and covers none of it.
+a side or a corner, and covers none of it. The exceptions are plain squares of 512 and 104,448 beans
+that point down. They have a few stray cells past their front edge, which a very wide stick can cover.
 
 **A one-line stall** only nudges, turns or recolors. Its line gets all of a piece's beans, however
 many shares it names, so none are odd and even one is enough. This makes three leaves droop:

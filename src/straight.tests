@@ -9,7 +9,7 @@ import ./market
 
 fn cells_of(sentences: Str) -> Set<Cell> {
   outcome = market.run(grammar.parse("""
-    Bring 1,000 beans.
+    Bring 1,000,000 beans.
     Unroll a mat 1,000,000 wide and 1,000,000 tall.
     {sentences}
     """))
@@ -192,4 +192,11 @@ test "so does any stick, wherever the stall has moved the square" (
 ) {
   motions = strides.map(stride => stride.words()).join("")
   check_flagpole(square * times, build, motions, stick, stick_build)
+}
+
+// See the open question in NOTES.md.
+test "two squares keep their stray cells when they point down, and a stick fits beside them" {
+  (square, row, strays, stick) = each((512, 511, 2, 1088), (104_448, 662, 45, 219_960))
+  expect by_hand(square, "red square", 500, 500, 180).count(cell => cell.row == row) == strays
+  check_flagpole(square, :plain, ", turned 180 right", stick, :wide)
 }
