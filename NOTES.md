@@ -6,9 +6,6 @@
   stick of 1,089 beans or more (if it's wide, or 2,178 if plain) covers one or both. A square of 104,448
   has 45 such beans, and it takes a stick of 219,961. The cause is float error in `Outline.cells`, which
   breaks a tie between two rows. Mending it would change errands that use no tip, so for now they stay.
-- May a stall's name hold one number of beans, as "the three bean stall" and "the two for one stall"
-  do? Only a second number on a line is a mistake, and a stall's sentences have none of their own. So
-  for now it may, and it's refused if it holds two. A person's name or kept beans' can hold none.
 
 ## Rules that must always hold
 1. The beans on the mat and in my pouch always add up to what I brought.

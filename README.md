@@ -102,7 +102,8 @@ A line with a second order, or a second number of beans, leaves you "short of a 
 sentence". In looking for those, any punctuation separates words, except a number's own commas. A
 number in the name of a person, a stall or kept beans is a number of beans if `bean`, `beans` or `for`
 comes anywhere after it in that name. So `Keep 1 bean back for the eye, and 4 for the beak.` is a
-mistake, but "the two eyes" and "her two brothers" are names.
+mistake, but "the two eyes" and "her two brothers" are names. A stall's name may hold one number of
+beans, as "the two for one stall" does, since its sentences have none of their own.
 
 A bean that misses the mat, or that another lands on, goes back to the pouch loose.
 

@@ -723,3 +723,16 @@ test "a square that a stall takes, and doesn't lay, has the same tip" with scena
       """
   })
 }
+
+test "a stall's name may hold one number of beans" with scenarios {
+  with_tool(() => {
+    errand = flag_errand(9, 5, "stick", "10, 15", stall: "two for one")
+    expect run_command("why - 10 13", input: errand).stdout == """
+      The green bean at 10, 13 was placed by line 5: Lay 5 shares as a green stick, at the tip.
+      Its way from the pouch:
+        line 6  14 beans  red disc     Trade the rest for a red disc.
+        line 5   5 beans  green stick  Lay 5 shares as a green stick, at the tip.
+
+      """
+  })
+}
