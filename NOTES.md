@@ -1,72 +1,72 @@
 # Notes
 
-## Open questions
-- May two squares change their outline, so that rule 15 has no exception? When a plain square of 512
-  beans points down, 2 of its odd beans lie past its front edge, and not behind it with the others. A
-  stick of 1,089 beans or more (if it's wide, or 2,178 if plain) covers one or both. A square of 104,448
-  has 45 such beans, and it takes a stick of 219,961. The cause is float error in `Outline.cells`, which
-  breaks a tie between two rows. Mending it would change errands that use no tip, so for now they stay.
-
 ## Rules that must always hold
 1. The beans on the mat and in my pouch always add up to what I brought.
-2. My errand always finishes, whatever stalls I make up.
+2. My errand always finishes, whatever stalls I make up, and they never split more than 2,000,000
+   pieces in all.
 3. Every pixel can name the line that placed it.
-4. I get a pixel for each bean that I pay, and can't spend beans that I don't have or have kept back.
-5. If I make a mistake, the seller tells me the line and what I'm short of, and nothing is drawn.
-6. The replay shows each of my beans going through its trades, and ends in my picture, in eight colors.
+4. I get a pixel for each bean that I pay, and can't spend beans that I don't have. If I buy a set,
+   its pieces have equal beans, and every bean that I paid is in a piece or back loose.
+5. Beans that I keep back can't be spent, and stay kept, until I name them, or say `it` or `them` in
+   the very next sentence.
+6. If I make a mistake, the seller tells me the line and what I'm short of, and nothing is drawn.
 7. Saving a picture never destroys an errand, and a refused `draw` changes no file.
-8. Beans that I keep back stay kept until I name them, or say `it` or `them` in the very next
-   sentence.
+8. The replay shows each of my beans going through its trades, and ends in my picture, in eight colors.
 9. No replay has more than a million hops.
 10. A mirrored pair covers exactly mirrored cells, whatever its shape and whichever stalls it visits.
     Its colors mirror too, except where its halves overlap.
-11. A set's pieces have equal beans, and every bean that I paid is in a piece or back loose.
-12. A one-line stall's share has every bean of the piece that it took.
-13. A stick or square that points straight up, down, left or right has the same outline wherever a
+11. A one-line stall's share has every bean of the piece that it took.
+12. A stick or square that points straight up, down, left or right has the same outline wherever a
     stall puts it.
-14. The stalls of one errand never split more than 2,000,000 pieces.
-15. When a stall lays a square that points straight up, down, left or right, a stick that's laid `at
-    the tip`, with no turn or move, touches it by a side or a corner, and covers none of it. The open
-    question above has the only exceptions.
+13. When a stall lays a square that points straight up, down, left or right, a stick that's laid `at
+    the tip`, with no turn or move, touches it by a side or a corner, and covers none of it. The only
+    exceptions are plain squares of 512 and 104,448 beans that point down. They have 2 and 45 stray
+    cells past their front edge, and a wide stick covers some once it has 1,089 or 219,961 beans.
 
 ## Other rules
-- A pouch holds a million beans, and no number in a sentence is larger. Every bean is drawn, so a
-  pouch with no limit could run out of memory.
-- A bean that another lands on, or that misses the mat, comes back loose and can be spent again.
+
+### Goods and names
 - Goods that aren't yet laid count as in the pouch. If they never are, the finished picture shows
   them as plain beans.
 - If two goods have the same name, a sentence means the newer one. Trading a good renames it for its
   new shape.
 - Beans that were kept back, and never traded, are laid or taken to a stall as a brown disc. Their
-  name can't begin with the word "change" or "rest", which have their own meanings.
+  name can't begin with the word "change" or "rest", which have their own meanings. It's read whole,
+  even if it ends like a pattern. After `Keep 1 bean back for the discs mirrored.`, `Lay the discs
+  mirrored at 5, 5.` means that bean, spent or not.
 - A name can't hold an order, as "take a number", "give-a-way" or "keep them safe" would, since its
-  line has one already. `them` counts just as `it` does. Symbols such as `+` and `→` count as
-  punctuation. "2 500 beans" is one number of beans in a name, as it is after `Bring`.
+  line has one already. Symbols such as `+` and `→` count as punctuation. "2 500 beans" is one number
+  of beans in a name, as it is after `Bring`.
+
+### Spots
 - A spot written as `100,200` is column 100, row 200. If a column or row has a comma of its own, a
   space has to come between them, as in `1,200, 50`.
-- A spot in a sentence has to be on the mat, though the shape may hang over the edge, and a fan or a
-  stall may send pieces anywhere. If both ends of a row are off the mat, the first is reported.
 - When a stick or square is rounded, a spot within a ten-millionth of a cell of a half counts as one.
-- A name that beans were kept back for is read whole, even if it ends like a pattern. After `Keep 1
-  bean back for the discs mirrored.`, `Lay the discs mirrored at 5, 5.` means that bean, spent or not.
-- If I offer more beans than I have, and they're also too few for the set, I'm short of what I offered.
-- For a missing pattern, set or pair, the seller offers a sentence that works in place of mine. It
-  goes to my stall if that stall can split the good, and otherwise lays it.
-- The seller says "something for 'it' to mean" of `them` too.
+
+### Stalls and change
+- A stall may be described before or after it's visited. With no lines, it leaves me "short of 1 line
+  of shares".
 - There's one pile of change, from all stalls, and it stays until it's laid or put back. It's laid
   in the order that it was set aside, and a stall sets aside what it can't split before the rest.
 - A visit to a stall, or a number of rounds, is a mistake if nothing at all can be split. Later rounds
-  just stop early, and "until nothing is left to split" may make none. `count` and the replay show
-  each round, so they leave out a sentence that makes none.
+  just stop early.
 - A one-line stall counts as splitting any piece of its shape. So if it lays its share, or gives back
   another shape, "until nothing is left to split" makes one round at most.
-- A stall may be described before or after it's visited. With no lines, it leaves me "short of 1 line
-  of shares".
+
+### Mistakes
 - Only the first mistake is reported, and a mistake in wording comes before one in trading. If a
   stall has no lines and the next line is wrong too, that line is reported, since it may be a
-  misspelled share.
-- The count in the replay changes when a sentence is done, and not as each bean lands.
-- The replay plays once. A viewer that can't animate, or is set to reduce motion, shows its ending.
+  misspelled share. If both ends of a row are off the mat, the first is reported. If I offer more
+  beans than I have, and they're also too few for the set, I'm short of what I offered.
+- The sentence that the seller offers for a missing pattern, set or pair goes to my stall if that
+  stall can split the good, and otherwise lays it.
+
+### The replay
+- It shows each round, so it leaves out a sentence that makes none. Its count changes when a sentence
+  or a round is done, and not as each bean lands.
+- It plays once. A viewer that can't animate, or is set to reduce motion, shows its ending.
+
+### Saving
 - A file that begins with `<svg` still isn't a picture if its first line is a sentence, such as
   `<svg brings 9 beans.` Rule 7 protects it. With a mistake on that very line, it can't be told
   from a picture.

@@ -1,7 +1,8 @@
 // Where every bean is. Only this module can move one, so only it has to keep them adding up.
 import ./goods { Look }
 
-pub const most_beans = 1_000_000  // NOTES.md says why there's a limit.
+// How many beans a pouch holds. Every bean is drawn, so one with no limit could run out of memory.
+pub const most_beans = 1_000_000
 
 // How many pieces the stalls of one errand may split. The ledger remembers every one.
 pub const most_splits = 2_000_000

@@ -194,7 +194,8 @@ test "so does any stick, wherever the stall has moved the square" (
   check_flagpole(square * times, build, motions, stick, stick_build)
 }
 
-// See the open question in NOTES.md.
+// These are the exceptions to the rule in NOTES.md about a stick at a square's tip. Float error in
+// ranking their cells breaks a tie between two rows, and the owner has chosen to keep the outlines.
 test "two squares keep their stray cells when they point down, and a stick fits beside them" {
   (square, row, strays, stick) = each((512, 511, 2, 1088), (104_448, 662, 45, 219_960))
   expect by_hand(square, "red square", 500, 500, 180).count(cell => cell.row == row) == strays
