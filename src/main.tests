@@ -18,6 +18,23 @@ fn with_tool(scene: fn()) {
   scenarios.run(main, autostart: false, files: [("sun", sun)], scene)
 }
 
+// Runs a command that reads the errand from standard input. Other files' tests use this to check a
+// rule from end to end.
+pub fn check_answer(command: Str, errand: Str, answer: Str) {
+  with_tool(() => {
+    expect run_command(command, input: errand) == CommandResult { stdout: answer }
+  })
+}
+
+// Expects a mistake, for which nothing is printed but a reply that has these words.
+pub fn check_refusal(command: Str, errand: Str, words: Str) {
+  with_tool(() => {
+    refusal = run_command(command, input: errand)
+    expect refusal.exit_code == 1 and refusal.stdout.is_empty()
+    expect refusal.stderr.contains(words)
+  })
+}
+
 test "a picture is printed or saved" with scenarios {
   with_tool(() => {
     printed = run_command("draw -", input: sun)

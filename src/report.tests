@@ -1,6 +1,8 @@
+import server/scenarios
 import ./generated { Plan }
 import ./grammar
 import ./helpers { run_small }
+import ./main { check_answer }
 import ./market
 import ./model
 
@@ -56,4 +58,49 @@ test "in any errand, why quotes the line that placed each pixel, and its trades"
       expect story[2 + at].ends_with(source[line - 1])
     }
   }
+}
+
+test "prices lists what the market sells, and says that the prices are invented" with scenarios {
+  check_answer(
+    "prices",
+    "",
+    """
+      Everything costs one bean for each pixel, and a stall charges nothing for sharing.
+      Colors: brown, red, orange, yellow, green, blue, black and white.
+      Shapes: disc, egg, ring, square, diamond, triangle, feather, leaf and stick, plain, thin or wide.
+      The prices are invented. They are not those of the real market of Tlatelolco.
+
+      """,
+  )
+}
+
+test "count has a row for each round, and none for a sentence that makes no round" with scenarios {
+  errand = """
+    Bring 40 beans.
+    Unroll a mat 20 wide and 20 tall.
+    The halving stall takes a square:
+      Lay 1 share as a square.
+      Give back 1 share as a square, moved 2 right.
+    Trade 9 beans for a red disc.
+    Put the disc back.
+    Trade 9 beans for a red square.
+    Take it to the halving stall, starting at 3, 10.
+    Send the change around again until nothing is left to split.
+    Send the change around again until nothing is left to split.
+    Put the change back.
+    Trade 33 beans for a blue disc.
+    """
+  check_answer("count -", errand, """
+    Line  Pouch  Mat  Sentence
+       6     40    0  Trade 9 beans for a red disc.
+       7     40    0  Put the disc back.
+       8     40    0  Trade 9 beans for a red square.
+       9     36    4  Take it to the halving stall, starting at 3, 10.
+      10     34    6  Send the change around again until nothing is left to split.
+      10     33    7  Send the change around again until nothing is left to split.
+      12     33    7  Put the change back.
+      13     33    7  Trade 33 beans for a blue disc.
+    40 beans brought: 7 on the mat, and 33 in the pouch.
+
+    """)
 }

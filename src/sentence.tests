@@ -1,3 +1,6 @@
+import server/scenarios
+import ./main { check_answer }
+
 fn beans_in(text: Str) -> Int {
   var sentence = Sentence.new(1, text)
   sentence.beans()
@@ -36,4 +39,24 @@ test "the seller says which word is missing" {
   }
 
   expect false
+}
+
+test "thousands can have a comma, or a space in a number of beans" with scenarios {
+  errand = """
+    Xochitl brings 1,200 beans.
+    Her grandfather brings 2 500 beans.
+    Unroll a green mat 1,500 wide and 200 tall.
+    Keep 1 bean back for the eye.
+    Trade 3,699 beans for a brown egg.
+    Lay the egg at 1,200, 100.
+    Trade the eye for a black disc.
+    Lay it at 1,200, 100.
+    """
+  check_answer("why - 1200 100", errand, """
+    The black bean at 1200, 100 was placed by line 8: Lay it at 1,200, 100.
+    Its way from the pouch:
+      line 4  1 bean  kept back   Keep 1 bean back for the eye.
+      line 7  1 bean  black disc  Trade the eye for a black disc.
+
+    """)
 }

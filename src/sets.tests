@@ -1,7 +1,9 @@
 // Buying sets, laying them in patterns, and what the reports say of them.
+import server/scenarios
 import ./film { Reel }
 import ./helpers { reply_to, run_small, sketch }
 import ./ledger { Cell }
+import ./main { check_refusal }
 import ./report
 
 fn sketch_of(sentences: Str) -> Text { sketch(run_small(sentences)) }
@@ -177,4 +179,18 @@ test "a kept name that ends like a pattern is still a name" {
   start = "Trade 8 beans for 2 red discs.\nKeep 1 bean back for the {name}.\nLay the {name}"
   expect sketch_of("{start} at 1, 1.") == "b...... ....... ....... ....... ......."
   expect reply_to("{start} {each(patterns)}.").starts_with("5: You are short of a set.")
+}
+
+test "the seller's sentence calls a set of leaves by its name" with scenarios {
+  errand = """
+    Bring 30 beans.
+    Unroll a mat 20 wide and 10 tall.
+    The wing stall takes a leaf:
+      Lay 2 shares as a leaf.
+      Give back 1 share as a black disc, at the tip.
+    Trade 30 beans for 3 green leaves.
+    Take them to the wing stall, starting at 6, 15.
+    """
+  offer = "You might say: Take the leaves to the wing stall, in a row from 1, 10 to 20, 10."
+  check_refusal("count -", errand, offer)
 }

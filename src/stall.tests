@@ -1,3 +1,6 @@
+import server/scenarios
+import ./main { check_answer, check_refusal }
+
 fn stall_of(shares: [Count]) -> Stall {
   portions = shares.map(count => Portion { line: 1, fate: :laid, shares: count, shape: :disc })
   Stall { line: 1, name: "test", takes: :disc, portions }
@@ -20,4 +23,36 @@ test "the least is just enough to give each portion a bean" (
 test "a lone portion gets every bean, and one is enough" (shares: Count, beans: Beans) {
   stall = stall_of([shares])
   expect stall.share_out(beans) == [beans] and stall.least_beans() == 1
+}
+
+test "a share is only thin if its own line says so, even at a one-line stall" with scenarios {
+  errand = """
+    Bring 30 beans.
+    Unroll a mat 20 wide and 20 tall.
+    The droop stall takes a leaf:
+      Give back 1 share as a leaf of the next color, turned 90 right.
+    Trade 30 beans for a thin red leaf.
+    Take it to the droop stall, starting at 6, 10.
+    Lay the change.
+    """
+  check_answer("why - 10 10", errand, """
+    The orange bean at 10, 10 was placed by line 7: Lay the change.
+    Its way from the pouch:
+      line 5  30 beans  thin red leaf  Trade 30 beans for a thin red leaf.
+      line 4  30 beans  orange leaf    Give back 1 share as a leaf of the next color, turned 90 right.
+
+    """)
+}
+
+test "a one-line stall that only turns a piece never runs out of it" with scenarios {
+  errand = """
+    Bring 30 beans.
+    Unroll a mat 20 wide and 20 tall.
+    The droop stall takes a leaf:
+      Give back 1 share as a leaf, turned 40 right.
+    Trade 30 beans for a red leaf.
+    Take it to the droop stall, starting at 6, 10.
+    Send the change around again until nothing is left to split.
+    """
+  check_refusal("count -", errand, "short of a number of rounds")
 }
