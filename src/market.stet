@@ -6,7 +6,7 @@ import ./ledger {
   Beans, Bundle, BundleId, Cell, Label, Ledger, Line, Pixel, Tally, most_beans, most_splits,
 }
 import ./outline { Outline, Spot }
-import ./seller { Mistake }
+import ./seller { Mistake, Offer, OfferedPlace }
 import ./sentence { Count }
 import ./stall { Portion, Stall }
 
@@ -354,15 +354,15 @@ fn Market.check_place(self, line: Line, good: Good, place: Place, stall: read St
   claim if fails mistake { mistake.line == line }
 
   if place.pattern is none and good.pieces > 1 {
-    fail Mistake { line, shortage: :pattern(@working_sentence(good, place, stall)) }
+    fail Mistake { line, shortage: :pattern(@offer(good, place, stall)) }
   }
 
   if place.pattern is not none and good.pieces == 1 {
-    fail Mistake { line, shortage: :set(@working_sentence(good, place, stall)) }
+    fail Mistake { line, shortage: :set(@offer(good, place, stall)) }
   }
 
   if place.pattern is some(:mirrored) and good.pieces > 2 {
-    fail Mistake { line, shortage: :pair(good.pieces, @working_sentence(good, place, stall)) }
+    fail Mistake { line, shortage: :pair(good.pieces, @offer(good, place, stall)) }
   }
 
   @check_on_mat(line, place.column, place.row)
@@ -376,18 +376,18 @@ fn Market.check_on_mat(self, line: Line, column: Count, row: Count) {
 
 // Returns what the seller offers when a good doesn't suit its place. The spot or the stall may be
 // wrong too, and this mustn't repeat that.
-fn Market.working_sentence(self, good: Good, place: Place, stall: read Stall?) -> Text {
+fn Market.offer(self, good: Good, place: Place, stall: read Stall?) -> Offer {
   (column, row) = (min(place.column, @mat.columns), min(place.row, @mat.rows))
-  (starting, spot) = if good.pieces == 1 {
-    ("starting ", "at {column}, {row}")
+  offered: OfferedPlace = if good.pieces == 1 {
+    :spot(column, row)
   } else {
-    ("", "in a row from 1, {row} to {@mat.columns}, {row}")
+    :row(row, @mat.columns)
   }
 
   if stall is some(visited) and visited.can_split(good.look.shape, @beans_per_piece(good)) {
-    "Take the {good.name} to the {visited.name} stall, {starting}{spot}."
+    Offer { good: good.name, stall: visited.name, place: offered }
   } else {
-    "Lay the {good.name} {spot}."
+    Offer { good: good.name, stall: none, place: offered }
   }
 }
 

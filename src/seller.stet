@@ -7,6 +7,13 @@ pub data Mistake { line: Line, shortage: Shortage }
 // What a sentence needed next.
 pub type Wanted = word(Text) | number | pair | color | shape | name | side | ending
 
+// What would work in place of a sentence whose good doesn't suit its place. With no stall, the good
+// is laid.
+pub data Offer { good: Text, stall: Text?, place: OfferedPlace }
+
+// A row starts at the mat's left edge.
+pub type OfferedPlace = spot(column: Int, row: Int) | row(row: Int, last_column: Int)
+
 pub type Shortage =
   | wording(Wanted, found: Text?, example: Text)
   | known_sentence
@@ -24,9 +31,9 @@ pub type Shortage =
   | beans_for_set(pieces: Int, paid: Int)
   | good(name: Text?, in_pouch: List<Text>)
   | kept_name(Text)
-  | pattern(example: Text)
-  | set(example: Text)
-  | pair(pieces: Int, example: Text)
+  | pattern(Offer)
+  | set(Offer)
+  | pair(pieces: Int, Offer)
   | mat_room(columns: Int, rows: Int)
   | stall(name: Text, in_market: List<Text>)
   | visit
@@ -101,14 +108,14 @@ fn explain(shortage: Shortage) -> (Text, Text) {
       "something for 'it' to mean",
       "You kept beans back for the {name}. If you mean those, ask for them by name.",
     )
-    :pattern(example) =>
-      ("a pattern", "A set goes in a row, in a fan or mirrored. You might say: {example}")
-    :set(example) =>
-      ("a set", "A pattern needs several pieces, and this is one. You might say: {example}")
-    :pair(pieces, example) => (
+    :pattern(offer) =>
+      ("a pattern", "A set goes in a row, in a fan or mirrored. You might say: {offer.words()}")
+    :set(offer) =>
+      ("a set", "A pattern needs several pieces, and this is one. You might say: {offer.words()}")
+    :pair(pieces, offer) => (
       "a pair",
       "Only two pieces can be mirrored, and this set has {pieces.with_commas()}. "
-        + "You might say: {example}",
+        + "You might say: {offer.words()}",
     )
     :mat_room(columns, rows) => {
       var sides = List<Text>()
@@ -138,6 +145,19 @@ fn explain(shortage: Shortage) -> (Text, Text) {
       "The stalls can split {most_splits.with_commas()} pieces in one errand, counting a piece again "
         + "in each round.",
     )
+  }
+}
+
+fn Offer.words(self) -> Text {
+  (starting, place) = match @place {
+    :spot(column, row) => ("starting ", "at {column}, {row}")
+    :row(row, last_column) => ("", "in a row from 1, {row} to {last_column}, {row}")
+  }
+
+  if @stall is some(stall) {
+    "Take the {@good} to the {stall} stall, {starting}{place}."
+  } else {
+    "Lay the {@good} {place}."
   }
 }
 
