@@ -1,4 +1,6 @@
-// Runs an errand, a sentence at a time.
+// Runs an errand, a sentence at a time. The parts in market/ do what the sentences ask.
+part market/laying, market/places, market/pouch
+
 import ./errand { Errand, Mat, Payment, Rounds, Step, Which }
 import ./goods { Color, Look, cacao }
 import ./layout { Place }
@@ -22,23 +24,6 @@ pub data Scene { line: Line, booth: Booth?, moves_end: Size, tally: Tally }
 // A finished errand.
 pub data Outcome { errand: Errand, ledger: Ledger, scenes: List<Scene> }
 
-// Beans that were never traded are laid as a plain heap.
-const heap = Look { color: cacao, shape: :disc }
-
-// Something in the pouch that a sentence can name. It's a set if it has more than one piece.
-type Good { name: Text, look: Look, bundle: BundleId, pieces: Count = 1 }
-
-// A shape that already has its spot on the mat, as all change does. A mirror image goes everywhere
-// with its partner's spot, and only its cells are reflected, so rounding can't tell the two apart.
-type Piece {
-  look: Look,
-  bundle: BundleId,
-  beans: Beans,
-  spot: Spot,
-  start: Spot,  // Where its good, or its piece of a set, was before any stall moved it.
-  is_mirror_image: Bool,
-}
-
 type Market {
   mat: Mat,
   ledger: Ledger,
@@ -60,33 +45,6 @@ type Market {
 
   claim every piece in @change { is_apart(piece.bundle, @goods, @ledger) }
   claim every good in @goods { divides_evenly(good, @ledger) }
-
-spec fn divides_evenly(good: Good, ledger: Ledger) -> Bool {
-  good.bundle < ledger.bundles.size and ledger.bundles[good.bundle].beans % good.pieces == 0
-}
-
-spec fn is_apart(bundle: BundleId, goods: [Good], ledger: Ledger) -> Bool {
-  bundle < ledger.bundles.size and goods.all(good => good.bundle != bundle)
-}
-
-spec fn Market.is_kept(self, good: Good, line: Line, name: Str, beans: Int) -> Bool {
-  good.name == name
-    and @ledger.bundles.get(good.bundle) is some(bundle)
-    and bundle.label == Label { line, look: none }
-    and bundle.beans == beans
-}
-
-// Whether the good at this index is the newest that fits a sentence's words.
-spec fn Market.is_meant(self, at: Int, which: Which?) -> Bool {
-  good = @goods.get(at) else return false
-  match which {
-    none => false
-    some(:newest) => at == @goods.size - 1
-      and (@just_kept == good.bundle or @ledger.bundles.get(good.bundle)?.label.look is not none)
-    some(:named(name)) => good.name == name
-      and every later in at + 1..@goods.size { @goods[later].name != name }
-  }
-}
 
 // Tests allow fewer splits, to reach the limit sooner.
 pub fn run(take errand: Errand, splits: Splits = most_splits) -> Outcome {
@@ -268,204 +226,6 @@ spec fn booth_of(step: Step, last_stall: Text?) -> Booth? {
 
 fn Market.end_scene(edit self, line: Line, booth: Booth? = none) {
   @scenes.push(Scene { line, booth, moves_end: @ledger.moves.size, tally: @ledger.tally() })
-}
-
-fn Market.beans_in(self, bundle: BundleId) -> Beans { @ledger.bundles[bundle].left }
-
-fn Market.bundle_loose(edit self, beans: Beans, label: Label) -> BundleId {
-  if beans > @ledger.loose {
-    fail Mistake { line: label.line, shortage: :beans(beans, @ledger.loose, @ledger.bundled) }
-  }
-
-  @ledger.bundle(none, beans, label)
-}
-
-fn Market.trade(edit self, line: Line, payment: Payment, look: Look, pieces: Count) {
-  claim if fails mistake { mistake.line == line }
-
-  // Every bean that's paid is in the new good, or back loose.
-  claim if succeeds {
-    @goods.last() is some(bought) and bought.pieces == pieces and match payment {
-      :beans(_) | :rest => @beans_in(bought.bundle) + @ledger.loose == old @ledger.loose
-      :good(which) => any at, given in old @goods {
-        (old self).is_meant(at, which)
-          and @beans_in(bought.bundle) + @ledger.loose
-            == (old self).beans_in(given.bundle) + old @ledger.loose
-      }
-    }
-  }
-
-  label = Label { line, look, role: if pieces == 1 { :single } else { :payment } }
-  paid = match payment {
-    :beans(beans) => @bundle_loose(beans, label)
-    :rest => @bundle_loose(max(@ledger.loose, pieces), label)  // No piece costs less than a bean.
-    :good(which) => {
-      good = @take_good(line, which)
-      @ledger.bundle(good.bundle, @beans_in(good.bundle), label)
-    }
-  }
-
-  if pieces == 1 {
-    @goods.push(Good { name: look.shape.name, look, bundle: paid })
-    return
-  }
-
-  beans = @beans_in(paid)
-  if beans < pieces {
-    fail Mistake { line, shortage: :beans_for_set(pieces, beans) }
-  }
-
-  bundle = @ledger.bundle(paid, beans - beans % pieces, Label { line, look, role: :set(pieces) })
-  @ledger.loosen(paid)
-  @goods.push(Good { name: look.shape.plural(), look, bundle, pieces })
-}
-
-fn Market.take_good(edit self, line: Line, which: Which) -> Good {
-  claim if succeeds { is_apart(result.bundle, @goods, @ledger) }
-  claim if succeeds {
-    @ledger.is_whole(result.bundle) and divides_evenly(result, @ledger)
-  }
-
-  claim every at, good in old @goods { @goods.has(good) or (old self).is_meant(at, which) }
-
-  name: Text? = match which {
-    :newest => none
-    :named(wanted) => wanted
-  }
-
-  index = @goods.find_last_where(good => name is none or name == good.name)
-    else fail Mistake { line, shortage: :good(name, Set.of(@goods.map(good => good.name)).keys()) }
-
-  if which is :newest and @needs_name(@goods[index]) {
-    fail Mistake { line, shortage: :kept_name(@goods[index].name) }
-  }
-
-  @goods.remove(index)
-}
-
-// Beans that were kept back, and never traded, are only "it" in the sentence after their own
-// "Keep".
-fn Market.needs_name(self, good: Good) -> Bool {
-  @ledger.bundles[good.bundle].label.look is none and @just_kept != good.bundle
-}
-
-// `stall` is the one that the good is being taken to, if any.
-fn Market.check_place(self, line: Line, good: Good, place: Place, stall: read Stall?) {
-  claim if fails mistake { mistake.line == line }
-
-  if place.pattern is none and good.pieces > 1 {
-    fail Mistake { line, shortage: :pattern(@offer(good, place, stall)) }
-  }
-
-  if place.pattern is not none and good.pieces == 1 {
-    fail Mistake { line, shortage: :set(@offer(good, place, stall)) }
-  }
-
-  if place.pattern is some(:mirrored) and good.pieces > 2 {
-    fail Mistake { line, shortage: :pair(good.pieces, @offer(good, place, stall)) }
-  }
-
-  @check_on_mat(line, place.column, place.row)
-  if place.pattern is some(:row(column, row)) { @check_on_mat(line, column, row) }
-}
-
-fn Market.check_on_mat(self, line: Line, column: Count, row: Count) {
-  (columns, rows) = (max(column - @mat.columns, 0), max(row - @mat.rows, 0))
-  if columns > 0 or rows > 0 { fail Mistake { line, shortage: :mat_room(columns, rows) } }
-}
-
-// Returns what the seller offers when a good doesn't suit its place. The spot or the stall may be
-// wrong too, and this mustn't repeat that.
-fn Market.offer(self, good: Good, place: Place, stall: read Stall?) -> Offer {
-  (column, row) = (min(place.column, @mat.columns), min(place.row, @mat.rows))
-  offered: OfferedPlace = if good.pieces == 1 {
-    :spot(column, row)
-  } else {
-    :row(row, @mat.columns)
-  }
-
-  if stall is some(visited) and visited.can_split(good.look.shape, @beans_per_piece(good)) {
-    Offer { good: good.name, stall: visited.name, place: offered }
-  } else {
-    Offer { good: good.name, stall: none, place: offered }
-  }
-}
-
-fn Market.beans_per_piece(self, good: Good) -> Beans { @beans_in(good.bundle) / good.pieces }
-
-// Returns a good's pieces, in order, each with its spot.
-fn Market.arrange(edit self, line: Line, good: Good, place: Place) -> List<Piece> {
-  proved require is_apart(good.bundle, @goods, @ledger)
-  proved require @ledger.is_whole(good.bundle) and divides_evenly(good, @ledger)
-  claim @ledger.continues(old @ledger)
-  claim every piece in result { is_apart(piece.bundle, @goods, @ledger) }
-
-  // The pieces have equal beans, and between them they have all of the good's.
-  claim result.size == good.pieces
-  claim every piece in result { @beans_in(piece.bundle) == piece.beans }
-  claim every piece in result {
-    piece.beans * good.pieces == (old self).beans_in(good.bundle)
-  }
-
-  claim every index, piece in result {
-    piece.is_mirror_image == (place.pattern is some(:mirrored) and index == 1)
-  }
-
-  (look, beans) = (good.look, @beans_per_piece(good))
-  if good.pieces == 1 {
-    spot = place.spot(0, 1)
-    return [Piece { look, bundle: good.bundle, beans, spot, start: spot, is_mirror_image: false }]
-  }
-
-  var pieces = List<Piece>()
-  for index in 0..good.pieces {
-    label = Label { line, look, role: :piece(index + 1, good.pieces) }
-    bundle = @ledger.bundle(good.bundle, beans, label)
-    is_mirror_image = place.pattern is some(:mirrored) and index == 1
-    spot = place.spot(index, good.pieces)
-    pieces.push(Piece { look, bundle, beans, spot, start: spot, is_mirror_image })
-  }
-
-  pieces
-}
-
-fn Piece.cell(self, cell: Cell, mat: Mat) -> Cell {
-  // A mirror image's cell is as far from the right edge as its partner's is from the left.
-  claim if @is_mirror_image {
-    result.row == cell.row and mat.columns - result.column == cell.column - 1
-  } else {
-    result == cell
-  }
-
-  if @is_mirror_image { mat.opposite(cell) } else { cell }
-}
-
-fn Piece.laid_outline(self, beans: Beans) -> Outline {
-  Outline.new(@look, beans, @spot.settled(@look.shape, @start))
-}
-
-// Lays a whole piece. Any beans that miss the mat go back to the pouch.
-fn Market.lay(edit self, line: Line, piece: Piece) -> Outline {
-  proved require is_apart(piece.bundle, @goods, @ledger)
-  claim every cell, pixel in @ledger.mat {
-    (old @ledger.mat).get(cell) == pixel or pixel == Pixel { line, bundle: piece.bundle }
-  }
-
-  // It's on top in each of the shape's cells, or in their opposites if it's a mirror image.
-  claim every cell in piece.laid_outline((old @ledger.bundles)[piece.bundle].left)
-      .cells_within(@mat.columns, @mat.rows) {
-    @ledger.mat.get(piece.cell(cell, @mat)) == Pixel { line, bundle: piece.bundle }
-  }
-
-  claim @ledger.continues(old @ledger) and @ledger.bundles.size == (old @ledger.bundles).size
-
-  outline = piece.laid_outline(@beans_in(piece.bundle))
-  for cell in outline.cells_within(@mat.columns, @mat.rows) {
-    @ledger.lay(piece.bundle, piece.cell(cell, @mat), line)
-  }
-
-  @ledger.loosen(piece.bundle)
-  outline
 }
 
 fn stall_named(line: Line, stalls: [Stall], name: Str) -> read Stall {
