@@ -6,26 +6,37 @@ fn stall_named(line: Line, stalls: [Stall], name: Str) -> read Stall {
     else fail Mistake { line, shortage: :stall(name, stalls.map(stall => stall.name)) }
 }
 
+spec fn are_apart(pieces: [Piece], goods: [Good], ledger: Ledger) -> Bool {
+  every piece in pieces { is_apart(piece.bundle, goods, ledger) }
+}
+
 // Whether a pixel names a line of this stall that lays, and its bean is from that line's share.
 spec fn is_laid_by(stall: Stall, pixel: Pixel, ledger: Ledger) -> Bool {
   stall.lays_at(pixel.line) and ledger.bundles.get(pixel.bundle)?.label.line == pixel.line
+}
+
+// Whether the ledger goes on from an earlier one, and each pixel that's new is this stall's.
+spec fn is_stalls_work(ledger: Ledger, earlier: Ledger, stall: Stall) -> Bool {
+  ledger.continues(earlier) and every cell, pixel in ledger.mat {
+    earlier.mat.get(cell) == pixel or is_laid_by(stall, pixel, ledger)
+  }
+}
+
+// Whether the scenes go on from earlier ones, and each that's new is this sentence's, at this
+// stall.
+spec fn are_rounds_at(scenes: [Scene], earlier: [Scene], line: Line, stall: Stall) -> Bool {
+  earlier.is_prefix_of(scenes) and every scene in scenes[earlier.size..] {
+    scene.line == line and scene.booth == :stall(stall.name)
+  }
 }
 
 // Takes pieces to a stall, and then what it gives back, for each round. Rounds stop early if
 // nothing is left to split, but it's a mistake to ask for a number of them when none can be made,
 // or to give no number when they would never stop. Failing those, it's one to run out of splits.
 fn Market.send_around(edit self, line: Line, stall: Stall, pieces: [Piece], rounds: Rounds) {
-  proved require every piece in pieces { is_apart(piece.bundle, @goods, @ledger) }
-  claim @ledger.continues(old @ledger)
-  claim every cell, pixel in @ledger.mat {
-    (old @ledger.mat).get(cell) == pixel or is_laid_by(stall, pixel, @ledger)
-  }
-
-  claim (old @scenes).is_prefix_of(@scenes)
-  claim every scene in @scenes[(old @scenes).size..] {
-    scene.line == line and scene.booth == :stall(stall.name)
-  }
-
+  proved require are_apart(pieces, @goods, @ledger)
+  claim is_stalls_work(@ledger, old @ledger, stall)
+  claim are_rounds_at(@scenes, old @scenes, line, stall)
   claim if fails mistake { mistake.line == line }
   claim if succeeds { @last_stall == stall.name }
 
@@ -53,57 +64,46 @@ fn Market.send_around(edit self, line: Line, stall: Stall, pieces: [Piece], roun
   @last_stall = stall.name
 
   var going = @set_aside_unsplittable(stall, pieces), made = 0
-
-  // With no number of rounds, no piece that's going around has more beans than this, and each round
-  // lowers it.
-  spec var ceiling = most_beans
   while not going.is_empty() {
+    invariant is_stalls_work(@ledger, old @ledger, stall)
+    invariant are_rounds_at(@scenes, old @scenes, line, stall)
+    invariant are_apart(going, @goods, @ledger)
     invariant Market.split.calls.size == old @splits_left - @splits_left
-    invariant every piece in going { piece.beans >= 1 }
-    invariant match rounds {
-      :times(wanted) => made <= wanted
-      :until_done => ceiling >= 0
-        and every piece in going { piece.beans <= ceiling and not stall.is_endless() }
-    }
 
-    invariant every piece in going { is_apart(piece.bundle, @goods, @ledger) }
-    invariant @ledger.continues(old @ledger)
-    invariant every cell, pixel in @ledger.mat {
-      (old @ledger.mat).get(cell) == pixel or is_laid_by(stall, pixel, @ledger)
-    }
-
-    invariant (old @scenes).is_prefix_of(@scenes)
-    invariant every scene in @scenes[(old @scenes).size..] {
-      scene.line == line and scene.booth == :stall(stall.name)
-    }
-
-    decreases if rounds is :times(wanted) { wanted - made } else { ceiling }
+    // Each round splits a piece, so there can't be more rounds than splits.
+    decreases @splits_left
 
     if rounds is :times(wanted) and made == wanted { break }
-    var given_back = List<Piece>()
-    for piece in going {
-      invariant Market.split.calls.size == old @splits_left - @splits_left
-      invariant if rounds is :until_done {
-        every given in given_back { given.beans < ceiling or given.look.shape != stall.takes }
-      }
-
-      invariant every given in given_back { is_apart(given.bundle, @goods, @ledger) }
-      invariant @ledger.continues(old @ledger)
-      invariant every cell, pixel in @ledger.mat {
-        (old @ledger.mat).get(cell) == pixel or is_laid_by(stall, pixel, @ledger)
-      }
-
-      @splits_left = Splits.of(@splits_left - 1) else fail Mistake { line, shortage: :time }
-      given_back.append(@split(stall, piece))
-    }
-
-    spec ceiling -= 1
+    given_back = @split_all(line, stall, going)
     @end_scene(line, :stall(stall.name))
     going = @set_aside_unsplittable(stall, given_back)
     made += 1
   }
 
   @change.append(going)
+}
+
+// Returns all that the stall gives back in one round. Each piece uses up one of the errand's
+// splits.
+fn Market.split_all(edit self, line: Line, stall: Stall, pieces: [Piece]) -> List<Piece> {
+  proved require are_apart(pieces, @goods, @ledger)
+  claim is_stalls_work(@ledger, old @ledger, stall)
+  claim Market.split.calls.size == old @splits_left - @splits_left
+  claim if succeeds {
+    are_apart(result, @goods, @ledger) and @splits_left == old @splits_left - pieces.size
+  } else {
+    fails Mistake { shortage: :time, .. } and @splits_left == 0
+  }
+
+  claim if fails mistake { mistake.line == line }
+
+  var given_back = List<Piece>()
+  for piece in pieces {
+    @splits_left = Splits.of(@splits_left - 1) else fail Mistake { line, shortage: :time }
+    given_back.append(@split(stall, piece))
+  }
+
+  given_back
 }
 
 fn check_splittable(line: Line, stall: Stall, pieces: [Piece]) {
@@ -123,7 +123,7 @@ fn check_runs_out(line: Line, stall: Stall, pieces: [Piece]) {
 
 // Returns the pieces that the stall can split, and keeps the others as change.
 fn Market.set_aside_unsplittable(edit self, stall: Stall, pieces: [Piece]) -> List<Piece> {
-  proved require every piece in pieces { is_apart(piece.bundle, @goods, @ledger) }
+  proved require are_apart(pieces, @goods, @ledger)
 
   @change.append(pieces.filter(piece => not stall.can_split(piece.look.shape, piece.beans)))
   pieces.filter(piece => stall.can_split(piece.look.shape, piece.beans))
