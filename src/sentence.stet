@@ -2,15 +2,12 @@
 // matter.
 import unicode
 import ./ledger { Line, most_beans }
+import ./numeral { is_number }
 import ./seller { Mistake, Shortage, Wanted }
 
 pub type Count = Int where 1 <= it <= most_beans
 
-const number_words: List<Text> = [
-  "one", "two", "three", "four", "five", "six", "seven", "eight", "nine", "ten",
-]
-
-const verbs: List<Text> = [
+const verbs: List<Str> = [
   "bring", "brings", "unroll", "keep", "trade", "lay", "put", "take", "takes", "send", "give",
 ]
 
@@ -26,17 +23,7 @@ pub fn spoken(line: Str) -> Str { unicode.trim(line.cut('#').0) }
 
 pub fn Sentence.new(line: Line, text: Str) -> Sentence {
   plain = unicode.lower(spoken(text).trim_chars(ascii_set(".:!"))).replace("/", " / ")
-  Sentence { line, words: unicode.words(plain).flat_map(split_at_commas) }
-}
-
-// A number such as "1,200" stays one word.
-fn split_at_commas(text: Str) -> List<Text> {
-  parts = text.split(',').filter(part => not part.is_empty()).map(part => "{part}")
-  if parts is [first, ..] and is_digits(first) and parts[1..].all(part => is_digit_group(part)) {
-    return [parts.join(",")]
-  }
-
-  parts
+  Sentence { line, words: unicode.words(plain).flat_map(numeral.split_at_commas) }
 }
 
 pub fn Sentence.remaining(self) -> Int { @words.size - @at }
@@ -62,21 +49,15 @@ pub fn Sentence.is_run_on(self) -> Bool {
   orders > 1 or amounts_in(words) > 1
 }
 
-// Splits words at any punctuation but a number's own commas.
-fn without_punctuation(words: [Text]) -> List<Text> {
-  var bare = List<Text>(), follows_digits = false
+// Splits words at any punctuation. A number is left as just its first part, so it counts once.
+fn without_punctuation(words: [Text]) -> List<Str> {
+  var bare = List<Str>(), before: Str = ""
   for word in words {
-    parts = unicode.split_where(word, separates_words)
-    for at, part in parts {
-      // "1,200-bean" was split at its comma, since it isn't just a number.
-      if at == 0 and follows_digits and is_digit_group(part) {
-        bare[bare.size - 1].add(",{part}")
-      } else if not part.is_empty() {
-        bare.push(part)
-      }
+    for at, part in unicode.split_where(word, separates_words) {
+      is_same_number = at == 0 and numeral.continues(before, part)
+      if not part.is_empty() and not is_same_number { bare.push(part) }
+      before = part
     }
-
-    follows_digits = is_digits(parts[parts.size - 1].cut(',').0)
   }
 
   bare
@@ -87,7 +68,7 @@ fn separates_words(c: Char) -> Bool {
 }
 
 // Counts the numbers that are directly before "bean" or "beans".
-fn amounts_in(words: [Text]) -> Int {
+fn amounts_in(words: [Str]) -> Int {
   var amounts = 0
   for at in 0..words.size {
     if words[at..] is [number, "bean" | "beans", ..] and is_number(number) { amounts += 1 }
@@ -97,13 +78,13 @@ fn amounts_in(words: [Text]) -> Int {
 }
 
 // In a name, a number is one of beans if "bean", "beans" or "for" comes anywhere after it.
-fn amounts_in_name(words: [Text]) -> Int {
+fn amounts_in_name(words: [Str]) -> Int {
   last = words.find_last_where(word => word is "bean" | "beans" | "for") else return 0
   words[..last].count(word => is_number(word))
 }
 
 // A verb alone isn't an order, since "the trade stall" and "the castle keep" are names.
-fn begins_order(words: [Text]) -> Bool {
+fn begins_order(words: [Str]) -> Bool {
   match words {
     ["give", "back", next, ..] => is_number(next)
     [verb, next, ..] =>
@@ -202,23 +183,10 @@ pub fn Sentence.eat_name(edit self, names: Set<Text>, is_stop: fn([Text]) -> Boo
   none
 }
 
-fn is_digits(word: Str) -> Bool {
-  not word.is_empty() and word.bytes.all(byte => byte.is_digit())
-}
-
-fn is_digit_group(word: Str) -> Bool { word.size == 3 and is_digits(word) }
-
-fn is_number(word: Str) -> Bool {
-  is_digits(word.replace(",", "")) or number_words.any(number => number == word)
-}
-
 fn Sentence.count_of(self, word: Str) -> Count {
-  if number_words.find_where(number => number == word) is some(index) { return index + 1 }
-  digits = word.replace(",", "")
-  if not is_digits(digits) or digits.bytes.all(byte => byte == '0') { fail @short_of(:number) }
-
-  // These are all digits, so they only fail to parse if there are too many.
-  number = digits.to_int() else fail @mistake(:smaller_number)
+  if not is_number(word) { fail @short_of(:number) }
+  number = numeral.value(word) else fail @mistake(:smaller_number)
+  if number == 0 { fail @short_of(:number) }
   Count.of(number) else fail @mistake(:smaller_number)
 }
 
@@ -232,10 +200,10 @@ pub fn Sentence.is_at_number(self) -> Bool { @peek() is some(word) and is_number
 
 // Reads "20, 15" or "1,200, 15". With no other number after it, "100,200" is a pair too.
 pub fn Sentence.pair(edit self) -> (Count, Count) {
-  word = @peek() else fail @short_of(:number)
-  if not word.has(',') or is_number(@peek(1) else "") { return (@number(), @number()) }
+  numbers = numeral.apart(@peek() else fail @short_of(:number))
+  if numbers.size == 1 or is_number(@peek(1) else "") { return (@number(), @number()) }
 
-  [first, second] = word.split(',').list() else fail @short_of(:pair)
+  [first, second] = numbers else fail @short_of(:pair)
   pair = (@count_of(first), @count_of(second))
   @at += 1
   pair
@@ -243,11 +211,9 @@ pub fn Sentence.pair(edit self) -> (Count, Count) {
 
 // Reads "1 bean", "2,500 beans" or "2 500 beans".
 pub fn Sentence.beans(edit self) -> Count {
-  first = @peek() else fail @short_of(:number)
-  rest = @words[@at + 1..]
-  groups = rest.find_where(word => not is_digit_group(word)) else rest.size
-  count = @count_of(first + rest[..groups].join(""))
-  @at += 1 + groups
+  size = numeral.span(@words[@at..])
+  count = @count_of(@words[@at..@at + size].join(""))
+  @at += size
   if not @eat("bean") { @need(["beans"]) }
   count
 }

@@ -26,6 +26,10 @@ test "a count is a whole number from one to a million" {
   }
 }
 
+test "a number that's spelled out can't have groups of digits" {
+  expect beans_in("two 500 beans") fails Mistake { shortage: :wording(:number, some("two"), _), .. }
+}
+
 test "the seller says which word is missing" {
   var sentence = Sentence.new(3, "Trade 5 pebbles")
   sentence.example = "Trade 5 beans for a red disc."
