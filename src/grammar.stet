@@ -64,7 +64,7 @@ fn Draft.add_stall(edit self, take open: OpenStall) {
 }
 
 fn Draft.read(edit self, edit sentence: Sentence) {
-  if sentence.is_run_on() { fail sentence.mistake(:own_line) }
+  sentence.check_alone()
   if read_fate(edit sentence) is some(fate) {
     edit stall = @open_stall else fail sentence.mistake(:open_stall)
     stall.portions.push(read_portion(edit sentence, fate))

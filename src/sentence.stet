@@ -3,17 +3,15 @@
 import unicode
 import ./ledger { Line, most_beans }
 import ./numeral { is_number }
+import ./run_on { Signs }
 import ./seller { Mistake, Shortage, Wanted }
 
 pub type Count = Int where 1 <= it <= most_beans
 
-const verbs: List<Str> = [
-  "bring", "brings", "unroll", "keep", "trade", "lay", "put", "take", "takes", "send", "give",
-]
-
 pub type Sentence {
   pub readonly line: Line,
   words: List<Text>,
+  signs: Signs,
   at: Size = 0,
   pub example: Text = "",  // The seller offers this if the wording is wrong.
 }
@@ -23,7 +21,8 @@ pub fn spoken(line: Str) -> Str { unicode.trim(line.cut('#').0) }
 
 pub fn Sentence.new(line: Line, text: Str) -> Sentence {
   plain = unicode.lower(spoken(text).trim_chars(ascii_set(".:!"))).replace("/", " / ")
-  Sentence { line, words: unicode.words(plain).flat_map(numeral.split_at_commas) }
+  words = unicode.words(plain).flat_map(numeral.split_at_commas)
+  Sentence { line, signs: Signs.of(words), words }
 }
 
 pub fn Sentence.remaining(self) -> Int { @words.size - @at }
@@ -37,60 +36,9 @@ pub fn Sentence.has_phrase(self, phrase: Str) -> Bool {
   " {@words.join(" ")} ".contains(" {phrase} ")
 }
 
-// Whether the line gives two orders, or two numbers of beans. A name can be any words, so it would
-// swallow one of them.
-pub fn Sentence.is_run_on(self) -> Bool {
-  words = without_punctuation(@words)
-  var orders = 0
-  for at in 0..words.size {
-    if begins_order(words[at..]) { orders += 1 }
-  }
-
-  orders > 1 or amounts_in(words) > 1
-}
-
-// Splits words at any punctuation. A number is left as just its first part, so it counts once.
-fn without_punctuation(words: [Text]) -> List<Str> {
-  var bare = List<Str>(), before: Str = ""
-  for word in words {
-    for at, part in unicode.split_where(word, separates_words) {
-      is_same_number = at == 0 and numeral.continues(before, part)
-      if not part.is_empty() and not is_same_number { bare.push(part) }
-      before = part
-    }
-  }
-
-  bare
-}
-
-fn separates_words(c: Char) -> Bool {
-  c is not 'a'..='z' | '0'..='9' | ',' and unicode.is_punctuation_or_symbol(c)
-}
-
-// Counts the numbers that are directly before "bean" or "beans".
-fn amounts_in(words: [Str]) -> Int {
-  var amounts = 0
-  for at in 0..words.size {
-    if words[at..] is [number, "bean" | "beans", ..] and is_number(number) { amounts += 1 }
-  }
-
-  amounts
-}
-
-// In a name, a number is one of beans if "bean", "beans" or "for" comes anywhere after it.
-fn amounts_in_name(words: [Str]) -> Int {
-  last = words.find_last_where(word => word is "bean" | "beans" | "for") else return 0
-  words[..last].count(word => is_number(word))
-}
-
-// A verb alone isn't an order, since "the trade stall" and "the castle keep" are names.
-fn begins_order(words: [Str]) -> Bool {
-  match words {
-    ["give", "back", next, ..] => is_number(next)
-    [verb, next, ..] =>
-      verbs.has(verb) and (next is "the" | "it" | "them" | "a" | "an" or is_number(next))
-    else => false
-  }
+// Refuses a line that has a second sentence on it.
+pub fn Sentence.check_alone(self, name: run_on.Name? = none) {
+  if @signs.is_run_on(name) { fail @mistake(:own_line) }
 }
 
 pub fn Sentence.mistake(self, shortage: Shortage) -> Mistake { Mistake { line: @line, shortage } }
@@ -154,17 +102,12 @@ pub fn Sentence.phrase(edit self, is_stop: fn([Text]) -> Bool) -> Text {
   phrase
 }
 
-// Reads a phrase that the errand gives as the name of a person, a stall or kept beans. It may hold
-// a second number of beans, which `is_run_on` can't tell without knowing where the name is.
-pub fn Sentence.name(edit self, stop: Str = "") -> Text {
+// Reads a phrase that the errand gives as the name of a person, a stall or kept beans. With no
+// stop, it's the rest of the line.
+pub fn Sentence.name(edit self, stop: Str? = none) -> Text {
   start = @at
-  name = @phrase(words => words[0] == stop)
-  inside = amounts_in_name(without_punctuation(@words[start..@at]))
-  if inside == 0 { return name }
-
-  outside = amounts_in(without_punctuation(@words[..start]))
-    + amounts_in(without_punctuation(@words[@at..]))
-  if inside + outside > 1 { fail @mistake(:own_line) }
+  name = @phrase(words => stop == words[0])
+  @check_alone(run_on.Name { start, end: @at })
   name
 }
 
