@@ -1,4 +1,5 @@
 // Where a sentence puts a good: at one spot, or in a pattern if it's a set.
+import ./halves { round_fraction, round_walk }
 import ./outline { Spot }
 import ./sentence { Count }
 
@@ -18,33 +19,16 @@ pub fn Place.spot(self, index: Size, pieces: Count) -> Spot {
   (right, down, turn) = match @pattern {
     none | some(:mirrored) => (0, 0, @turn)
     some(:row(last_column, last_row)) => (
-      nearest((last_column - @column) * index, pieces - 1),
-      nearest((last_row - @row) * index, pieces - 1),
+      round_fraction((last_column - @column) * index, pieces - 1),
+      round_fraction((last_row - @row) * index, pieces - 1),
       @turn,
     )
     some(:fan(degrees_apart, cells_out)) => {
-      heading = @turn + nearest(degrees_apart * (2 * index - (pieces - 1)), 2)
+      heading = @turn + round_fraction(degrees_apart * (2 * index - (pieces - 1)), 2)
       cells: Int = cells_out else 0
-      (cells_right(cells, heading), cells_right(cells, heading - 90), heading)
+      (round_walk(cells, heading), round_walk(cells, heading - 90), heading)
     }
   }
 
   Spot { x: F64(@column + right), y: F64(@row + down) }.turned(turn)
-}
-
-// Returns the whole number that's nearest to a fraction. Halves go away from zero.
-fn nearest(numerator: Int, denominator: Count) -> Int {
-  numerator.sign() * ((2 * numerator.abs() + denominator) / (2 * denominator))
-}
-
-// Returns how far right a walk of some cells goes, to the nearest cell. Halves go away from zero.
-fn cells_right(cells: Int, heading: Int) -> Int {
-  // Only these four headings can give exactly half a cell, which `sin` would just miss.
-  sine = match heading.floor_mod(360) {
-    30 | 150 => 0.5
-    210 | 330 => -0.5
-    degrees => F64(degrees).to_radians().sin()
-  }
-
-  (F64(cells) * sine).round().to_int() else panic("it's no further than the walk")
 }

@@ -1,6 +1,7 @@
 // Works out which cells a shape covers. A shape of N beans always covers exactly N cells: those
 // that lie deepest inside its ideal outline.
 import ./goods { Look, Shape }
+import ./halves { round_moves }
 import ./ledger { Beans, Cell }
 
 // A place on or off the mat, and a heading in degrees clockwise from up. Whole numbers are the
@@ -31,14 +32,7 @@ fn is_straight_box(shape: Shape, spot: Spot) -> Bool { is_boxy(shape) and spot.h
 // between cells, so it goes to the nearest. Halves go away from `start`, which is a cell's middle.
 pub fn Spot.settled(self, shape: Shape, start: Spot) -> Spot {
   if not is_straight_box(shape, self) { return self }
-  Spot { ..self, x: start.x + whole_cells(@x - start.x), y: start.y + whole_cells(@y - start.y) }
-}
-
-// Moves that add up to a half can fall this far short of one, since floats can't hold a third.
-const half_slack = 1e-7
-
-fn whole_cells(distance: F64) -> F64 {
-  (if distance < 0.0 { distance - half_slack } else { distance + half_slack }).round()
+  Spot { ..self, x: start.x + round_moves(@x - start.x), y: start.y + round_moves(@y - start.y) }
 }
 
 pub fn Outline.new(look: Look, beans: Beans, spot: Spot) -> Outline {
