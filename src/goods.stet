@@ -31,6 +31,8 @@ pub table Shape | anchor: Anchor | aspect: F64 | fill: F64 {
   stick         | :foot          | 8.0         | 1.0
 }
 
+pub fn Shape.is_boxy(self) -> Bool { self is :square | :stick }
+
 pub fn Shape.plural(self) -> Text {
   if self is :leaf { "leaves" } else { "{@name}s" }
 }

@@ -1,7 +1,7 @@
 // Where a sentence puts a good: at one spot, or in a pattern if it's a set.
 import ./halves { round_fraction, round_walk }
-import ./outline { Spot }
 import ./sentence { Count }
+import ./spot { Spot }
 
 // `turn` is in degrees, clockwise.
 pub data Place { column: Count, row: Count, turn: Int = 0, pattern: Pattern? = none }

@@ -7,10 +7,12 @@ import ./layout { Place }
 import ./ledger {
   Beans, Bundle, BundleId, Cell, Label, Ledger, Line, Pixel, Tally, most_beans, most_splits,
 }
-import ./outline { Outline, Spot }
+import ./outline { Outline }
 import ./seller { Mistake, Offer, OfferedPlace }
 import ./sentence { Count }
+import ./spot { Spot }
 import ./stall { Portion, Stall }
+import ./straight
 
 pub type Splits = Int where 0 <= it <= most_splits
 

@@ -5,7 +5,8 @@ import ./errand { Errand, Rounds, Step, Which }
 import ./goods { Color, Look }
 import ./layout { Place }
 import ./ledger { Beans, Cell, Line }
-import ./outline { Outline, Spot }
+import ./outline { Outline }
+import ./spot { Spot }
 import ./stall { Portion, Stall }
 
 // A time that a bean left the pouch: the moment's index, and the color that it came away with.

@@ -6,7 +6,8 @@ import ./film { Bean }
 import ./goods { Color, Look, Shape }
 import ./ledger { Beans, Cell, Tally }
 import ./market { Booth }
-import ./outline { Outline, Spot }
+import ./outline { Outline }
+import ./spot { Spot }
 import ./still { bare_mat, disclaimer }
 
 pub const width = 4800

@@ -2,8 +2,9 @@
 // others back as change.
 import ./goods { Build, Color, Look, Shape }
 import ./ledger { Beans, Line }
-import ./outline { Outline, Spot }
+import ./outline { Outline }
 import ./sentence { Count }
+import ./spot { Spot }
 
 // With two portions or more, each is smaller than what came in. A lone portion gets all of it.
 pub data Stall { line: Line, name: Text, takes: Shape, portions: List<Portion> }

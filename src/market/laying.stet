@@ -60,7 +60,7 @@ fn Piece.cell(self, cell: Cell, mat: Mat) -> Cell {
 }
 
 fn Piece.laid_outline(self, beans: Beans) -> Outline {
-  Outline.new(@look, beans, @spot.settled(@look.shape, @start))
+  Outline.new(@look, beans, straight.settled(@look.shape, @spot, @start))
 }
 
 // Lays a whole piece. Any beans that miss the mat go back to the pouch.
