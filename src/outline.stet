@@ -57,6 +57,18 @@ pub spec fn are_different(cells: [Cell]) -> Bool {
 fn Outline.cells(self) -> List<Cell> {
   claim result.size == @beans and are_different(result)
 
+  // One bean can't go around a hole, so it lands as a disc does. It still has a ring's length and
+  // tip, for a stall to go by.
+  if @look.shape is :ring and @beans == 1 {
+    return Outline.new(Look { ..@look, shape: :disc }, 1, @middle).deepest_cells()
+  }
+
+  @deepest_cells()
+}
+
+fn Outline.deepest_cells(self) -> List<Cell> {
+  claim result.size == @beans and are_different(result)
+
   shift = @shift()
   middle = @middle.moved(-shift.back, shift.right)
   angle = F64(middle.heading).to_radians()
@@ -97,12 +109,5 @@ pub fn Outline.cells_within(self, columns: Int, rows: Int) -> List<Cell> {
     -margin <= @middle.x <= F64(columns) + margin and -margin <= @middle.y <= F64(rows) + margin
   if not is_near { return [] }
 
-  // One bean can't go around a hole, so it lands as a disc does.
-  filled = if @look.shape is :ring and @beans == 1 {
-    Outline.new(Look { ..@look, shape: :disc }, 1, @middle)
-  } else {
-    self
-  }
-
-  filled.cells().filter(cell => 1 <= cell.column <= columns and 1 <= cell.row <= rows)
+  @cells().filter(cell => 1 <= cell.column <= columns and 1 <= cell.row <= rows)
 }
