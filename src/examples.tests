@@ -1,16 +1,12 @@
-import ./grammar
-import ./helpers { examples, turkey }
+import ./helpers { examples, run_text, turkey }
 import ./ledger { Cell, Tally }
-import ./market
 
 test "every example runs" {
-  for (_, bytes) in examples {
-    expect market.run(grammar.parse(bytes.utf8_lossy())).ledger.mat.size > 1000
-  }
+  for (_, bytes) in examples { expect run_text(bytes.utf8_lossy()).ledger.mat.size > 1000 }
 }
 
 test "the savings become a turkey, and the bean that was kept back is its eye" {
-  outcome = market.run(grammar.parse(turkey))
+  outcome = run_text(turkey)
   expect outcome.ledger.tally() == Tally { pouch: 1, mat: 4198 }
 
   eye = outcome.ledger.mat[Cell { column: 54, row: 38 }]

@@ -1,7 +1,5 @@
 import ./generated { Plan }
-import ./grammar
-import ./helpers { run_small, turkey }
-import ./market
+import ./helpers { run_sentences, run_text, turkey }
 
 // Follows the trips as a viewer would, and compares what's seen with the ledger after each scene.
 fn watch(outcome: Outcome) {
@@ -33,7 +31,7 @@ fn watch(outcome: Outcome) {
 }
 
 test "a bean is dyed, laid, and then bumped by the next" {
-  outcome = run_small("""
+  outcome = run_sentences("""
     Keep 1 bean back for the eye.
     Trade 1 bean for a red disc.
     Lay it at 1, 1.
@@ -57,6 +55,6 @@ test "a bean is dyed, laid, and then bumped by the next" {
   ]
 }
 
-test "the turkey's trips end in the turkey" { watch(market.run(grammar.parse(turkey))) }
+test "the turkey's trips end in the turkey" { watch(run_text(turkey)) }
 
 test "any errand's trips end in its picture" (plan: Plan) { watch(plan.run()) }

@@ -2,6 +2,7 @@
 import random
 import ./goods { Color, Shape }
 import ./grammar
+import ./helpers { run_text }
 import ./market { Outcome }
 
 pub type Few = Int where 1 <= it <= 9
@@ -179,7 +180,7 @@ pub fn Plan.attempts(self) -> List<Text> {
 // Returns the whole errand, without its mistakes.
 pub fn Plan.text(self) -> Text { @attempts().last() else panic("the whole errand comes last") }
 
-pub fn Plan.run(self) -> Outcome { market.run(grammar.parse(@text())) }
+pub fn Plan.run(self) -> Outcome { run_text(@text()) }
 
 // With a stocked pouch, these reach every kind of action, and every mistake in trading.
 pub const sample_sentences: List<Text> = [

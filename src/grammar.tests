@@ -1,6 +1,7 @@
 import ./generated { Plan, sample_sentences }
+import ./helpers { opening }
 
-const start = "Bring 100 beans.\nUnroll a mat 9 wide and 8 tall.\n"
+const start = opening(100, 9, 8)
 
 fn action_of(line: Str) -> Action { parse(start + line).steps[0].action }
 

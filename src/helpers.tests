@@ -2,14 +2,21 @@ import ./grammar
 import ./ledger { Cell }
 import ./market { Outcome }
 
-// Runs some sentences, which start on line 3, with 100 beans and a mat of 7 by 5.
-pub fn run_small(sentences: Str) -> Outcome {
-  market.run(grammar.parse("Bring 100 beans.\nUnroll a mat 7 wide and 5 tall.\n{sentences}"))
+// Returns an errand's first two lines.
+pub fn opening(beans: Int, columns: Int, rows: Int) -> Text {
+  "Bring {beans} beans.\nUnroll a mat {columns} wide and {rows} tall.\n"
+}
+
+pub fn run_text(errand: Str) -> Outcome { market.run(grammar.parse(errand)) }
+
+// Runs some sentences after an opening, so they start on line 3.
+pub fn run_sentences(sentences: Str, beans: Int = 100, columns: Int = 7, rows: Int = 5) -> Outcome {
+  run_text(opening(beans, columns, rows) + sentences)
 }
 
 // Returns the line of the mistake that some sentences make, and the seller's reply.
 pub fn reply_to(sentences: Str) -> Text {
-  _ = run_small(sentences) catch mistake {
+  _ = run_sentences(sentences) catch mistake {
     return "{mistake.line}: {mistake.reply().trim_prefix("No hurry, friend. ")}"
   }
 

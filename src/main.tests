@@ -1,6 +1,7 @@
 // These tests run the real main on a simulated machine.
 import server/scenarios { CommandResult, read_file, read_file_bytes, run_command, write_file }
 import ./generated { Plan }
+import ./helpers { opening }
 
 const sun = """
   Bring 30 beans.
@@ -197,8 +198,7 @@ test "only a replay has that limit, and a mistake and then a file come before it
 
 test "count and why print a tab between two words as a space" with scenarios {
   with_tool(() => {
-    errand = "Bring 30 beans.\nUnroll a mat 20 wide and 20 tall.\n"
-      + "Trade 9\tbeans for a red square.\nLay it at\t5, 5.\n"
+    errand = opening(30, 20, 20) + "Trade 9\tbeans for a red square.\nLay it at\t5, 5.\n"
     expect run_command("count -", input: errand).stdout == """
       Line  Pouch  Mat  Sentence
          3     30    0  Trade 9 beans for a red square.
@@ -234,9 +234,6 @@ test "other control characters are replaced, even those that are read as a space
   })
 }
 
-const kept_eye =
-  "Bring 30 beans.\nUnroll a mat 20 wide and 20 tall.\nKeep 1 bean back for the eye.\n"
-
 const fan_stall = """
   The fan stall takes a feather:
     Give back 1 share as a feather, turned 40 left.
@@ -251,7 +248,8 @@ test "the seller asks for kept beans by name" with scenarios {
     beak: Text = "Keep 4 beans back for the beak.\nLay it at 5, 5.\n"
     (between, line, last) =
       each((visit, 10, "Lay it at 5, 5."), (beak, 6, "Trade it for a black disc."))
-    expect run_command("count -", input: kept_eye + between + last) == CommandResult {
+    errand = opening(30, 20, 20) + "Keep 1 bean back for the eye.\n{between}{last}"
+    expect run_command("count -", input: errand) == CommandResult {
       exit_code: 1,
       stderr: "Line {line}: {last}\nThe seller says, \"No hurry, friend. You are short of something "
         + "for 'it' to mean. You kept beans back for the eye. If you mean those, ask for them by "
@@ -262,7 +260,8 @@ test "the seller asks for kept beans by name" with scenarios {
 
 test "once they're traded, kept beans are a good like any other" with scenarios {
   with_tool(() => {
-    errand = "{kept_eye}\n# For later.\n{fan_stall}Trade it for a black disc.\n"
+    errand = opening(30, 20, 20)
+      + "Keep 1 bean back for the eye.\n\n# For later.\n{fan_stall}Trade it for a black disc.\n"
       + "Trade 9 beans for a red square.\nLay it at 5, 5.\nLay it at 15, 15.\n"
     expect run_command("count -", input: errand).stdout == """
       Line  Pouch  Mat  Sentence
@@ -276,8 +275,6 @@ test "once they're traded, kept beans are a good like any other" with scenarios 
       """
   })
 }
-
-const small_market = "Bring 30 beans.\nUnroll a mat 20 wide and 20 tall.\n"
 
 const wing_stall = """
   The wing stall takes a square:
@@ -312,7 +309,7 @@ test "count has one row for each sentence about a set" with scenarios {
 
 test "why lists a set, and then its piece in a row" with scenarios {
   with_tool(() => {
-    errand = small_market + """
+    errand = opening(30, 20, 20) + """
       Trade 4 beans for three black discs.
       Lay them in a row from 8, 1 to 3, 6.
       """
@@ -328,7 +325,7 @@ test "why lists a set, and then its piece in a row" with scenarios {
 
 test "why counts a fan's pieces clockwise" with scenarios {
   with_tool(() => {
-    errand = small_market + """
+    errand = opening(30, 20, 20) + """
       Trade 4 beans for 4 yellow discs.
       Lay them in a fan, 60 degrees apart, 5 cells out, at 10, 10.
       """
@@ -344,7 +341,7 @@ test "why counts a fan's pieces clockwise" with scenarios {
 
 test "why follows a mirror image through a stall and a trade" with scenarios {
   with_tool(() => {
-    errand = small_market + wing_stall + """
+    errand = opening(30, 20, 20) + wing_stall + """
       Trade 18 beans for 2 red squares.
       Take them to the wing stall, mirrored at 6, 5.
       Trade the change for blue discs.
@@ -364,7 +361,7 @@ test "why follows a mirror image through a stall and a trade" with scenarios {
 
 test "the halves of a pair can overlap" with scenarios {
   with_tool(() => {
-    errand = small_market + """
+    errand = opening(30, 20, 20) + """
       Keep 2 beans back for the eyes.
       Trade them for 2 black discs.
       Trade 18 beans for 2 red squares.
@@ -394,7 +391,7 @@ test "a mistake with a set gets the seller's reply" with scenarios {
         "a pattern",
       ),
     )
-    refusal = run_command("count -", input: small_market + wing_stall + sentences)
+    refusal = run_command("count -", input: opening(30, 20, 20) + wing_stall + sentences)
     expect refusal.exit_code == 1 and refusal.stdout.is_empty()
     expect refusal.stderr.contains("You are short of {short_of}.")
   })
@@ -403,7 +400,7 @@ test "a mistake with a set gets the seller's reply" with scenarios {
 test "a second order with 'them' isn't taken for part of a name" with scenarios {
   with_tool(() => {
     line = "Keep 2 beans back for the eyes. Trade them for 2 black discs."
-    refusal = run_command("count -", input: small_market + line)
+    refusal = run_command("count -", input: opening(30, 20, 20) + line)
     expect refusal.exit_code == 1 and refusal.stdout.is_empty()
     expect refusal.stderr.contains("You are short of a line for each sentence.")
   })
@@ -411,7 +408,7 @@ test "a second order with 'them' isn't taken for part of a name" with scenarios 
 
 test "a one-line stall's share has all the beans, however many shares it names" with scenarios {
   with_tool(() => {
-    errand = small_market + """
+    errand = opening(30, 20, 20) + """
       The nudge stall takes a square:
         Give back 4 shares as a square of the next color, moved 2 right.
       Trade 9 beans for a red square.
@@ -430,7 +427,7 @@ test "a one-line stall's share has all the beans, however many shares it names" 
 
 test "why lists each round that one bean makes" with scenarios {
   with_tool(() => {
-    errand = small_market + """
+    errand = opening(30, 20, 20) + """
       The step stall takes a square:
         Give back 1 share as a square of the next color, moved 3 ahead, turned 90 right.
       Trade 1 bean for a red square.
@@ -452,7 +449,7 @@ test "why lists each round that one bean makes" with scenarios {
 
 test "a set can go to a one-line stall that lays" with scenarios {
   with_tool(() => {
-    errand = small_market + """
+    errand = opening(30, 20, 20) + """
       The tile stall takes a disc:
         Lay 2 shares as a blue square.
       Trade 29 beans for 3 red discs.
@@ -470,7 +467,7 @@ test "a set can go to a one-line stall that lays" with scenarios {
 
 test "why follows a mirror image through a one-line stall" with scenarios {
   with_tool(() => {
-    errand = small_market + """
+    errand = opening(30, 20, 20) + """
       The nudge stall takes a square:
         Give back 1 share as a blue square, at the tip, moved 1 left.
       Trade 18 beans for 2 red squares.
@@ -490,7 +487,7 @@ test "why follows a mirror image through a one-line stall" with scenarios {
 
 test "a one-line stall leaves other shapes of change alone" with scenarios {
   with_tool(() => {
-    errand = small_market + """
+    errand = opening(30, 20, 20) + """
       The fork stall takes a square:
         Give back 9 shares as a square, moved 1 left.
         Give back 5 shares as a disc, moved 1 right.
@@ -526,17 +523,15 @@ test "a mistake with a one-line stall gets the seller's reply" with scenarios {
         "a number of rounds",
       ),
     )
-    refusal = run_command(each("count -", "draw -"), input: small_market + sentences)
+    refusal = run_command(each("count -", "draw -"), input: opening(30, 20, 20) + sentences)
     expect refusal.exit_code == 1 and refusal.stdout.is_empty()
     expect refusal.stderr.contains("You are short of {short_of}.")
   })
 }
 
-const square_market = "Bring 30 beans.\nUnroll a mat 30 wide and 30 tall.\n"
-
 test "a leg of 29 beans has a flat foot" with scenarios {
   with_tool(() => {
-    errand = square_market + """
+    errand = opening(30, 30, 30) + """
       The leg stall takes a stick:
         Lay 4 shares as a stick.
         Lay 1 share as a stick, at the tip, turned 90 left.
@@ -557,7 +552,7 @@ test "a leg of 29 beans has a flat foot" with scenarios {
 
 test "a square that's moved half a cell is still square" with scenarios {
   with_tool(() => {
-    errand = square_market + """
+    errand = opening(30, 30, 30) + """
       The nudge stall takes a square:
         Give back 1 share as a square, moved 1/2 left.
       Trade 9 beans for a red square.
@@ -583,7 +578,7 @@ const droop_stall = """
 test "stalls split two million pieces, and not one more" with scenarios {
   set_time_limit(120s)
   with_tool(() => {
-    errand = "Bring 500,001 beans.\nUnroll a mat 30 wide and 30 tall.\n{droop_stall}" + """
+    errand = opening(500_001, 30, 30) + droop_stall + """
       Trade 500,000 beans for 500,000 red leaves.
       Take them to the droop stall, in a row from 6, 10 to 26, 10.
       Send the change around again 3 times.
@@ -619,7 +614,7 @@ test "half of a line isn't dropped" with scenarios {
       "Keep 1 bean back for the eye, and 4 for the beak.",
       "Xochitl saved 500 cacao beans and her grandfather brings 300 beans.",
     )
-    refusal = run_command("count -", input: square_market + line)
+    refusal = run_command("count -", input: opening(30, 30, 30) + line)
     expect refusal.exit_code == 1 and refusal.stdout.is_empty()
     expect refusal.stderr.contains("You are short of a line for each sentence.")
   })
@@ -651,8 +646,8 @@ test "a name can still have a number or punctuation in it" with scenarios {
 
 test "a row of one-bean rings lands along the mat's bottom" with scenarios {
   with_tool(() => {
-    errand =
-      square_market + "Trade 5 beans for 5 red rings.\nLay them in a row from 2, 30 to 10, 30."
+    errand = opening(30, 30, 30)
+      + "Trade 5 beans for 5 red rings.\nLay them in a row from 2, 30 to 10, 30."
     expect run_command("count -", input: errand).stdout == """
       Line  Pouch  Mat  Sentence
          3     30    0  Trade 5 beans for 5 red rings.

@@ -1,12 +1,12 @@
 import ./generated { Handful, Plan, after_stocking, long_plan, sample_sentences }
 import ./goods { Build, Shape }
-import ./helpers { examples, reply_to, run_small, sketch }
+import ./helpers { examples, opening, reply_to, run_sentences, sketch }
 import ./grammar
 import ./ledger { Cell }
 import ./model
 
 test "beans are traded, laid and counted" {
-  outcome = run_small("""
+  outcome = run_sentences("""
     Keep 1 bean back for the eye.
     Trade 9 beans for a red square.
     Lay the square at 2, 2.
@@ -20,7 +20,7 @@ test "beans are traded, laid and counted" {
 }
 
 test "beans that miss the mat, or are put back, can be spent again" {
-  outcome = run_small("""
+  outcome = run_sentences("""
     Trade 9 beans for a red square.
     Lay it at 7, 5.
     Trade the rest for a blue disc.
@@ -31,7 +31,7 @@ test "beans that miss the mat, or are put back, can be spent again" {
 }
 
 test "a name means the newest good that has it, and a good can be traded on" {
-  outcome = run_small("""
+  outcome = run_sentences("""
     Trade 1 bean for a red disc.
     Trade 2 beans for a green disc.
     Trade 1 bean for a blue square.
@@ -72,7 +72,7 @@ fn after_visit(beans: Int, sentences: Str) -> Text {
     + "Take it to the half stall, starting at 1, 1, turned 90 right.\n{sentences}"
 }
 
-fn top_row(sentences: Str) -> Text { sketch(run_small(sentences))[..7] }
+fn top_row(sentences: Str) -> Text { sketch(run_sentences(sentences))[..7] }
 
 test "change goes around once, some times, or until nothing is left to split" {
   expect top_row(after_visit(8, "")) == "rrrr..."
@@ -80,7 +80,7 @@ test "change goes around once, some times, or until nothing is left to split" {
   expect top_row(after_visit(8, "Take the change to the half stall.")) == "rrrroo."
   expect top_row(after_visit(8, "Send the change around again 50 times.")) == "rrrrooy"
 
-  outcome = run_small(after_visit(8, "Send the change around until nothing is left to split."))
+  outcome = run_sentences(after_visit(8, "Send the change around until nothing is left to split."))
   expect sketch(outcome)[..7] == "rrrrooy"
   expect outcome.scenes.map(scene => scene.line) == [6, 7, 8, 8]
   expect outcome.ledger.mat.all((_, pixel) => pixel.line == 4)
@@ -89,8 +89,8 @@ test "change goes around once, some times, or until nothing is left to split" {
 test "change is laid, traded or put back, and an odd bean comes back loose" {
   expect top_row(after_visit(7, "Lay the change.")) == "rrrooo."
   expect top_row(after_visit(7, "Trade the change for green sticks.\nLay the change.")) == "rrrggg."
-  expect run_small(after_visit(7, "")).ledger.loose == 94
-  expect run_small(after_visit(7, "Put the change back.")).ledger.loose == 97
+  expect run_sentences(after_visit(7, "")).ledger.loose == 94
+  expect run_sentences(after_visit(7, "Put the change back.")).ledger.loose == 97
 }
 
 test "putting the change back loosens nothing else" {
@@ -136,12 +136,11 @@ test "each bean that's paid becomes a pixel, if there's room" (
   shape: Shape,
   turn: Handful,
 ) {
-  outcome = run(grammar.parse("""
-    Bring 200 beans.
-    Unroll a mat 200 wide and 200 tall.
+  sentences = """
     Trade {beans} beans for a thin red {shape.name}.
     Lay it at 100, 100, turned {turn} left.
-    """))
+    """
+  outcome = run_sentences(sentences, beans: 200, columns: 200, rows: 200)
   expect outcome.ledger.mat.size == beans and outcome.ledger.loose == 200 - beans
 }
 
@@ -164,7 +163,7 @@ test "in any errand, a one-line stall's share has every bean of its piece" (plan
 }
 
 test "a stall that lays nothing still runs out of change to split" {
-  outcome = run_small("""
+  outcome = run_sentences("""
     The echo stall takes a disc:
       Give back 9 shares as a disc, moved 1000000 ahead.
       Give back 1 share as a disc.
@@ -200,7 +199,7 @@ test "change that would go around forever needs a number of rounds" {
 }
 
 test "it needs none if the stall would take none of it" {
-  outcome = run_small(
+  outcome = run_sentences(
     after_step(step_ahead, "Trade the change for green eggs.\n{until_done}\nLay the change.")
   )
   expect sketch(outcome)[..7] == ".g....."
@@ -209,7 +208,7 @@ test "it needs none if the stall would take none of it" {
 
 test "a one-line stall that lays, or gives back another shape, is done after one round" {
   share = each("Lay 1 share as a square.", "Give back 1 share as an egg.")
-  outcome = run_small(after_visit(8, """
+  outcome = run_sentences(after_visit(8, """
     The step stall takes a square:
       {share}
     Trade 1 bean for a red square.
@@ -303,12 +302,12 @@ const uses_of_it: List<Text> = [
 
 test "'it' means kept beans in the very next sentence, and their name always does" {
   (eye, use) = ("Keep 4 beans back for the eye.\n", each(uses_of_it))
-  expect run_small("{eye}\n# For later.\n{dot_stall}{use}").ledger.bundles[0].left == 0
+  expect run_sentences("{eye}\n# For later.\n{dot_stall}{use}").ledger.bundles[0].left == 0
 
   later =
     "{dot_stall}Trade 9 beans for a red disc.\n{eye}Keep 1 bean back for the beak.\nPut it back.\n"
   expect reply_to(later + use) == "10: {ask_for_the_eye}"
-  expect run_small(later + use.replace(" it ", " the eye ")).ledger.bundles[1].left == 0
+  expect run_sentences(later + use.replace(" it ", " the eye ")).ledger.bundles[1].left == 0
 }
 
 test "a sentence that makes no rounds still comes between 'Keep' and 'it'" {
@@ -331,8 +330,7 @@ test "every four sentences about kept beans and 'it' agree with the model" {
     "# For later.",
   ]
 
-  start = "Bring 100 beans.\nUnroll a mat 7 wide and 5 tall.\n{dot_stall}"
-    + after_visit(8, each(sentences))
+  start = opening(100, 7, 5) + dot_stall + after_visit(8, each(sentences))
   for second in sentences {
     for third in sentences {
       for fourth in sentences { compare_with_model("{start}\n{second}\n{third}\n{fourth}") }

@@ -2,16 +2,11 @@
 // model.
 import ./generated { Few, Handful }
 import ./goods { Build, Color, Shape }
-import ./grammar
+import ./helpers { run_sentences }
 import ./ledger { Cell }
-import ./market
 
 fn colors_of(columns: Int, sentences: Str) -> Map<Cell, Color> {
-  outcome = market.run(grammar.parse("""
-    Bring 2,000 beans.
-    Unroll a mat {columns} wide and 20 tall.
-    {sentences}
-    """))
+  outcome = run_sentences(sentences, beans: 2000, columns: columns, rows: 20)
   Map.of_pairs(outcome.ledger.mat.map((cell, pixel) => (cell, outcome.color_of(pixel.bundle))))
 }
 

@@ -1,6 +1,6 @@
 import ./generated { Plan, after_stocking, long_plan, sample_sentences }
 import ./grammar
-import ./helpers { examples, run_small }
+import ./helpers { examples, run_sentences, run_text }
 import ./ledger { Cell }
 import ./market
 import ./model { Leg, Model }
@@ -12,7 +12,7 @@ fn svg_of(outcome: Outcome) -> Text {
 }
 
 test "the market has a booth for each stall, and says that its prices are invented" {
-  svg = svg_of(run_small("""
+  svg = svg_of(run_sentences("""
     The <fan> stall takes a feather:
       Lay 1 share as a disc.
       Lay 1 share as a ring.
@@ -25,7 +25,7 @@ test "the market has a booth for each stall, and says that its prices are invent
 }
 
 test "a bean hops to the seller, is dyed, hops home, and then hops onto the mat" {
-  outcome = run_small("Trade 1 bean for a red disc.\nLay it at 2, 2.")
+  outcome = run_sentences("Trade 1 bean for a red disc.\nLay it at 2, 2.")
   lines = svg_of(outcome).lines().filter(line => line.contains(`href="#b`)).map(line => "{line}")
   expect lines.map(line => line.cut_text(" path=").0) == [
     `<animateMotion href="#b99" begin="2600ms" dur="450ms"`,
@@ -69,7 +69,7 @@ const stray_words: List<Text> = [
 
 test "with any one word changed, an errand is drawn or gets a reply about one of its lines" {
   var words = every_sentence.split(' ').map(word => "{word}")
-  expect svg_of(market.run(grammar.parse(every_sentence))).ends_with("</svg>\n")
+  expect svg_of(run_text(every_sentence)).ends_with("</svg>\n")
   index = each(0..words.size)
   for stray in stray_words {
     // A million beans in the pouch are left to test/largest.sh.
@@ -77,7 +77,7 @@ test "with any one word changed, an errand is drawn or gets a reply about one of
     kept = replace(edit words[index], stray)
     text = words.join(" ")
     words[index] = kept
-    outcome = market.run(grammar.parse(text)) catch mistake {
+    outcome = run_text(text) catch mistake {
       expect mistake.line <= text.lines().size and mistake.reply().contains("You are short of ")
       continue
     }
@@ -212,12 +212,11 @@ test "any errand's replay shows what the model did" (plan: Plan) { watch(plan.te
 test "a long errand's replay shows what the model did" { watch(long_plan(u8(each(0..20))).text()) }
 
 fn with_thin_stick(columns: Int, rows: Int) -> Outcome {
-  market.run(grammar.parse("""
-    Bring 50 beans.
-    Unroll a mat {columns} wide and {rows} tall.
+  sentences = """
     Trade 50 beans for a thin green stick.
     Lay it at {columns.ceil_div(2)}, {rows.ceil_div(2)}.
-    """))
+    """
+  run_sentences(sentences, beans: 50, columns: columns, rows: rows)
 }
 
 test "a thin stick on a large mat shows when the replay ends" {
@@ -251,7 +250,7 @@ test "so it does on the largest mats, and where cells are about a dot across" {
 }
 
 test "the examples' pixels are sharp, and so are those of any still picture" {
-  example = market.run(grammar.parse(examples[each(0..examples.size)].1.utf8_lossy()))
+  example = run_text(examples[each(0..examples.size)].1.utf8_lossy())
   expect Svg(svg_of(example)).is_sharp() and Svg(still.picture(example)).is_sharp()
   expect Svg(still.picture(with_thin_stick(1920, 1080))).is_sharp()
 }

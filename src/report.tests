@@ -1,7 +1,7 @@
 import server/scenarios
 import ./generated { Plan }
 import ./grammar
-import ./helpers { run_small }
+import ./helpers { run_sentences }
 import ./main { check_answer }
 import ./market
 import ./model
@@ -17,7 +17,7 @@ const sentences = """
   """
 
 test "the count follows each sentence" {
-  expect count(run_small(sentences)) == """
+  expect count(run_sentences(sentences)) == """
     Line  Pouch  Mat  Sentence
        3    100    0  Keep 8 beans back for the tail.
        7    100    0  Trade the tail for a red stick.
@@ -29,7 +29,7 @@ test "the count follows each sentence" {
 }
 
 test "a pixel names the line that placed it, and its trades" {
-  outcome = run_small(sentences)
+  outcome = run_sentences(sentences)
   expect why(outcome, Cell { column: 4, row: 1 }) == """
     The red bean at 4, 1 was placed by line 5: Lay 1 share as a thin stick.
     Its way from the pouch:

@@ -1,20 +1,22 @@
 // Buying sets, laying them in patterns, and what the reports say of them.
 import server/scenarios
 import ./film { Reel }
-import ./helpers { reply_to, run_small, sketch }
+import ./helpers { reply_to, run_sentences, sketch }
 import ./ledger { Cell }
 import ./main { check_refusal }
 import ./report
 
-fn sketch_of(sentences: Str) -> Text { sketch(run_small(sentences)) }
+fn sketch_of(sentences: Str) -> Text { sketch(run_sentences(sentences)) }
 
 test "any payment buys a set, and the odd beans come back loose" {
-  expect run_small("Trade 47 beans for 5 red squares.").ledger.loose == 55
-  expect run_small("Trade the rest for seven thin red sticks.").ledger.loose == 2
-  expect run_small("Keep 5 beans back for the eyes.\nTrade them for 2 black discs.").ledger.loose
-    == 96
-  expect run_small("Trade 9 beans for 3 red eggs.\nTrade the eggs for 2 red discs.").ledger.loose
-    == 92
+  expect run_sentences("Trade 47 beans for 5 red squares.").ledger.loose == 55
+  expect run_sentences("Trade the rest for seven thin red sticks.").ledger.loose == 2
+  expect run_sentences(
+    "Keep 5 beans back for the eyes.\nTrade them for 2 black discs."
+  ).ledger.loose == 96
+  expect run_sentences(
+    "Trade 9 beans for 3 red eggs.\nTrade the eggs for 2 red discs."
+  ).ledger.loose == 92
 }
 
 test "each piece needs a bean" {
@@ -31,17 +33,18 @@ expect reply_to("Trade the change for 2 red discs.").starts_with("3: You are sho
 expect reply_to("Trade 4 beans for 0 red discs.").starts_with("3: You are short of a whole number")
 
 test "only a set has a plural name, and it's put back whole" {
-  expect run_small("Trade 9 beans for 2 red leaves.\nPut the leaves back.").ledger.loose == 100
+  expect run_sentences("Trade 9 beans for 2 red leaves.\nPut the leaves back.").ledger.loose == 100
   expect reply_to("Trade 9 beans for 2 red squares.\nPut the square back.").starts_with(
     "4: You are short of the square. Apart from loose beans and change, you have the squares."
   )
   single = each("1 red square", "one red square", "red squares")
-  expect run_small("Trade 9 beans for {single}.\nLay the square at 2, 2.").ledger.mat.size == 9
+  expect run_sentences("Trade 9 beans for {single}.\nLay the square at 2, 2.").ledger.mat.size == 9
 }
 
 test "why lists a set without its odd beans" {
-  outcome =
-    run_small("Trade 9 beans for 2 wide red leaves.\nTrade them for a blue disc.\nLay it at 2, 2.")
+  outcome = run_sentences(
+    "Trade 9 beans for 2 wide red leaves.\nTrade them for a blue disc.\nLay it at 2, 2."
+  )
   expect report.why(outcome, Cell { column: 2, row: 2 }) == """
     The blue bean at 2, 2 was placed by line 5: Lay it at 2, 2.
     Its way from the pouch:
@@ -53,7 +56,7 @@ test "why lists a set without its odd beans" {
 
 // Returns the hops in each scene.
 fn hops_of(sentences: Str) -> List<Int> {
-  reel = Reel.of(run_small(sentences)) else panic("these errands have few hops")
+  reel = Reel.of(run_sentences(sentences)) else panic("these errands have few hops")
   reel.shots.map(shot => shot.trips.sum(trip => trip.hops(shot.scene.booth)))
 }
 
@@ -87,7 +90,7 @@ test "a fan's pieces share a spot or stand out from it, even off the mat" {
 
 test "later pieces lie on top, and beans that miss or are covered come back loose" {
   sentences = "Trade 18 beans for 2 red squares.\nLay them in a row from 2, 2 to 1, 2."
-  outcome = run_small(sentences)
+  outcome = run_sentences(sentences)
   expect outcome.ledger.loose == 91 and hops_of(sentences) == [36, 24]
   expect report.why(outcome, Cell { column: 2, row: 2 }) is some(story)
     and story.contains("red square 2 of 2")
@@ -103,7 +106,7 @@ const dot_stall = """
 
 test "a stall splits each piece of a set, in one round" {
   visit = "Take them to the dot stall, in a row from 1, 1 to 7, 1."
-  outcome = run_small("{dot_stall}Trade 9 beans for 3 red discs.\n{visit}\nLay the change.")
+  outcome = run_sentences("{dot_stall}Trade 9 beans for 3 red discs.\n{visit}\nLay the change.")
   expect sketch(outcome) == "r..r..r ....... g..g..g ....... ......."
   expect outcome.scenes.map(scene => scene.line) == [6, 7, 8]
   expect reply_to("{dot_stall}Trade 5 beans for 3 red discs.\n{visit}")
@@ -115,7 +118,7 @@ fn check_offer(before: Str, last: Str, short_of: Str) {
   reply = reply_to("{dot_stall}{before}\n{last}")
   expect reply.starts_with("7: You are short of {short_of}. ")
   offer = reply.cut_text("You might say: ").1 else panic("the seller offers a sentence")
-  expect run_small("{dot_stall}{before}\n{offer}").ledger.mat.size > 0
+  expect run_sentences("{dot_stall}{before}\n{offer}").ledger.mat.size > 0
 }
 
 const stall_visits: List<Text> = ["Take them to the dot stall,", "Take them to the moon stall,"]

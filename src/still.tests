@@ -1,9 +1,9 @@
 import server/scenarios
-import ./helpers { run_small }
+import ./helpers { run_sentences }
 import ./main { check_answer }
 
 test "each pixel is drawn under the line that placed it" {
-  svg = picture(run_small("""
+  svg = picture(run_sentences("""
     Keep 1 bean back for the <eye> & lash.
     Trade 3 beans for a red stick.
     Lay it at 1, 2, turned 90 right.

@@ -3,16 +3,11 @@
 // look at how a stick meets the square that it stands on.
 import ./generated { Few, Handful }
 import ./goods { Build }
-import ./grammar
+import ./helpers { run_sentences }
 import ./ledger { Cell }
-import ./market
 
 fn cells_of(sentences: Str) -> Set<Cell> {
-  outcome = market.run(grammar.parse("""
-    Bring 1,000,000 beans.
-    Unroll a mat 1,000,000 wide and 1,000,000 tall.
-    {sentences}
-    """))
+  outcome = run_sentences(sentences, beans: 1_000_000, columns: 1_000_000, rows: 1_000_000)
   Set.of(outcome.ledger.mat.keys())
 }
 
@@ -151,15 +146,14 @@ test "no other shape is rounded, and nor is a stick or a square that slants" {
 
 // Has a stall lay a red square after some motions, and then a green stick at its tip.
 fn check_flagpole(square: Int, build: Build, motions: Str, stick: Int, stick_build: Build) {
-  outcome = market.run(grammar.parse("""
-    Bring {square + stick} beans.
-    Unroll a mat 1,000,000 wide and 1,000,000 tall.
+  sentences = """
     The flag stall takes a disc:
       Lay {square} shares as a {build.name} red square{motions}.
       Lay {stick} shares as a {stick_build.name} green stick, at the tip.
     Trade the rest for a red disc.
     Take it to the flag stall, starting at 500,000, 500,000.
-    """))
+    """
+  outcome = run_sentences(sentences, beans: square + stick, columns: 1_000_000, rows: 1_000_000)
   mat = outcome.ledger.mat
   red = Set.of(mat.keys().filter(cell => outcome.color_of(mat[cell].bundle) == :red))
   expect red.size == square and mat.size == square + stick
