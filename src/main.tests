@@ -19,21 +19,23 @@ fn with_tool(scene: fn()) {
   scenarios.run(main, autostart: false, files: [("sun", sun)], scene)
 }
 
-// Runs a command that reads the errand from standard input. Other files' tests use this to check a
-// rule from end to end.
-pub fn check_answer(command: Str, errand: Str, answer: Str) {
-  with_tool(() => {
-    expect run_command(command, input: errand) == CommandResult { stdout: answer }
-  })
+// Runs a command that reads the errand from standard input. Other files' tests use this, and the
+// two checks below, to try a rule from end to end.
+pub fn run_tool(command: Str, errand: Str) -> CommandResult {
+  var answer = CommandResult {}
+  with_tool(() => { answer = run_command(command, input: errand) })
+  answer
+}
+
+pub fn check_answer(command: Str, errand: Str, printed: Str) {
+  expect run_tool(command, errand) == CommandResult { stdout: printed }
 }
 
 // Expects a mistake, for which nothing is printed but a reply that has these words.
 pub fn check_refusal(command: Str, errand: Str, words: Str) {
-  with_tool(() => {
-    refusal = run_command(command, input: errand)
-    expect refusal.exit_code == 1 and refusal.stdout.is_empty()
-    expect refusal.stderr.contains(words)
-  })
+  refusal = run_tool(command, errand)
+  expect refusal.exit_code == 1 and refusal.stdout.is_empty()
+  expect refusal.stderr.contains(words)
 }
 
 test "a picture is printed or saved" with scenarios {
@@ -242,38 +244,34 @@ const fan_stall = """
   """
 
 test "the seller asks for kept beans by name" with scenarios {
-  with_tool(() => {
-    visit = "{fan_stall}Trade 20 beans for a red feather.\n"
-      + "Take it to the fan stall, starting at 10, 15.\nTrade the change for a blue disc.\n"
-    beak: Text = "Keep 4 beans back for the beak.\nLay it at 5, 5.\n"
-    (between, line, last) =
-      each((visit, 10, "Lay it at 5, 5."), (beak, 6, "Trade it for a black disc."))
-    errand = opening(30, 20, 20) + "Keep 1 bean back for the eye.\n{between}{last}"
-    expect run_command("count -", input: errand) == CommandResult {
-      exit_code: 1,
-      stderr: "Line {line}: {last}\nThe seller says, \"No hurry, friend. You are short of something "
-        + "for 'it' to mean. You kept beans back for the eye. If you mean those, ask for them by "
-        + "name.\"\n",
-    }
-  })
+  visit = "{fan_stall}Trade 20 beans for a red feather.\n"
+    + "Take it to the fan stall, starting at 10, 15.\nTrade the change for a blue disc.\n"
+  beak: Text = "Keep 4 beans back for the beak.\nLay it at 5, 5.\n"
+  (between, line, last) =
+    each((visit, 10, "Lay it at 5, 5."), (beak, 6, "Trade it for a black disc."))
+  errand = opening(30, 20, 20) + "Keep 1 bean back for the eye.\n{between}{last}"
+  expect run_tool("count -", errand) == CommandResult {
+    exit_code: 1,
+    stderr: "Line {line}: {last}\nThe seller says, \"No hurry, friend. You are short of something "
+      + "for 'it' to mean. You kept beans back for the eye. If you mean those, ask for them by "
+      + "name.\"\n",
+  }
 }
 
 test "once they're traded, kept beans are a good like any other" with scenarios {
-  with_tool(() => {
-    errand = opening(30, 20, 20)
-      + "Keep 1 bean back for the eye.\n\n# For later.\n{fan_stall}Trade it for a black disc.\n"
-      + "Trade 9 beans for a red square.\nLay it at 5, 5.\nLay it at 15, 15.\n"
-    expect run_command("count -", input: errand).stdout == """
-      Line  Pouch  Mat  Sentence
-         3     30    0  Keep 1 bean back for the eye.
-         9     30    0  Trade it for a black disc.
-        10     30    0  Trade 9 beans for a red square.
-        11     21    9  Lay it at 5, 5.
-        12     20   10  Lay it at 15, 15.
-      30 beans brought: 10 on the mat, and 20 in the pouch.
+  errand = opening(30, 20, 20)
+    + "Keep 1 bean back for the eye.\n\n# For later.\n{fan_stall}Trade it for a black disc.\n"
+    + "Trade 9 beans for a red square.\nLay it at 5, 5.\nLay it at 15, 15.\n"
+  check_answer("count -", errand, """
+    Line  Pouch  Mat  Sentence
+       3     30    0  Keep 1 bean back for the eye.
+       9     30    0  Trade it for a black disc.
+      10     30    0  Trade 9 beans for a red square.
+      11     21    9  Lay it at 5, 5.
+      12     20   10  Lay it at 15, 15.
+    30 beans brought: 10 on the mat, and 20 in the pouch.
 
-      """
-  })
+    """)
 }
 
 const wing_stall = """
@@ -284,289 +282,261 @@ const wing_stall = """
   """
 
 test "count has one row for each sentence about a set" with scenarios {
-  with_tool(() => {
-    errand = """
-      Bring 100 beans.
-      Unroll a mat 30 wide and 20 tall.
-      Trade 47 beans for 5 red squares.
-      Lay the squares in a row from 3, 3 to 27, 3.
-      Trade the rest for two green leaves.
-      Trade the leaves for a blue disc.
-      Lay it at 15, 12.
-      """
-    expect run_command("count -", input: errand).stdout == """
-      Line  Pouch  Mat  Sentence
-         3    100    0  Trade 47 beans for 5 red squares.
-         4     55   45  Lay the squares in a row from 3, 3 to 27, 3.
-         5     55   45  Trade the rest for two green leaves.
-         6     55   45  Trade the leaves for a blue disc.
-         7      1   99  Lay it at 15, 12.
-      100 beans brought: 99 on the mat, and 1 in the pouch.
+  errand = """
+    Bring 100 beans.
+    Unroll a mat 30 wide and 20 tall.
+    Trade 47 beans for 5 red squares.
+    Lay the squares in a row from 3, 3 to 27, 3.
+    Trade the rest for two green leaves.
+    Trade the leaves for a blue disc.
+    Lay it at 15, 12.
+    """
+  check_answer("count -", errand, """
+    Line  Pouch  Mat  Sentence
+       3    100    0  Trade 47 beans for 5 red squares.
+       4     55   45  Lay the squares in a row from 3, 3 to 27, 3.
+       5     55   45  Trade the rest for two green leaves.
+       6     55   45  Trade the leaves for a blue disc.
+       7      1   99  Lay it at 15, 12.
+    100 beans brought: 99 on the mat, and 1 in the pouch.
 
-      """
-  })
+    """)
 }
 
 test "why lists a set, and then its piece in a row" with scenarios {
-  with_tool(() => {
-    errand = opening(30, 20, 20) + """
-      Trade 4 beans for three black discs.
-      Lay them in a row from 8, 1 to 3, 6.
-      """
-    expect run_command("why - 5 4", input: errand).stdout == """
-      The black bean at 5, 4 was placed by line 4: Lay them in a row from 8, 1 to 3, 6.
-      Its way from the pouch:
-        line 3  3 beans  3 black discs      Trade 4 beans for three black discs.
-        line 4   1 bean  black disc 2 of 3  Lay them in a row from 8, 1 to 3, 6.
+  errand = opening(30, 20, 20) + """
+    Trade 4 beans for three black discs.
+    Lay them in a row from 8, 1 to 3, 6.
+    """
+  check_answer("why - 5 4", errand, """
+    The black bean at 5, 4 was placed by line 4: Lay them in a row from 8, 1 to 3, 6.
+    Its way from the pouch:
+      line 3  3 beans  3 black discs      Trade 4 beans for three black discs.
+      line 4   1 bean  black disc 2 of 3  Lay them in a row from 8, 1 to 3, 6.
 
-      """
-  })
+    """)
 }
 
 test "why counts a fan's pieces clockwise" with scenarios {
-  with_tool(() => {
-    errand = opening(30, 20, 20) + """
-      Trade 4 beans for 4 yellow discs.
-      Lay them in a fan, 60 degrees apart, 5 cells out, at 10, 10.
-      """
-    expect run_command("why - 7 6", input: errand).stdout == """
-      The yellow bean at 7, 6 was placed by line 4: Lay them in a fan, 60 degrees apart, 5 cells out, at 10, 10.
-      Its way from the pouch:
-        line 3  4 beans  4 yellow discs      Trade 4 beans for 4 yellow discs.
-        line 4   1 bean  yellow disc 2 of 4  Lay them in a fan, 60 degrees apart, 5 cells out, at 10, 10.
+  errand = opening(30, 20, 20) + """
+    Trade 4 beans for 4 yellow discs.
+    Lay them in a fan, 60 degrees apart, 5 cells out, at 10, 10.
+    """
+  check_answer("why - 7 6", errand, """
+    The yellow bean at 7, 6 was placed by line 4: Lay them in a fan, 60 degrees apart, 5 cells out, at 10, 10.
+    Its way from the pouch:
+      line 3  4 beans  4 yellow discs      Trade 4 beans for 4 yellow discs.
+      line 4   1 bean  yellow disc 2 of 4  Lay them in a fan, 60 degrees apart, 5 cells out, at 10, 10.
 
-      """
-  })
+    """)
 }
 
 test "why follows a mirror image through a stall and a trade" with scenarios {
-  with_tool(() => {
-    errand = opening(30, 20, 20) + wing_stall + """
-      Trade 18 beans for 2 red squares.
-      Take them to the wing stall, mirrored at 6, 5.
-      Trade the change for blue discs.
-      Lay the change.
-      """
-    expect run_command("why - 18 5", input: errand).stdout == """
-      The blue bean at 18, 5 was placed by line 9: Lay the change.
-      Its way from the pouch:
-        line 6  18 beans  2 red squares      Trade 18 beans for 2 red squares.
-        line 7   9 beans  red square 2 of 2  Take them to the wing stall, mirrored at 6, 5.
-        line 5    1 bean  black disc         Give back 1 share as a black disc, moved 1 left.
-        line 8    1 bean  blue disc          Trade the change for blue discs.
+  errand = opening(30, 20, 20) + wing_stall + """
+    Trade 18 beans for 2 red squares.
+    Take them to the wing stall, mirrored at 6, 5.
+    Trade the change for blue discs.
+    Lay the change.
+    """
+  check_answer("why - 18 5", errand, """
+    The blue bean at 18, 5 was placed by line 9: Lay the change.
+    Its way from the pouch:
+      line 6  18 beans  2 red squares      Trade 18 beans for 2 red squares.
+      line 7   9 beans  red square 2 of 2  Take them to the wing stall, mirrored at 6, 5.
+      line 5    1 bean  black disc         Give back 1 share as a black disc, moved 1 left.
+      line 8    1 bean  blue disc          Trade the change for blue discs.
 
-      """
-  })
+    """)
 }
 
 test "the halves of a pair can overlap" with scenarios {
-  with_tool(() => {
-    errand = opening(30, 20, 20) + """
-      Keep 2 beans back for the eyes.
-      Trade them for 2 black discs.
-      Trade 18 beans for 2 red squares.
-      Lay them mirrored at 10, 10.
-      Lay the discs mirrored at 8, 5.
-      """
-    expect run_command("count -", input: errand).stdout == """
-      Line  Pouch  Mat  Sentence
-         3     30    0  Keep 2 beans back for the eyes.
-         4     30    0  Trade them for 2 black discs.
-         5     30    0  Trade 18 beans for 2 red squares.
-         6     18   12  Lay them mirrored at 10, 10.
-         7     16   14  Lay the discs mirrored at 8, 5.
-      30 beans brought: 14 on the mat, and 16 in the pouch.
+  errand = opening(30, 20, 20) + """
+    Keep 2 beans back for the eyes.
+    Trade them for 2 black discs.
+    Trade 18 beans for 2 red squares.
+    Lay them mirrored at 10, 10.
+    Lay the discs mirrored at 8, 5.
+    """
+  check_answer("count -", errand, """
+    Line  Pouch  Mat  Sentence
+       3     30    0  Keep 2 beans back for the eyes.
+       4     30    0  Trade them for 2 black discs.
+       5     30    0  Trade 18 beans for 2 red squares.
+       6     18   12  Lay them mirrored at 10, 10.
+       7     16   14  Lay the discs mirrored at 8, 5.
+    30 beans brought: 14 on the mat, and 16 in the pouch.
 
-      """
-  })
+    """)
 }
 
 test "a mistake with a set gets the seller's reply" with scenarios {
-  with_tool(() => {
-    (sentences, short_of) = each(
-      ("Trade 3 beans for 5 red discs.", "2 beans"),
-      ("Trade 27 beans for 3 red squares.\nLay them mirrored at 25, 5.", "a pair"),
-      (
-        "Trade 18 beans for 2 red squares.\nTake the squares to the wing stall, starting at 6, 5.",
-        "a pattern",
-      ),
-    )
-    refusal = run_command("count -", input: opening(30, 20, 20) + wing_stall + sentences)
-    expect refusal.exit_code == 1 and refusal.stdout.is_empty()
-    expect refusal.stderr.contains("You are short of {short_of}.")
-  })
+  (sentences, short_of) = each(
+    ("Trade 3 beans for 5 red discs.", "2 beans"),
+    ("Trade 27 beans for 3 red squares.\nLay them mirrored at 25, 5.", "a pair"),
+    (
+      "Trade 18 beans for 2 red squares.\nTake the squares to the wing stall, starting at 6, 5.",
+      "a pattern",
+    ),
+  )
+  check_refusal(
+    "count -",
+    opening(30, 20, 20) + wing_stall + sentences,
+    "You are short of {short_of}.",
+  )
 }
 
 test "a second order with 'them' isn't taken for part of a name" with scenarios {
-  with_tool(() => {
-    line = "Keep 2 beans back for the eyes. Trade them for 2 black discs."
-    refusal = run_command("count -", input: opening(30, 20, 20) + line)
-    expect refusal.exit_code == 1 and refusal.stdout.is_empty()
-    expect refusal.stderr.contains("You are short of a line for each sentence.")
-  })
+  line = "Keep 2 beans back for the eyes. Trade them for 2 black discs."
+  check_refusal("count -", opening(30, 20, 20) + line, "You are short of a line for each sentence.")
 }
 
 test "a one-line stall's share has all the beans, however many shares it names" with scenarios {
-  with_tool(() => {
-    errand = opening(30, 20, 20) + """
-      The nudge stall takes a square:
-        Give back 4 shares as a square of the next color, moved 2 right.
-      Trade 9 beans for a red square.
-      Take it to the nudge stall, starting at 5, 5.
-      Lay the change.
-      """
-    expect run_command("why - 12 6", input: errand).stdout == """
-      The orange bean at 12, 6 was placed by line 7: Lay the change.
-      Its way from the pouch:
-        line 5  9 beans  red square     Trade 9 beans for a red square.
-        line 4  9 beans  orange square  Give back 4 shares as a square of the next color, moved 2 right.
+  errand = opening(30, 20, 20) + """
+    The nudge stall takes a square:
+      Give back 4 shares as a square of the next color, moved 2 right.
+    Trade 9 beans for a red square.
+    Take it to the nudge stall, starting at 5, 5.
+    Lay the change.
+    """
+  check_answer("why - 12 6", errand, """
+    The orange bean at 12, 6 was placed by line 7: Lay the change.
+    Its way from the pouch:
+      line 5  9 beans  red square     Trade 9 beans for a red square.
+      line 4  9 beans  orange square  Give back 4 shares as a square of the next color, moved 2 right.
 
-      """
-  })
+    """)
 }
 
 test "why lists each round that one bean makes" with scenarios {
-  with_tool(() => {
-    errand = opening(30, 20, 20) + """
-      The step stall takes a square:
-        Give back 1 share as a square of the next color, moved 3 ahead, turned 90 right.
-      Trade 1 bean for a red square.
-      Take it to the step stall, starting at 5, 10.
-      Send the change around again 2 times.
-      Lay the change.
-      """
-    expect run_command("why - 8 10", input: errand).stdout == """
-      The green bean at 8, 10 was placed by line 8: Lay the change.
-      Its way from the pouch:
-        line 5  1 bean  red square     Trade 1 bean for a red square.
-        line 4  1 bean  orange square  Give back 1 share as a square of the next color, moved 3 ahead, turned 90 right.
-        line 4  1 bean  yellow square  Give back 1 share as a square of the next color, moved 3 ahead, turned 90 right.
-        line 4  1 bean  green square   Give back 1 share as a square of the next color, moved 3 ahead, turned 90 right.
+  errand = opening(30, 20, 20) + """
+    The step stall takes a square:
+      Give back 1 share as a square of the next color, moved 3 ahead, turned 90 right.
+    Trade 1 bean for a red square.
+    Take it to the step stall, starting at 5, 10.
+    Send the change around again 2 times.
+    Lay the change.
+    """
+  check_answer("why - 8 10", errand, """
+    The green bean at 8, 10 was placed by line 8: Lay the change.
+    Its way from the pouch:
+      line 5  1 bean  red square     Trade 1 bean for a red square.
+      line 4  1 bean  orange square  Give back 1 share as a square of the next color, moved 3 ahead, turned 90 right.
+      line 4  1 bean  yellow square  Give back 1 share as a square of the next color, moved 3 ahead, turned 90 right.
+      line 4  1 bean  green square   Give back 1 share as a square of the next color, moved 3 ahead, turned 90 right.
 
-      """
-  })
+    """)
 }
 
 test "a set can go to a one-line stall that lays" with scenarios {
-  with_tool(() => {
-    errand = opening(30, 20, 20) + """
-      The tile stall takes a disc:
-        Lay 2 shares as a blue square.
-      Trade 29 beans for 3 red discs.
-      Take them to the tile stall, in a row from 1, 5 to 15, 5.
-      """
-    expect run_command("count -", input: errand).stdout == """
-      Line  Pouch  Mat  Sentence
-         5     30    0  Trade 29 beans for 3 red discs.
-         6      6   24  Take them to the tile stall, in a row from 1, 5 to 15, 5.
-      30 beans brought: 24 on the mat, and 6 in the pouch.
+  errand = opening(30, 20, 20) + """
+    The tile stall takes a disc:
+      Lay 2 shares as a blue square.
+    Trade 29 beans for 3 red discs.
+    Take them to the tile stall, in a row from 1, 5 to 15, 5.
+    """
+  check_answer("count -", errand, """
+    Line  Pouch  Mat  Sentence
+       5     30    0  Trade 29 beans for 3 red discs.
+       6      6   24  Take them to the tile stall, in a row from 1, 5 to 15, 5.
+    30 beans brought: 24 on the mat, and 6 in the pouch.
 
-      """
-  })
+    """)
 }
 
 test "why follows a mirror image through a one-line stall" with scenarios {
-  with_tool(() => {
-    errand = opening(30, 20, 20) + """
-      The nudge stall takes a square:
-        Give back 1 share as a blue square, at the tip, moved 1 left.
-      Trade 18 beans for 2 red squares.
-      Take them to the nudge stall, mirrored at 6, 8.
-      Lay the change.
-      """
-    expect run_command("why - 19 5", input: errand).stdout == """
-      The blue bean at 19, 5 was placed by line 7: Lay the change.
-      Its way from the pouch:
-        line 5  18 beans  2 red squares      Trade 18 beans for 2 red squares.
-        line 6   9 beans  red square 2 of 2  Take them to the nudge stall, mirrored at 6, 8.
-        line 4   9 beans  blue square        Give back 1 share as a blue square, at the tip, moved 1 left.
+  errand = opening(30, 20, 20) + """
+    The nudge stall takes a square:
+      Give back 1 share as a blue square, at the tip, moved 1 left.
+    Trade 18 beans for 2 red squares.
+    Take them to the nudge stall, mirrored at 6, 8.
+    Lay the change.
+    """
+  check_answer("why - 19 5", errand, """
+    The blue bean at 19, 5 was placed by line 7: Lay the change.
+    Its way from the pouch:
+      line 5  18 beans  2 red squares      Trade 18 beans for 2 red squares.
+      line 6   9 beans  red square 2 of 2  Take them to the nudge stall, mirrored at 6, 8.
+      line 4   9 beans  blue square        Give back 1 share as a blue square, at the tip, moved 1 left.
 
-      """
-  })
+    """)
 }
 
 test "a one-line stall leaves other shapes of change alone" with scenarios {
-  with_tool(() => {
-    errand = opening(30, 20, 20) + """
-      The fork stall takes a square:
-        Give back 9 shares as a square, moved 1 left.
-        Give back 5 shares as a disc, moved 1 right.
-      The berry stall takes a disc:
-        Lay 1 share as a black disc.
-      Trade 14 beans for a red square.
-      Take it to the fork stall, starting at 10, 10.
-      Take the change to the berry stall.
-      Lay the change.
-      """
-    expect run_command("count -", input: errand).stdout == """
-      Line  Pouch  Mat  Sentence
-         8     30    0  Trade 14 beans for a red square.
-         9     30    0  Take it to the fork stall, starting at 10, 10.
-        10     25    5  Take the change to the berry stall.
-        11     16   14  Lay the change.
-      30 beans brought: 14 on the mat, and 16 in the pouch.
+  errand = opening(30, 20, 20) + """
+    The fork stall takes a square:
+      Give back 9 shares as a square, moved 1 left.
+      Give back 5 shares as a disc, moved 1 right.
+    The berry stall takes a disc:
+      Lay 1 share as a black disc.
+    Trade 14 beans for a red square.
+    Take it to the fork stall, starting at 10, 10.
+    Take the change to the berry stall.
+    Lay the change.
+    """
+  check_answer("count -", errand, """
+    Line  Pouch  Mat  Sentence
+       8     30    0  Trade 14 beans for a red square.
+       9     30    0  Take it to the fork stall, starting at 10, 10.
+      10     25    5  Take the change to the berry stall.
+      11     16   14  Lay the change.
+    30 beans brought: 14 on the mat, and 16 in the pouch.
 
-      """
-  })
+    """)
 }
 
 test "a mistake with a one-line stall gets the seller's reply" with scenarios {
-  with_tool(() => {
-    header = "The droop stall takes a leaf:\n"
-    stall = "{header}  Give back 1 share as a leaf of the next color, turned 40 right.\n"
-    visit = "Take it to the droop stall, starting at 5, 5.\n"
-    (sentences, short_of) = each(
-      ("{stall}Trade 9 beans for a red square.\n{visit}", "one leaf"),
-      ("{header}Trade 9 beans for a red square.\n", "1 line of shares"),
-      (
-        "{stall}Trade 9 beans for a red leaf.\n{visit}Send the change around until nothing is left to split.",
-        "a number of rounds",
-      ),
-    )
-    refusal = run_command(each("count -", "draw -"), input: opening(30, 20, 20) + sentences)
-    expect refusal.exit_code == 1 and refusal.stdout.is_empty()
-    expect refusal.stderr.contains("You are short of {short_of}.")
-  })
+  header = "The droop stall takes a leaf:\n"
+  stall = "{header}  Give back 1 share as a leaf of the next color, turned 40 right.\n"
+  visit = "Take it to the droop stall, starting at 5, 5.\n"
+  (sentences, short_of) = each(
+    ("{stall}Trade 9 beans for a red square.\n{visit}", "one leaf"),
+    ("{header}Trade 9 beans for a red square.\n", "1 line of shares"),
+    (
+      "{stall}Trade 9 beans for a red leaf.\n{visit}Send the change around until nothing is left to split.",
+      "a number of rounds",
+    ),
+  )
+  check_refusal(
+    each("count -", "draw -"),
+    opening(30, 20, 20) + sentences,
+    "You are short of {short_of}.",
+  )
 }
 
 test "a leg of 29 beans has a flat foot" with scenarios {
-  with_tool(() => {
-    errand = opening(30, 30, 30) + """
-      The leg stall takes a stick:
-        Lay 4 shares as a stick.
-        Lay 1 share as a stick, at the tip, turned 90 left.
-        Lay 1 share as a stick, at the tip, turned 90 right.
-      Trade 29 beans for an orange stick.
-      Take it to the leg stall, starting at 15, 5, turned 180 left.
-      """
-    expect run_command("why - 18 15", input: errand).stdout == """
-      The orange bean at 18, 15 was placed by line 5: Lay 1 share as a stick, at the tip, turned 90 left.
-      Its way from the pouch:
-        line 7  29 beans  orange stick  Trade 29 beans for an orange stick.
-        line 5   4 beans  orange stick  Lay 1 share as a stick, at the tip, turned 90 left.
+  errand = opening(30, 30, 30) + """
+    The leg stall takes a stick:
+      Lay 4 shares as a stick.
+      Lay 1 share as a stick, at the tip, turned 90 left.
+      Lay 1 share as a stick, at the tip, turned 90 right.
+    Trade 29 beans for an orange stick.
+    Take it to the leg stall, starting at 15, 5, turned 180 left.
+    """
+  check_answer("why - 18 15", errand, """
+    The orange bean at 18, 15 was placed by line 5: Lay 1 share as a stick, at the tip, turned 90 left.
+    Its way from the pouch:
+      line 7  29 beans  orange stick  Trade 29 beans for an orange stick.
+      line 5   4 beans  orange stick  Lay 1 share as a stick, at the tip, turned 90 left.
 
-      """
-    expect run_command("draw - --still", input: errand).stdout.contains(`d="M11 14h4v1h-4z"`)
-  })
+    """)
+  expect run_tool("draw - --still", errand).stdout.contains(`d="M11 14h4v1h-4z"`)
 }
 
 test "a square that's moved half a cell is still square" with scenarios {
-  with_tool(() => {
-    errand = opening(30, 30, 30) + """
-      The nudge stall takes a square:
-        Give back 1 share as a square, moved 1/2 left.
-      Trade 9 beans for a red square.
-      Take it to the nudge stall, starting at 10, 15.
-      Lay the change.
-      """
-    expect run_command("why - 7 14", input: errand).stdout == """
-      The red bean at 7, 14 was placed by line 7: Lay the change.
-      Its way from the pouch:
-        line 5  9 beans  red square  Trade 9 beans for a red square.
-        line 4  9 beans  red square  Give back 1 share as a square, moved 1/2 left.
+  errand = opening(30, 30, 30) + """
+    The nudge stall takes a square:
+      Give back 1 share as a square, moved 1/2 left.
+    Trade 9 beans for a red square.
+    Take it to the nudge stall, starting at 10, 15.
+    Lay the change.
+    """
+  check_answer("why - 7 14", errand, """
+    The red bean at 7, 14 was placed by line 7: Lay the change.
+    Its way from the pouch:
+      line 5  9 beans  red square  Trade 9 beans for a red square.
+      line 4  9 beans  red square  Give back 1 share as a square, moved 1/2 left.
 
-      """
-  })
+    """)
 }
 
 const droop_stall = """
@@ -577,85 +547,75 @@ const droop_stall = """
 
 test "stalls split two million pieces, and not one more" with scenarios {
   set_time_limit(120s)
-  with_tool(() => {
-    errand = opening(500_001, 30, 30) + droop_stall + """
-      Trade 500,000 beans for 500,000 red leaves.
-      Take them to the droop stall, in a row from 6, 10 to 26, 10.
-      Send the change around again 3 times.
+  errand = opening(500_001, 30, 30) + droop_stall + """
+    Trade 500,000 beans for 500,000 red leaves.
+    Take them to the droop stall, in a row from 6, 10 to 26, 10.
+    Send the change around again 3 times.
 
-      """
-    expect run_command("count -", input: errand).stdout == """
-      Line    Pouch  Mat  Sentence
-         5  500,001    0  Trade 500,000 beans for 500,000 red leaves.
-         6  500,001    0  Take them to the droop stall, in a row from 6, 10 to 26, 10.
-         7  500,001    0  Send the change around again 3 times.
-         7  500,001    0  Send the change around again 3 times.
-         7  500,001    0  Send the change around again 3 times.
-      500,001 beans brought: 0 on the mat, and 500,001 in the pouch.
+    """
+  check_answer("count -", errand, """
+    Line    Pouch  Mat  Sentence
+       5  500,001    0  Trade 500,000 beans for 500,000 red leaves.
+       6  500,001    0  Take them to the droop stall, in a row from 6, 10 to 26, 10.
+       7  500,001    0  Send the change around again 3 times.
+       7  500,001    0  Send the change around again 3 times.
+       7  500,001    0  Send the change around again 3 times.
+    500,001 beans brought: 0 on the mat, and 500,001 in the pouch.
 
-      """
+    """)
 
-    one_more = "Trade 1 bean for a red leaf.\nTake it to the droop stall, starting at 5, 5.\n"
-    expect run_command("count -", input: errand + one_more) == CommandResult {
-      exit_code: 1,
-      stderr: "Line 9: Take it to the droop stall, starting at 5, 5.\nThe seller says, \"No hurry, "
-        + "friend. You are short of time at the market. The stalls can split 2,000,000 pieces in one "
-        + "errand, counting a piece again in each round.\"\n",
-    }
-  })
+  one_more = "Trade 1 bean for a red leaf.\nTake it to the droop stall, starting at 5, 5.\n"
+  expect run_tool("count -", errand + one_more) == CommandResult {
+    exit_code: 1,
+    stderr: "Line 9: Take it to the droop stall, starting at 5, 5.\nThe seller says, \"No hurry, "
+      + "friend. You are short of time at the market. The stalls can split 2,000,000 pieces in one "
+      + "errand, counting a piece again in each round.\"\n",
+  }
 }
 
 test "half of a line isn't dropped" with scenarios {
-  with_tool(() => {
-    line = each(
-      "Keep 1 bean back for the eye (lay it at 3, 3).",
-      "Keep 2 beans back for the eyes—trade them for 2 black discs.",
-      "Keep 1 bean back for the eye, and 4 more beans for the beak.",
-      "Keep 1 bean back for the eye, and 4 for the beak.",
-      "Xochitl saved 500 cacao beans and her grandfather brings 300 beans.",
-    )
-    refusal = run_command("count -", input: opening(30, 30, 30) + line)
-    expect refusal.exit_code == 1 and refusal.stdout.is_empty()
-    expect refusal.stderr.contains("You are short of a line for each sentence.")
-  })
+  line = each(
+    "Keep 1 bean back for the eye (lay it at 3, 3).",
+    "Keep 2 beans back for the eyes—trade them for 2 black discs.",
+    "Keep 1 bean back for the eye, and 4 more beans for the beak.",
+    "Keep 1 bean back for the eye, and 4 for the beak.",
+    "Xochitl saved 500 cacao beans and her grandfather brings 300 beans.",
+  )
+  check_refusal("count -", opening(30, 30, 30) + line, "You are short of a line for each sentence.")
 }
 
 test "a name can still have a number or punctuation in it" with scenarios {
-  with_tool(() => {
-    errand = """
-      Xochitl and her two brothers bring 30 beans.
-      Unroll a mat 30 wide and 30 tall.
-      Keep 2 beans back for the two eyes.
-      Keep 1 bean back for the bird's-eye.
-      Trade the two eyes for 2 black discs.
-      Lay them mirrored at 5, 5.
-      Lay the bird's-eye at 9, 9.
-      """
-    expect run_command("count -", input: errand).stdout == """
-      Line  Pouch  Mat  Sentence
-         3     30    0  Keep 2 beans back for the two eyes.
-         4     30    0  Keep 1 bean back for the bird's-eye.
-         5     30    0  Trade the two eyes for 2 black discs.
-         6     28    2  Lay them mirrored at 5, 5.
-         7     27    3  Lay the bird's-eye at 9, 9.
-      30 beans brought: 3 on the mat, and 27 in the pouch.
+  errand = """
+    Xochitl and her two brothers bring 30 beans.
+    Unroll a mat 30 wide and 30 tall.
+    Keep 2 beans back for the two eyes.
+    Keep 1 bean back for the bird's-eye.
+    Trade the two eyes for 2 black discs.
+    Lay them mirrored at 5, 5.
+    Lay the bird's-eye at 9, 9.
+    """
+  check_answer("count -", errand, """
+    Line  Pouch  Mat  Sentence
+       3     30    0  Keep 2 beans back for the two eyes.
+       4     30    0  Keep 1 bean back for the bird's-eye.
+       5     30    0  Trade the two eyes for 2 black discs.
+       6     28    2  Lay them mirrored at 5, 5.
+       7     27    3  Lay the bird's-eye at 9, 9.
+    30 beans brought: 3 on the mat, and 27 in the pouch.
 
-      """
-  })
+    """)
 }
 
 test "a row of one-bean rings lands along the mat's bottom" with scenarios {
-  with_tool(() => {
-    errand = opening(30, 30, 30)
-      + "Trade 5 beans for 5 red rings.\nLay them in a row from 2, 30 to 10, 30."
-    expect run_command("count -", input: errand).stdout == """
-      Line  Pouch  Mat  Sentence
-         3     30    0  Trade 5 beans for 5 red rings.
-         4     25    5  Lay them in a row from 2, 30 to 10, 30.
-      30 beans brought: 5 on the mat, and 25 in the pouch.
+  errand =
+    opening(30, 30, 30) + "Trade 5 beans for 5 red rings.\nLay them in a row from 2, 30 to 10, 30."
+  check_answer("count -", errand, """
+    Line  Pouch  Mat  Sentence
+       3     30    0  Trade 5 beans for 5 red rings.
+       4     25    5  Lay them in a row from 2, 30 to 10, 30.
+    30 beans brought: 5 on the mat, and 25 in the pouch.
 
-      """
-  })
+    """)
 }
 
 // Has a stall lay a red square, and a green stick or leaf at its tip.
@@ -672,79 +632,69 @@ fn flag_errand(square: Int, pole: Int, shape: Str, place: Str, stall: Str = "fla
 }
 
 test "a flagpole stands on its square" with scenarios {
-  with_tool(() => {
-    (square, place, column, row) = each(
-      (16, "10, 15", 10, 13),
-      (36, "10, 10, turned 180 left", 10, 13),
-      (17, "10, 15, turned 90 left", 8, 15),
-    )
-    errand = flag_errand(square, 5, "stick", place)
-    expect run_command("why - {column} {row}", input: errand).stdout == """
-      The green bean at {column}, {row} was placed by line 5: Lay 5 shares as a green stick, at the tip.
-      Its way from the pouch:
-        line 6  {square + 5} beans  red disc     Trade the rest for a red disc.
-        line 5   5 beans  green stick  Lay 5 shares as a green stick, at the tip.
+  (square, place, column, row) = each(
+    (16, "10, 15", 10, 13),
+    (36, "10, 10, turned 180 left", 10, 13),
+    (17, "10, 15, turned 90 left", 8, 15),
+  )
+  errand = flag_errand(square, 5, "stick", place)
+  check_answer("why - {column} {row}", errand, """
+    The green bean at {column}, {row} was placed by line 5: Lay 5 shares as a green stick, at the tip.
+    Its way from the pouch:
+      line 6  {square + 5} beans  red disc     Trade the rest for a red disc.
+      line 5   5 beans  green stick  Lay 5 shares as a green stick, at the tip.
 
-      """
-  })
+    """)
 }
 
 test "a flagpole that just reaches the mat's top loses no bean" with scenarios {
-  with_tool(() => {
-    expect run_command("count -", input: flag_errand(16, 5, "stick", "10, 7")).stdout == """
-      Line  Pouch  Mat  Sentence
-         6     21    0  Trade the rest for a red disc.
-         7      0   21  Take it to the flag stall, starting at 10, 7.
-      21 beans brought: 21 on the mat, and 0 in the pouch.
+  check_answer("count -", flag_errand(16, 5, "stick", "10, 7"), """
+    Line  Pouch  Mat  Sentence
+       6     21    0  Trade the rest for a red disc.
+       7      0   21  Take it to the flag stall, starting at 10, 7.
+    21 beans brought: 21 on the mat, and 0 in the pouch.
 
-      """
-  })
+    """)
 }
 
 test "a leaf stands on its square too" with scenarios {
-  with_tool(() => {
-    errand = flag_errand(4, 20, "leaf", "5, 10, turned 90 right")
-    expect run_command("why - 6 10", input: errand).stdout == """
-      The green bean at 6, 10 was placed by line 5: Lay 20 shares as a green leaf, at the tip.
-      Its way from the pouch:
-        line 6  24 beans  red disc    Trade the rest for a red disc.
-        line 5  20 beans  green leaf  Lay 20 shares as a green leaf, at the tip.
+  errand = flag_errand(4, 20, "leaf", "5, 10, turned 90 right")
+  check_answer("why - 6 10", errand, """
+    The green bean at 6, 10 was placed by line 5: Lay 20 shares as a green leaf, at the tip.
+    Its way from the pouch:
+      line 6  24 beans  red disc    Trade the rest for a red disc.
+      line 5  20 beans  green leaf  Lay 20 shares as a green leaf, at the tip.
 
-      """
-  })
+    """)
 }
 
 test "a square that a stall takes, and doesn't lay, has the same tip" with scenarios {
-  with_tool(() => {
-    errand = """
-      Bring 8 beans.
-      Unroll a mat 20 wide and 20 tall.
-      The mast stall takes a square:
-        Give back 1 share as a green stick, at the tip.
-      Trade 8 beans for 2 red squares.
-      Take them to the mast stall, mirrored at 6, 10.
-      Lay the change.
-      """
-    expect run_command("why - 15 9", input: errand).stdout == """
-      The green bean at 15, 9 was placed by line 7: Lay the change.
-      Its way from the pouch:
-        line 5  8 beans  2 red squares      Trade 8 beans for 2 red squares.
-        line 6  4 beans  red square 2 of 2  Take them to the mast stall, mirrored at 6, 10.
-        line 4  4 beans  green stick        Give back 1 share as a green stick, at the tip.
+  errand = """
+    Bring 8 beans.
+    Unroll a mat 20 wide and 20 tall.
+    The mast stall takes a square:
+      Give back 1 share as a green stick, at the tip.
+    Trade 8 beans for 2 red squares.
+    Take them to the mast stall, mirrored at 6, 10.
+    Lay the change.
+    """
+  check_answer("why - 15 9", errand, """
+    The green bean at 15, 9 was placed by line 7: Lay the change.
+    Its way from the pouch:
+      line 5  8 beans  2 red squares      Trade 8 beans for 2 red squares.
+      line 6  4 beans  red square 2 of 2  Take them to the mast stall, mirrored at 6, 10.
+      line 4  4 beans  green stick        Give back 1 share as a green stick, at the tip.
 
-      """
-  })
+    """)
 }
 
 test "a stall's name may hold one number of beans" with scenarios {
-  with_tool(() => {
-    errand = flag_errand(9, 5, "stick", "10, 15", stall: "two for one")
-    expect run_command("why - 10 13", input: errand).stdout == """
-      The green bean at 10, 13 was placed by line 5: Lay 5 shares as a green stick, at the tip.
-      Its way from the pouch:
-        line 6  14 beans  red disc     Trade the rest for a red disc.
-        line 5   5 beans  green stick  Lay 5 shares as a green stick, at the tip.
+  errand = flag_errand(9, 5, "stick", "10, 15", stall: "two for one")
+  check_answer("why - 10 13", errand, """
+    The green bean at 10, 13 was placed by line 5: Lay 5 shares as a green stick, at the tip.
+    Its way from the pouch:
+      line 6  14 beans  red disc     Trade the rest for a red disc.
+      line 5   5 beans  green stick  Lay 5 shares as a green stick, at the tip.
 
-      """
-  })
+    """)
 }
