@@ -40,3 +40,28 @@ pub fn sketch(outcome: Outcome) -> Text {
 
 pub const turkey: Str = embed "../examples/turkey.beans"
 pub const examples = embed "../examples/"
+
+// Lines 3 to 5. Each visit lays half of a stick, and gives back the other half.
+const halving = """
+  The half stall takes a stick:
+    Lay 1 share as a thin stick.
+    Give back 1 share as a thin stick of the next color, at the tip.
+
+  """
+
+// Line 6 trades for a stick, and line 7 takes it to the stall.
+pub fn after_visit(beans: Int, sentences: Str) -> Text {
+  "{halving}Trade {beans} beans for a red stick.\n"
+    + "Take it to the half stall, starting at 1, 1, turned 90 right.\n{sentences}"
+}
+
+// Lines 3 to 5.
+pub const egg_stall =
+  "The egg stall takes a disc:\nLay 1 share as a disc.\nGive back 1 share as an egg.\n"
+
+pub const uses_of_it: List<Text> = [
+  "Lay it at 4, 3.",
+  "Trade it for a brown disc.",
+  "Put it back.",
+  "Take it to the egg stall, starting at 4, 3.",
+]
