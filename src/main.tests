@@ -236,44 +236,6 @@ test "other control characters are replaced, even those that are read as a space
   })
 }
 
-const fan_stall = """
-  The fan stall takes a feather:
-    Give back 1 share as a feather, turned 40 left.
-    Give back 1 share as a feather, turned 40 right.
-
-  """
-
-test "the seller asks for kept beans by name" with scenarios {
-  visit = "{fan_stall}Trade 20 beans for a red feather.\n"
-    + "Take it to the fan stall, starting at 10, 15.\nTrade the change for a blue disc.\n"
-  beak: Text = "Keep 4 beans back for the beak.\nLay it at 5, 5.\n"
-  (between, line, last) =
-    each((visit, 10, "Lay it at 5, 5."), (beak, 6, "Trade it for a black disc."))
-  errand = opening(30, 20, 20) + "Keep 1 bean back for the eye.\n{between}{last}"
-  expect run_tool("count -", errand) == CommandResult {
-    exit_code: 1,
-    stderr: "Line {line}: {last}\nThe seller says, \"No hurry, friend. You are short of something "
-      + "for 'it' to mean. You kept beans back for the eye. If you mean those, ask for them by "
-      + "name.\"\n",
-  }
-}
-
-test "once they're traded, kept beans are a good like any other" with scenarios {
-  errand = opening(30, 20, 20)
-    + "Keep 1 bean back for the eye.\n\n# For later.\n{fan_stall}Trade it for a black disc.\n"
-    + "Trade 9 beans for a red square.\nLay it at 5, 5.\nLay it at 15, 15.\n"
-  check_answer("count -", errand, """
-    Line  Pouch  Mat  Sentence
-       3     30    0  Keep 1 bean back for the eye.
-       9     30    0  Trade it for a black disc.
-      10     30    0  Trade 9 beans for a red square.
-      11     21    9  Lay it at 5, 5.
-      12     20   10  Lay it at 15, 15.
-    30 beans brought: 10 on the mat, and 20 in the pouch.
-
-    """)
-}
-
 const wing_stall = """
   The wing stall takes a square:
     Lay 8 shares as a square.

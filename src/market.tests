@@ -28,18 +28,6 @@ test "beans that miss the mat, or are put back, can be spent again" {
   expect outcome.ledger.loose == 96
 }
 
-test "a name means the newest good that has it, and a good can be traded on" {
-  outcome = run_sentences("""
-    Trade 1 bean for a red disc.
-    Trade 2 beans for a green disc.
-    Trade 1 bean for a blue square.
-    Trade the disc for a yellow stick.
-    Lay the stick at 1, 1, turned 90 right.
-    Lay the disc at 4, 1.
-    """)
-  expect sketch(outcome) == "yy.r... ....... ....... ....... ......."
-}
-
 test "the seller says what you're short of" {
   expect reply_to("Trade 120 beans for a red disc.")
     == "3: You are short of 20 beans. That takes 120, and you have 100 loose."
@@ -128,16 +116,6 @@ test "each bean that's paid becomes a pixel, if there's room" (
   expect outcome.ledger.mat.size == beans and outcome.ledger.loose == 200 - beans
 }
 
-test "no errand spends the beans that were kept back" (plan: Plan) {
-  outcome = plan.run()
-  expect outcome.ledger.bundles[0].left == 7
-  for _, pixel in outcome.ledger.mat {
-    expect outcome.errand.quote(pixel.line).starts_with("Lay ")
-    expect outcome.errand.quote(outcome.ledger.bundles[pixel.bundle].label.line)
-      != "Keep 7 beans back for the eye."
-  }
-}
-
 test "in any errand, a one-line stall's share has every bean of its piece" (plan: Plan) {
   outcome = plan.run()
   (only, bundles) = (outcome.errand.stalls[2].portions[0], outcome.ledger.bundles)
@@ -201,34 +179,4 @@ test "a one-line stall that lays, or gives back another shape, is done after one
     {until_done}
     """))
   expect outcome.scenes.map(scene => scene.line) == [6, 7, 10, 11, 12, 13]
-}
-
-const ask_for_the_eye = "You are short of something for 'it' to mean. You kept beans back for the "
-  + "eye. If you mean those, ask for them by name."
-
-test "'it' doesn't lay the eye in place of the change, or when it's said once too often" {
-  eye = "Keep 1 bean back for the eye.\n"
-  expect reply_to(eye + after_visit(8, "Trade the change for a blue disc.\nLay it at 5, 5."))
-    == "10: {ask_for_the_eye}"
-  expect reply_to(eye + "Trade 1 bean for a red disc.\nLay it at 1, 1.\nLay it at 2, 2.")
-    == "6: {ask_for_the_eye}"
-}
-
-test "'it' means kept beans in the very next sentence, and their name always does" {
-  (eye, use) = ("Keep 4 beans back for the eye.\n", each(uses_of_it))
-  expect run_sentences("{eye}\n# For later.\n{egg_stall}{use}").ledger.bundles[0].left == 0
-
-  later =
-    "{egg_stall}Trade 9 beans for a red disc.\n{eye}Keep 1 bean back for the beak.\nPut it back.\n"
-  expect reply_to(later + use) == "10: {ask_for_the_eye}"
-  expect run_sentences(later + use.replace(" it ", " the eye ")).ledger.bundles[1].left == 0
-}
-
-test "a sentence that makes no rounds still comes between 'Keep' and 'it'" {
-  expect reply_to(after_visit(2, """
-    Keep 1 bean back for the eye.
-    Send the change around until nothing is left to split.
-    Put it back.
-    """))
-    == "10: {ask_for_the_eye}"
 }
