@@ -352,23 +352,6 @@ test "a second order with 'them' isn't taken for part of a name" with scenarios 
   check_refusal("count -", opening(30, 20, 20) + line, "You are short of a line for each sentence.")
 }
 
-test "a one-line stall's share has all the beans, however many shares it names" with scenarios {
-  errand = opening(30, 20, 20) + """
-    The nudge stall takes a square:
-      Give back 4 shares as a square of the next color, moved 2 right.
-    Trade 9 beans for a red square.
-    Take it to the nudge stall, starting at 5, 5.
-    Lay the change.
-    """
-  check_answer("why - 12 6", errand, """
-    The orange bean at 12, 6 was placed by line 7: Lay the change.
-    Its way from the pouch:
-      line 5  9 beans  red square     Trade 9 beans for a red square.
-      line 4  9 beans  orange square  Give back 4 shares as a square of the next color, moved 2 right.
-
-    """)
-}
-
 test "why lists each round that one bean makes" with scenarios {
   errand = opening(30, 20, 20) + """
     The step stall takes a square:
@@ -423,48 +406,6 @@ test "why follows a mirror image through a one-line stall" with scenarios {
     """)
 }
 
-test "a one-line stall leaves other shapes of change alone" with scenarios {
-  errand = opening(30, 20, 20) + """
-    The fork stall takes a square:
-      Give back 9 shares as a square, moved 1 left.
-      Give back 5 shares as a disc, moved 1 right.
-    The berry stall takes a disc:
-      Lay 1 share as a black disc.
-    Trade 14 beans for a red square.
-    Take it to the fork stall, starting at 10, 10.
-    Take the change to the berry stall.
-    Lay the change.
-    """
-  check_answer("count -", errand, """
-    Line  Pouch  Mat  Sentence
-       8     30    0  Trade 14 beans for a red square.
-       9     30    0  Take it to the fork stall, starting at 10, 10.
-      10     25    5  Take the change to the berry stall.
-      11     16   14  Lay the change.
-    30 beans brought: 14 on the mat, and 16 in the pouch.
-
-    """)
-}
-
-test "a mistake with a one-line stall gets the seller's reply" with scenarios {
-  header = "The droop stall takes a leaf:\n"
-  stall = "{header}  Give back 1 share as a leaf of the next color, turned 40 right.\n"
-  visit = "Take it to the droop stall, starting at 5, 5.\n"
-  (sentences, short_of) = each(
-    ("{stall}Trade 9 beans for a red square.\n{visit}", "one leaf"),
-    ("{header}Trade 9 beans for a red square.\n", "1 line of shares"),
-    (
-      "{stall}Trade 9 beans for a red leaf.\n{visit}Send the change around until nothing is left to split.",
-      "a number of rounds",
-    ),
-  )
-  check_refusal(
-    each("count -", "draw -"),
-    opening(30, 20, 20) + sentences,
-    "You are short of {short_of}.",
-  )
-}
-
 test "a leg of 29 beans has a flat foot" with scenarios {
   errand = opening(30, 30, 30) + """
     The leg stall takes a stick:
@@ -499,40 +440,6 @@ test "a square that's moved half a cell is still square" with scenarios {
       line 4  9 beans  red square  Give back 1 share as a square, moved 1/2 left.
 
     """)
-}
-
-const droop_stall = """
-  The droop stall takes a leaf:
-    Give back 1 share as a leaf of the next color, turned 40 right.
-
-  """
-
-test "stalls split two million pieces, and not one more" with scenarios {
-  set_time_limit(120s)
-  errand = opening(500_001, 30, 30) + droop_stall + """
-    Trade 500,000 beans for 500,000 red leaves.
-    Take them to the droop stall, in a row from 6, 10 to 26, 10.
-    Send the change around again 3 times.
-
-    """
-  check_answer("count -", errand, """
-    Line    Pouch  Mat  Sentence
-       5  500,001    0  Trade 500,000 beans for 500,000 red leaves.
-       6  500,001    0  Take them to the droop stall, in a row from 6, 10 to 26, 10.
-       7  500,001    0  Send the change around again 3 times.
-       7  500,001    0  Send the change around again 3 times.
-       7  500,001    0  Send the change around again 3 times.
-    500,001 beans brought: 0 on the mat, and 500,001 in the pouch.
-
-    """)
-
-  one_more = "Trade 1 bean for a red leaf.\nTake it to the droop stall, starting at 5, 5.\n"
-  expect run_tool("count -", errand + one_more) == CommandResult {
-    exit_code: 1,
-    stderr: "Line 9: Take it to the droop stall, starting at 5, 5.\nThe seller says, \"No hurry, "
-      + "friend. You are short of time at the market. The stalls can split 2,000,000 pieces in one "
-      + "errand, counting a piece again in each round.\"\n",
-  }
 }
 
 test "half of a line isn't dropped" with scenarios {

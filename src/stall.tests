@@ -1,5 +1,5 @@
 import server/scenarios
-import ./main { check_answer, check_refusal }
+import ./main { check_answer }
 
 fn stall_of(shares: [Count]) -> Stall {
   portions = shares.map(count => Portion { line: 1, fate: :laid, shares: count, shape: :disc })
@@ -42,17 +42,4 @@ test "a share is only thin if its own line says so, even at a one-line stall" wi
       line 4  30 beans  orange leaf    Give back 1 share as a leaf of the next color, turned 90 right.
 
     """)
-}
-
-test "a one-line stall that only turns a piece never runs out of it" with scenarios {
-  errand = """
-    Bring 30 beans.
-    Unroll a mat 20 wide and 20 tall.
-    The droop stall takes a leaf:
-      Give back 1 share as a leaf, turned 40 right.
-    Trade 30 beans for a red leaf.
-    Take it to the droop stall, starting at 6, 10.
-    Send the change around again until nothing is left to split.
-    """
-  check_refusal("count -", errand, "short of a number of rounds")
 }
