@@ -65,3 +65,10 @@ pub const uses_of_it: List<Text> = [
   "Put it back.",
   "Take it to the egg stall, starting at 4, 3.",
 ]
+
+pub const wing_stall = """
+  The wing stall takes a square:
+    Lay 8 shares as a square.
+    Give back 1 share as a black disc, moved 1 left.
+
+  """

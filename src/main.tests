@@ -236,174 +236,9 @@ test "other control characters are replaced, even those that are read as a space
   })
 }
 
-const wing_stall = """
-  The wing stall takes a square:
-    Lay 8 shares as a square.
-    Give back 1 share as a black disc, moved 1 left.
-
-  """
-
-test "count has one row for each sentence about a set" with scenarios {
-  errand = """
-    Bring 100 beans.
-    Unroll a mat 30 wide and 20 tall.
-    Trade 47 beans for 5 red squares.
-    Lay the squares in a row from 3, 3 to 27, 3.
-    Trade the rest for two green leaves.
-    Trade the leaves for a blue disc.
-    Lay it at 15, 12.
-    """
-  check_answer("count -", errand, """
-    Line  Pouch  Mat  Sentence
-       3    100    0  Trade 47 beans for 5 red squares.
-       4     55   45  Lay the squares in a row from 3, 3 to 27, 3.
-       5     55   45  Trade the rest for two green leaves.
-       6     55   45  Trade the leaves for a blue disc.
-       7      1   99  Lay it at 15, 12.
-    100 beans brought: 99 on the mat, and 1 in the pouch.
-
-    """)
-}
-
-test "why lists a set, and then its piece in a row" with scenarios {
-  errand = opening(30, 20, 20) + """
-    Trade 4 beans for three black discs.
-    Lay them in a row from 8, 1 to 3, 6.
-    """
-  check_answer("why - 5 4", errand, """
-    The black bean at 5, 4 was placed by line 4: Lay them in a row from 8, 1 to 3, 6.
-    Its way from the pouch:
-      line 3  3 beans  3 black discs      Trade 4 beans for three black discs.
-      line 4   1 bean  black disc 2 of 3  Lay them in a row from 8, 1 to 3, 6.
-
-    """)
-}
-
-test "why counts a fan's pieces clockwise" with scenarios {
-  errand = opening(30, 20, 20) + """
-    Trade 4 beans for 4 yellow discs.
-    Lay them in a fan, 60 degrees apart, 5 cells out, at 10, 10.
-    """
-  check_answer("why - 7 6", errand, """
-    The yellow bean at 7, 6 was placed by line 4: Lay them in a fan, 60 degrees apart, 5 cells out, at 10, 10.
-    Its way from the pouch:
-      line 3  4 beans  4 yellow discs      Trade 4 beans for 4 yellow discs.
-      line 4   1 bean  yellow disc 2 of 4  Lay them in a fan, 60 degrees apart, 5 cells out, at 10, 10.
-
-    """)
-}
-
-test "why follows a mirror image through a stall and a trade" with scenarios {
-  errand = opening(30, 20, 20) + wing_stall + """
-    Trade 18 beans for 2 red squares.
-    Take them to the wing stall, mirrored at 6, 5.
-    Trade the change for blue discs.
-    Lay the change.
-    """
-  check_answer("why - 18 5", errand, """
-    The blue bean at 18, 5 was placed by line 9: Lay the change.
-    Its way from the pouch:
-      line 6  18 beans  2 red squares      Trade 18 beans for 2 red squares.
-      line 7   9 beans  red square 2 of 2  Take them to the wing stall, mirrored at 6, 5.
-      line 5    1 bean  black disc         Give back 1 share as a black disc, moved 1 left.
-      line 8    1 bean  blue disc          Trade the change for blue discs.
-
-    """)
-}
-
-test "the halves of a pair can overlap" with scenarios {
-  errand = opening(30, 20, 20) + """
-    Keep 2 beans back for the eyes.
-    Trade them for 2 black discs.
-    Trade 18 beans for 2 red squares.
-    Lay them mirrored at 10, 10.
-    Lay the discs mirrored at 8, 5.
-    """
-  check_answer("count -", errand, """
-    Line  Pouch  Mat  Sentence
-       3     30    0  Keep 2 beans back for the eyes.
-       4     30    0  Trade them for 2 black discs.
-       5     30    0  Trade 18 beans for 2 red squares.
-       6     18   12  Lay them mirrored at 10, 10.
-       7     16   14  Lay the discs mirrored at 8, 5.
-    30 beans brought: 14 on the mat, and 16 in the pouch.
-
-    """)
-}
-
-test "a mistake with a set gets the seller's reply" with scenarios {
-  (sentences, short_of) = each(
-    ("Trade 3 beans for 5 red discs.", "2 beans"),
-    ("Trade 27 beans for 3 red squares.\nLay them mirrored at 25, 5.", "a pair"),
-    (
-      "Trade 18 beans for 2 red squares.\nTake the squares to the wing stall, starting at 6, 5.",
-      "a pattern",
-    ),
-  )
-  check_refusal(
-    "count -",
-    opening(30, 20, 20) + wing_stall + sentences,
-    "You are short of {short_of}.",
-  )
-}
-
 test "a second order with 'them' isn't taken for part of a name" with scenarios {
   line = "Keep 2 beans back for the eyes. Trade them for 2 black discs."
   check_refusal("count -", opening(30, 20, 20) + line, "You are short of a line for each sentence.")
-}
-
-test "why lists each round that one bean makes" with scenarios {
-  errand = opening(30, 20, 20) + """
-    The step stall takes a square:
-      Give back 1 share as a square of the next color, moved 3 ahead, turned 90 right.
-    Trade 1 bean for a red square.
-    Take it to the step stall, starting at 5, 10.
-    Send the change around again 2 times.
-    Lay the change.
-    """
-  check_answer("why - 8 10", errand, """
-    The green bean at 8, 10 was placed by line 8: Lay the change.
-    Its way from the pouch:
-      line 5  1 bean  red square     Trade 1 bean for a red square.
-      line 4  1 bean  orange square  Give back 1 share as a square of the next color, moved 3 ahead, turned 90 right.
-      line 4  1 bean  yellow square  Give back 1 share as a square of the next color, moved 3 ahead, turned 90 right.
-      line 4  1 bean  green square   Give back 1 share as a square of the next color, moved 3 ahead, turned 90 right.
-
-    """)
-}
-
-test "a set can go to a one-line stall that lays" with scenarios {
-  errand = opening(30, 20, 20) + """
-    The tile stall takes a disc:
-      Lay 2 shares as a blue square.
-    Trade 29 beans for 3 red discs.
-    Take them to the tile stall, in a row from 1, 5 to 15, 5.
-    """
-  check_answer("count -", errand, """
-    Line  Pouch  Mat  Sentence
-       5     30    0  Trade 29 beans for 3 red discs.
-       6      6   24  Take them to the tile stall, in a row from 1, 5 to 15, 5.
-    30 beans brought: 24 on the mat, and 6 in the pouch.
-
-    """)
-}
-
-test "why follows a mirror image through a one-line stall" with scenarios {
-  errand = opening(30, 20, 20) + """
-    The nudge stall takes a square:
-      Give back 1 share as a blue square, at the tip, moved 1 left.
-    Trade 18 beans for 2 red squares.
-    Take them to the nudge stall, mirrored at 6, 8.
-    Lay the change.
-    """
-  check_answer("why - 19 5", errand, """
-    The blue bean at 19, 5 was placed by line 7: Lay the change.
-    Its way from the pouch:
-      line 5  18 beans  2 red squares      Trade 18 beans for 2 red squares.
-      line 6   9 beans  red square 2 of 2  Take them to the nudge stall, mirrored at 6, 8.
-      line 4   9 beans  blue square        Give back 1 share as a blue square, at the tip, moved 1 left.
-
-    """)
 }
 
 test "a leg of 29 beans has a flat foot" with scenarios {

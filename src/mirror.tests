@@ -1,9 +1,11 @@
 // A mirrored pair is compared with one good that goes the same way alone, so these tests need no
 // model.
+import server/scenarios
 import ./generated { Few, Handful }
 import ./goods { Build, Color, Shape }
-import ./helpers { run_sentences }
+import ./helpers { opening, run_sentences, wing_stall }
 import ./ledger { Cell }
+import ./main { check_answer }
 
 fn colors_of(columns: Int, sentences: Str) -> Map<Cell, Color> {
   outcome = run_sentences(sentences, beans: 2000, columns: columns, rows: 20)
@@ -80,4 +82,60 @@ test "so does any pair, even where it overlaps or misses the mat" (
   turn: Handful,
 ) {
   check_through_stalls(shape, 60 + more, 2 * column + margin, "{column}, 12, turned {turn} right")
+}
+
+test "the halves of a pair can overlap" with scenarios {
+  errand = opening(30, 20, 20) + """
+    Keep 2 beans back for the eyes.
+    Trade them for 2 black discs.
+    Trade 18 beans for 2 red squares.
+    Lay them mirrored at 10, 10.
+    Lay the discs mirrored at 8, 5.
+    """
+  check_answer("count -", errand, """
+    Line  Pouch  Mat  Sentence
+       3     30    0  Keep 2 beans back for the eyes.
+       4     30    0  Trade them for 2 black discs.
+       5     30    0  Trade 18 beans for 2 red squares.
+       6     18   12  Lay them mirrored at 10, 10.
+       7     16   14  Lay the discs mirrored at 8, 5.
+    30 beans brought: 14 on the mat, and 16 in the pouch.
+
+    """)
+}
+
+test "why follows a mirror image through a stall and a trade" with scenarios {
+  errand = opening(30, 20, 20) + wing_stall + """
+    Trade 18 beans for 2 red squares.
+    Take them to the wing stall, mirrored at 6, 5.
+    Trade the change for blue discs.
+    Lay the change.
+    """
+  check_answer("why - 18 5", errand, """
+    The blue bean at 18, 5 was placed by line 9: Lay the change.
+    Its way from the pouch:
+      line 6  18 beans  2 red squares      Trade 18 beans for 2 red squares.
+      line 7   9 beans  red square 2 of 2  Take them to the wing stall, mirrored at 6, 5.
+      line 5    1 bean  black disc         Give back 1 share as a black disc, moved 1 left.
+      line 8    1 bean  blue disc          Trade the change for blue discs.
+
+    """)
+}
+
+test "why follows a mirror image through a one-line stall" with scenarios {
+  errand = opening(30, 20, 20) + """
+    The nudge stall takes a square:
+      Give back 1 share as a blue square, at the tip, moved 1 left.
+    Trade 18 beans for 2 red squares.
+    Take them to the nudge stall, mirrored at 6, 8.
+    Lay the change.
+    """
+  check_answer("why - 19 5", errand, """
+    The blue bean at 19, 5 was placed by line 7: Lay the change.
+    Its way from the pouch:
+      line 5  18 beans  2 red squares      Trade 18 beans for 2 red squares.
+      line 6   9 beans  red square 2 of 2  Take them to the nudge stall, mirrored at 6, 8.
+      line 4   9 beans  blue square        Give back 1 share as a blue square, at the tip, moved 1 left.
+
+    """)
 }

@@ -1,9 +1,9 @@
 // Buying sets, laying them in patterns, and what the reports say of them.
 import server/scenarios
 import ./film { Reel }
-import ./helpers { reply_to, run_sentences, sketch }
+import ./helpers { opening, reply_to, run_sentences, sketch, wing_stall }
 import ./ledger { Cell }
-import ./main { check_refusal }
+import ./main { check_answer, check_refusal }
 import ./report
 
 fn sketch_of(sentences: Str) -> Text { sketch(run_sentences(sentences)) }
@@ -39,6 +39,28 @@ test "only a set has a plural name, and it's put back whole" {
   )
   single = each("1 red square", "one red square", "red squares")
   expect run_sentences("Trade 9 beans for {single}.\nLay the square at 2, 2.").ledger.mat.size == 9
+}
+
+test "count has one row for each sentence about a set" with scenarios {
+  errand = """
+    Bring 100 beans.
+    Unroll a mat 30 wide and 20 tall.
+    Trade 47 beans for 5 red squares.
+    Lay the squares in a row from 3, 3 to 27, 3.
+    Trade the rest for two green leaves.
+    Trade the leaves for a blue disc.
+    Lay it at 15, 12.
+    """
+  check_answer("count -", errand, """
+    Line  Pouch  Mat  Sentence
+       3    100    0  Trade 47 beans for 5 red squares.
+       4     55   45  Lay the squares in a row from 3, 3 to 27, 3.
+       5     55   45  Trade the rest for two green leaves.
+       6     55   45  Trade the leaves for a blue disc.
+       7      1   99  Lay it at 15, 12.
+    100 beans brought: 99 on the mat, and 1 in the pouch.
+
+    """)
 }
 
 test "why lists a set without its odd beans" {
@@ -78,6 +100,20 @@ test "in a row, half a cell goes away from the first spot" {
   expect sketch_of("{discs} from 4, 2 to 1, 1.").starts_with("rr..... ...r... ")
 }
 
+test "why lists a set, and then its piece in a row" with scenarios {
+  errand = opening(30, 20, 20) + """
+    Trade 4 beans for three black discs.
+    Lay them in a row from 8, 1 to 3, 6.
+    """
+  check_answer("why - 5 4", errand, """
+    The black bean at 5, 4 was placed by line 4: Lay them in a row from 8, 1 to 3, 6.
+    Its way from the pouch:
+      line 3  3 beans  3 black discs      Trade 4 beans for three black discs.
+      line 4   1 bean  black disc 2 of 3  Lay them in a row from 8, 1 to 3, 6.
+
+    """)
+}
+
 test "a fan's pieces share a spot or stand out from it, even off the mat" {
   expect sketch_of("Trade 9 beans for 3 red sticks.\nLay them in a fan, 90 degrees apart, at 4, 3.")
     == "...r... ...r... .rrrrr. ....... ......."
@@ -86,6 +122,20 @@ test "a fan's pieces share a spot or stand out from it, even off the mat" {
     Lay the discs in a fan, 90 degrees apart, 2 cells out, at 4, 2, turned 90 right.
     """)
     == "....... .....r. ....... ...r... ......."
+}
+
+test "why counts a fan's pieces clockwise" with scenarios {
+  errand = opening(30, 20, 20) + """
+    Trade 4 beans for 4 yellow discs.
+    Lay them in a fan, 60 degrees apart, 5 cells out, at 10, 10.
+    """
+  check_answer("why - 7 6", errand, """
+    The yellow bean at 7, 6 was placed by line 4: Lay them in a fan, 60 degrees apart, 5 cells out, at 10, 10.
+    Its way from the pouch:
+      line 3  4 beans  4 yellow discs      Trade 4 beans for 4 yellow discs.
+      line 4   1 bean  yellow disc 2 of 4  Lay them in a fan, 60 degrees apart, 5 cells out, at 10, 10.
+
+    """)
 }
 
 test "later pieces lie on top, and beans that miss or are covered come back loose" {
@@ -111,6 +161,22 @@ test "a stall splits each piece of a set, in one round" {
   expect outcome.scenes.map(scene => scene.line) == [6, 7, 8]
   expect reply_to("{dot_stall}Trade 5 beans for 3 red discs.\n{visit}")
     .starts_with("7: You are short of 1 bean. The dot stall needs 2 in one piece")
+}
+
+test "a set can go to a one-line stall that lays" with scenarios {
+  errand = opening(30, 20, 20) + """
+    The tile stall takes a disc:
+      Lay 2 shares as a blue square.
+    Trade 29 beans for 3 red discs.
+    Take them to the tile stall, in a row from 1, 5 to 15, 5.
+    """
+  check_answer("count -", errand, """
+    Line  Pouch  Mat  Sentence
+       5     30    0  Trade 29 beans for 3 red discs.
+       6      6   24  Take them to the tile stall, in a row from 1, 5 to 15, 5.
+    30 beans brought: 24 on the mat, and 6 in the pouch.
+
+    """)
 }
 
 // Expects that the last sentence is short of something, and that the seller's works in its place.
@@ -196,4 +262,20 @@ test "the seller's sentence calls a set of leaves by its name" with scenarios {
     """
   offer = "You might say: Take the leaves to the wing stall, in a row from 1, 10 to 20, 10."
   check_refusal("count -", errand, offer)
+}
+
+test "a mistake with a set gets the seller's reply" with scenarios {
+  (sentences, short_of) = each(
+    ("Trade 3 beans for 5 red discs.", "2 beans"),
+    ("Trade 27 beans for 3 red squares.\nLay them mirrored at 25, 5.", "a pair"),
+    (
+      "Trade 18 beans for 2 red squares.\nTake the squares to the wing stall, starting at 6, 5.",
+      "a pattern",
+    ),
+  )
+  check_refusal(
+    "count -",
+    opening(30, 20, 20) + wing_stall + sentences,
+    "You are short of {short_of}.",
+  )
 }
