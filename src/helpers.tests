@@ -72,3 +72,16 @@ pub const wing_stall = """
     Give back 1 share as a black disc, moved 1 left.
 
   """
+
+// Has a stall lay a red square, and a green stick or leaf at its tip.
+pub fn flag_errand(square: Int, pole: Int, shape: Str, place: Str, stall: Str = "flag") -> Text {
+  """
+    Bring {square + pole} beans.
+    Unroll a mat 20 wide and 20 tall.
+    The {stall} stall takes a disc:
+      Lay {square} shares as a red square.
+      Lay {pole} shares as a green {shape}, at the tip.
+    Trade the rest for a red disc.
+    Take it to the {stall} stall, starting at {place}.
+    """
+}

@@ -1,7 +1,7 @@
 // These tests run the real main on a simulated machine.
 import server/scenarios { CommandResult, read_file, read_file_bytes, run_command, write_file }
 import ./generated { Plan }
-import ./helpers { opening }
+import ./helpers { flag_errand, opening }
 
 const sun = """
   Bring 30 beans.
@@ -241,42 +241,6 @@ test "a second order with 'them' isn't taken for part of a name" with scenarios 
   check_refusal("count -", opening(30, 20, 20) + line, "You are short of a line for each sentence.")
 }
 
-test "a leg of 29 beans has a flat foot" with scenarios {
-  errand = opening(30, 30, 30) + """
-    The leg stall takes a stick:
-      Lay 4 shares as a stick.
-      Lay 1 share as a stick, at the tip, turned 90 left.
-      Lay 1 share as a stick, at the tip, turned 90 right.
-    Trade 29 beans for an orange stick.
-    Take it to the leg stall, starting at 15, 5, turned 180 left.
-    """
-  check_answer("why - 18 15", errand, """
-    The orange bean at 18, 15 was placed by line 5: Lay 1 share as a stick, at the tip, turned 90 left.
-    Its way from the pouch:
-      line 7  29 beans  orange stick  Trade 29 beans for an orange stick.
-      line 5   4 beans  orange stick  Lay 1 share as a stick, at the tip, turned 90 left.
-
-    """)
-  expect run_tool("draw - --still", errand).stdout.contains(`d="M11 14h4v1h-4z"`)
-}
-
-test "a square that's moved half a cell is still square" with scenarios {
-  errand = opening(30, 30, 30) + """
-    The nudge stall takes a square:
-      Give back 1 share as a square, moved 1/2 left.
-    Trade 9 beans for a red square.
-    Take it to the nudge stall, starting at 10, 15.
-    Lay the change.
-    """
-  check_answer("why - 7 14", errand, """
-    The red bean at 7, 14 was placed by line 7: Lay the change.
-    Its way from the pouch:
-      line 5  9 beans  red square  Trade 9 beans for a red square.
-      line 4  9 beans  red square  Give back 1 share as a square, moved 1/2 left.
-
-    """)
-}
-
 test "half of a line isn't dropped" with scenarios {
   line = each(
     "Keep 1 bean back for the eye (lay it at 3, 3).",
@@ -306,88 +270,6 @@ test "a name can still have a number or punctuation in it" with scenarios {
        6     28    2  Lay them mirrored at 5, 5.
        7     27    3  Lay the bird's-eye at 9, 9.
     30 beans brought: 3 on the mat, and 27 in the pouch.
-
-    """)
-}
-
-test "a row of one-bean rings lands along the mat's bottom" with scenarios {
-  errand =
-    opening(30, 30, 30) + "Trade 5 beans for 5 red rings.\nLay them in a row from 2, 30 to 10, 30."
-  check_answer("count -", errand, """
-    Line  Pouch  Mat  Sentence
-       3     30    0  Trade 5 beans for 5 red rings.
-       4     25    5  Lay them in a row from 2, 30 to 10, 30.
-    30 beans brought: 5 on the mat, and 25 in the pouch.
-
-    """)
-}
-
-// Has a stall lay a red square, and a green stick or leaf at its tip.
-fn flag_errand(square: Int, pole: Int, shape: Str, place: Str, stall: Str = "flag") -> Text {
-  """
-    Bring {square + pole} beans.
-    Unroll a mat 20 wide and 20 tall.
-    The {stall} stall takes a disc:
-      Lay {square} shares as a red square.
-      Lay {pole} shares as a green {shape}, at the tip.
-    Trade the rest for a red disc.
-    Take it to the {stall} stall, starting at {place}.
-    """
-}
-
-test "a flagpole stands on its square" with scenarios {
-  (square, place, column, row) = each(
-    (16, "10, 15", 10, 13),
-    (36, "10, 10, turned 180 left", 10, 13),
-    (17, "10, 15, turned 90 left", 8, 15),
-  )
-  errand = flag_errand(square, 5, "stick", place)
-  check_answer("why - {column} {row}", errand, """
-    The green bean at {column}, {row} was placed by line 5: Lay 5 shares as a green stick, at the tip.
-    Its way from the pouch:
-      line 6  {square + 5} beans  red disc     Trade the rest for a red disc.
-      line 5   5 beans  green stick  Lay 5 shares as a green stick, at the tip.
-
-    """)
-}
-
-test "a flagpole that just reaches the mat's top loses no bean" with scenarios {
-  check_answer("count -", flag_errand(16, 5, "stick", "10, 7"), """
-    Line  Pouch  Mat  Sentence
-       6     21    0  Trade the rest for a red disc.
-       7      0   21  Take it to the flag stall, starting at 10, 7.
-    21 beans brought: 21 on the mat, and 0 in the pouch.
-
-    """)
-}
-
-test "a leaf stands on its square too" with scenarios {
-  errand = flag_errand(4, 20, "leaf", "5, 10, turned 90 right")
-  check_answer("why - 6 10", errand, """
-    The green bean at 6, 10 was placed by line 5: Lay 20 shares as a green leaf, at the tip.
-    Its way from the pouch:
-      line 6  24 beans  red disc    Trade the rest for a red disc.
-      line 5  20 beans  green leaf  Lay 20 shares as a green leaf, at the tip.
-
-    """)
-}
-
-test "a square that a stall takes, and doesn't lay, has the same tip" with scenarios {
-  errand = """
-    Bring 8 beans.
-    Unroll a mat 20 wide and 20 tall.
-    The mast stall takes a square:
-      Give back 1 share as a green stick, at the tip.
-    Trade 8 beans for 2 red squares.
-    Take them to the mast stall, mirrored at 6, 10.
-    Lay the change.
-    """
-  check_answer("why - 15 9", errand, """
-    The green bean at 15, 9 was placed by line 7: Lay the change.
-    Its way from the pouch:
-      line 5  8 beans  2 red squares      Trade 8 beans for 2 red squares.
-      line 6  4 beans  red square 2 of 2  Take them to the mast stall, mirrored at 6, 10.
-      line 4  4 beans  green stick        Give back 1 share as a green stick, at the tip.
 
     """)
 }

@@ -1,4 +1,7 @@
+import server/scenarios
 import ./goods { Build }
+import ./helpers { opening }
+import ./main { check_answer }
 
 fn outline_of(shape: Shape, beans: Beans, spot: Spot, build: Build = :plain) -> Outline {
   Outline.new(Look { color: :red, shape, build }, beans, spot)
@@ -48,6 +51,18 @@ test "between cells too, a one-bean ring lands where a disc would" (
 
 test "a one-bean ring has a ring's length, for a stall to move it by" {
   expect outline_of(:ring, 1, center).length.to_fixed(2) == "1.41"
+}
+
+test "a row of one-bean rings lands along the mat's bottom" with scenarios {
+  errand =
+    opening(30, 30, 30) + "Trade 5 beans for 5 red rings.\nLay them in a row from 2, 30 to 10, 30."
+  check_answer("count -", errand, """
+    Line  Pouch  Mat  Sentence
+       3     30    0  Trade 5 beans for 5 red rings.
+       4     25    5  Lay them in a row from 2, 30 to 10, 30.
+    30 beans brought: 5 on the mat, and 25 in the pouch.
+
+    """)
 }
 
 test "every small shape covers one cell for each bean" {

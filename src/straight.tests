@@ -1,10 +1,12 @@
 // A stick or a square that points straight up, down, left or right is compared with one that's laid
 // by hand, so these tests need no model. They work out its cell in whole numbers. The last ones
 // look at how a stick meets the square that it stands on.
+import server/scenarios
 import ./generated { Few, Handful }
 import ./goods { Build }
-import ./helpers { run_sentences }
+import ./helpers { flag_errand, opening, run_sentences }
 import ./ledger { Cell }
+import ./main { check_answer, run_tool }
 
 fn cells_of(sentences: Str) -> Set<Cell> {
   outcome = run_sentences(sentences, beans: 1_000_000, columns: 1_000_000, rows: 1_000_000)
@@ -57,6 +59,42 @@ fn check_strides(side: Int, look: Str, strides: [Stride], start: Int, is_laid: B
     """)
   (column, row) = (start + nearest(right, 6), start + nearest(down, 6))
   expect through_stall == by_hand(side * side, look, column, row, 90 * quarters)
+}
+
+test "a square that's moved half a cell is still square" with scenarios {
+  errand = opening(30, 30, 30) + """
+    The nudge stall takes a square:
+      Give back 1 share as a square, moved 1/2 left.
+    Trade 9 beans for a red square.
+    Take it to the nudge stall, starting at 10, 15.
+    Lay the change.
+    """
+  check_answer("why - 7 14", errand, """
+    The red bean at 7, 14 was placed by line 7: Lay the change.
+    Its way from the pouch:
+      line 5  9 beans  red square  Trade 9 beans for a red square.
+      line 4  9 beans  red square  Give back 1 share as a square, moved 1/2 left.
+
+    """)
+}
+
+test "a leg of 29 beans has a flat foot" with scenarios {
+  errand = opening(30, 30, 30) + """
+    The leg stall takes a stick:
+      Lay 4 shares as a stick.
+      Lay 1 share as a stick, at the tip, turned 90 left.
+      Lay 1 share as a stick, at the tip, turned 90 right.
+    Trade 29 beans for an orange stick.
+    Take it to the leg stall, starting at 15, 5, turned 180 left.
+    """
+  check_answer("why - 18 15", errand, """
+    The orange bean at 18, 15 was placed by line 5: Lay 1 share as a stick, at the tip, turned 90 left.
+    Its way from the pouch:
+      line 7  29 beans  orange stick  Trade 29 beans for an orange stick.
+      line 5   4 beans  orange stick  Lay 1 share as a stick, at the tip, turned 90 left.
+
+    """)
+  expect run_tool("draw - --still", errand).stdout.contains(`d="M11 14h4v1h-4z"`)
 }
 
 test "each small move leaves an outline alone, near the mat's corner or far from it" {
@@ -142,6 +180,63 @@ test "no other shape is rounded, and nor is a stick or a square that slants" {
     Take it to the nudge stall, starting at 50, 50.
     """)
   expect moved != by_hand(81, look, each(54, 55), 50, turn)
+}
+
+test "a flagpole stands on its square" with scenarios {
+  (square, place, column, row) = each(
+    (16, "10, 15", 10, 13),
+    (36, "10, 10, turned 180 left", 10, 13),
+    (17, "10, 15, turned 90 left", 8, 15),
+  )
+  errand = flag_errand(square, 5, "stick", place)
+  check_answer("why - {column} {row}", errand, """
+    The green bean at {column}, {row} was placed by line 5: Lay 5 shares as a green stick, at the tip.
+    Its way from the pouch:
+      line 6  {square + 5} beans  red disc     Trade the rest for a red disc.
+      line 5   5 beans  green stick  Lay 5 shares as a green stick, at the tip.
+
+    """)
+}
+
+test "a flagpole that just reaches the mat's top loses no bean" with scenarios {
+  check_answer("count -", flag_errand(16, 5, "stick", "10, 7"), """
+    Line  Pouch  Mat  Sentence
+       6     21    0  Trade the rest for a red disc.
+       7      0   21  Take it to the flag stall, starting at 10, 7.
+    21 beans brought: 21 on the mat, and 0 in the pouch.
+
+    """)
+}
+
+test "a leaf stands on its square too" with scenarios {
+  errand = flag_errand(4, 20, "leaf", "5, 10, turned 90 right")
+  check_answer("why - 6 10", errand, """
+    The green bean at 6, 10 was placed by line 5: Lay 20 shares as a green leaf, at the tip.
+    Its way from the pouch:
+      line 6  24 beans  red disc    Trade the rest for a red disc.
+      line 5  20 beans  green leaf  Lay 20 shares as a green leaf, at the tip.
+
+    """)
+}
+
+test "a square that a stall takes, and doesn't lay, has the same tip" with scenarios {
+  errand = """
+    Bring 8 beans.
+    Unroll a mat 20 wide and 20 tall.
+    The mast stall takes a square:
+      Give back 1 share as a green stick, at the tip.
+    Trade 8 beans for 2 red squares.
+    Take them to the mast stall, mirrored at 6, 10.
+    Lay the change.
+    """
+  check_answer("why - 15 9", errand, """
+    The green bean at 15, 9 was placed by line 7: Lay the change.
+    Its way from the pouch:
+      line 5  8 beans  2 red squares      Trade 8 beans for 2 red squares.
+      line 6  4 beans  red square 2 of 2  Take them to the mast stall, mirrored at 6, 10.
+      line 4  4 beans  green stick        Give back 1 share as a green stick, at the tip.
+
+    """)
 }
 
 // Has a stall lay a red square after some motions, and then a green stick at its tip.
