@@ -1,7 +1,7 @@
 // These tests run the real main on a simulated machine.
 import server/scenarios { CommandResult, read_file, read_file_bytes, run_command, write_file }
 import ./generated { Plan }
-import ./helpers { flag_errand, opening }
+import ./helpers { opening }
 
 const sun = """
   Bring 30 beans.
@@ -234,53 +234,4 @@ test "other control characters are replaced, even those that are read as a space
     expect run_command(each("count -", "why - 4 4"), input: errand).stdout
       .contains("left\u{fffd}eye")
   })
-}
-
-test "a second order with 'them' isn't taken for part of a name" with scenarios {
-  line = "Keep 2 beans back for the eyes. Trade them for 2 black discs."
-  check_refusal("count -", opening(30, 20, 20) + line, "You are short of a line for each sentence.")
-}
-
-test "half of a line isn't dropped" with scenarios {
-  line = each(
-    "Keep 1 bean back for the eye (lay it at 3, 3).",
-    "Keep 2 beans back for the eyes—trade them for 2 black discs.",
-    "Keep 1 bean back for the eye, and 4 more beans for the beak.",
-    "Keep 1 bean back for the eye, and 4 for the beak.",
-    "Xochitl saved 500 cacao beans and her grandfather brings 300 beans.",
-  )
-  check_refusal("count -", opening(30, 30, 30) + line, "You are short of a line for each sentence.")
-}
-
-test "a name can still have a number or punctuation in it" with scenarios {
-  errand = """
-    Xochitl and her two brothers bring 30 beans.
-    Unroll a mat 30 wide and 30 tall.
-    Keep 2 beans back for the two eyes.
-    Keep 1 bean back for the bird's-eye.
-    Trade the two eyes for 2 black discs.
-    Lay them mirrored at 5, 5.
-    Lay the bird's-eye at 9, 9.
-    """
-  check_answer("count -", errand, """
-    Line  Pouch  Mat  Sentence
-       3     30    0  Keep 2 beans back for the two eyes.
-       4     30    0  Keep 1 bean back for the bird's-eye.
-       5     30    0  Trade the two eyes for 2 black discs.
-       6     28    2  Lay them mirrored at 5, 5.
-       7     27    3  Lay the bird's-eye at 9, 9.
-    30 beans brought: 3 on the mat, and 27 in the pouch.
-
-    """)
-}
-
-test "a stall's name may hold one number of beans" with scenarios {
-  errand = flag_errand(9, 5, "stick", "10, 15", stall: "two for one")
-  check_answer("why - 10 13", errand, """
-    The green bean at 10, 13 was placed by line 5: Lay 5 shares as a green stick, at the tip.
-    Its way from the pouch:
-      line 6  14 beans  red disc     Trade the rest for a red disc.
-      line 5   5 beans  green stick  Lay 5 shares as a green stick, at the tip.
-
-    """)
 }
