@@ -62,7 +62,7 @@ test "time runs out just when the model says, and after any other mistake in the
   }
 }
 
-test "so it does in any errand" (plan: Plan, splits: Handful) {
+test "in any errand, time runs out just when the model says" (plan: Plan, splits: Handful) {
   for text in plan.attempts() { compare_with_model(text, splits / 8) }
 }
 

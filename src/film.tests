@@ -2,7 +2,7 @@ import ./generated { Plan }
 import ./helpers { run_sentences, run_text, turkey }
 
 // Follows the trips as a viewer would, and compares what's seen with the ledger after each scene.
-fn watch(outcome: Outcome) {
+fn check_film(outcome: Outcome) {
   var film = Film.new(outcome), on_mat = Map<Cell, Bean>()
   var in_pouch = Set.of(List.filled_by(outcome.errand.brought, bean => bean))
   var colors = List.filled(outcome.errand.brought, Color.brown)
@@ -55,6 +55,6 @@ test "a bean is dyed, laid, and then bumped by the next" {
   ]
 }
 
-test "the turkey's trips end in the turkey" { watch(run_text(turkey)) }
+test "the turkey's trips end in the turkey" { check_film(run_text(turkey)) }
 
-test "any errand's trips end in its picture" (plan: Plan) { watch(plan.run()) }
+test "any errand's trips end in its picture" (plan: Plan) { check_film(plan.run()) }

@@ -148,7 +148,8 @@ test "no file is saved over for being nearly a picture" with scenarios {
   with_tool(() => check_left_alone(each("\n", "<", "<sv", " <svg", "<SVG", "<?xml?><svg")))
 }
 
-test "no other file is saved over" (contents: List<u8>) with scenarios {
+test "a file that's neither empty nor a picture isn't saved over" (contents: List<u8>)
+    with scenarios {
   if contents.is_empty() or contents.starts_with("<svg") { return }
   with_tool(() => check_left_alone(contents))
 }
@@ -187,7 +188,8 @@ test "a replay with too many hops is refused, and no file is made or changed" wi
   })
 }
 
-test "only a replay has that limit, and a mistake and then a file come before it" with scenarios {
+test "only a replay has a limit on hops, and a mistake and then a file come before it"
+    with scenarios {
   with_tool(() => {
     for command in ["draw - --still", "count -", "why - 5 5"] {
       expect run_command(command, input: crowd).exit_code == 0
@@ -227,7 +229,8 @@ test "any errand gets the same reports with tabs as with spaces" (plan: Plan) wi
   })
 }
 
-test "other control characters are replaced, even those that are read as a space" with scenarios {
+test "control characters but a tab are replaced, even those that are read as a space"
+    with scenarios {
   with_tool(() => {
     control = each("\u{0}", "\u{b}", "\u{c}", "\r", "\u{1b}", "\u{85}")
     errand = "{sun}\nKeep 1 bean back for the left{control}eye.\nLay it at 4, 4."

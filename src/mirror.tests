@@ -74,7 +74,7 @@ test "a pair stays mirrored through rounds, other stalls and trades of the chang
   check_through_stalls(each(Shape.all), 120, each(60, 61), "15, 15, turned 10 right")
 }
 
-test "so does any pair, even where it overlaps or misses the mat" (
+test "any pair stays mirrored through stalls, even where it overlaps or misses the mat" (
   shape: Shape,
   more: Handful,
   column: Few,

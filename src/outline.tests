@@ -8,7 +8,7 @@ fn outline_of(shape: Shape, beans: Beans, spot: Spot, build: Build = :plain) -> 
 }
 
 // Draws a shape on a mat of 7 by 7, with a space between rows.
-fn sketch(shape: Shape, beans: Beans, spot: Spot) -> Text {
+fn sketch_shape(shape: Shape, beans: Beans, spot: Spot) -> Text {
   cells = outline_of(shape, beans, spot).cells_within(7, 7)
   rows = List.filled_by(7, y => {
     List
@@ -22,11 +22,15 @@ fn sketch(shape: Shape, beans: Beans, spot: Spot) -> Text {
 const center = Spot { x: 4.0, y: 4.0 }
 
 test "small shapes look like themselves" {
-  expect sketch(:disc, 21, center) == "....... ..###.. .#####. .#####. .#####. ..###.. ......."
-  expect sketch(:square, 16, center) == "....... ....... ..####. ..####. ..####. ..####. ......."
-  expect sketch(:diamond, 13, center) == "....... ...#... ..###.. .#####. ..###.. ...#... ......."
-  expect sketch(:ring, 12, center) == "....... ..###.. .#...#. .#...#. .#...#. ..###.. ......."
-  expect sketch(:stick, 3, center.turned(90))
+  expect sketch_shape(:disc, 21, center)
+    == "....... ..###.. .#####. .#####. .#####. ..###.. ......."
+  expect sketch_shape(:square, 16, center)
+    == "....... ....... ..####. ..####. ..####. ..####. ......."
+  expect sketch_shape(:diamond, 13, center)
+    == "....... ...#... ..###.. .#####. ..###.. ...#... ......."
+  expect sketch_shape(:ring, 12, center)
+    == "....... ..###.. .#...#. .#...#. .#...#. ..###.. ......."
+  expect sketch_shape(:stick, 3, center.turned(90))
     == "....... ....... ....... ...###. ....... ....... ......."
 }
 
@@ -38,7 +42,7 @@ test "a single bean of any shape lands on its spot, however it's turned" {
   }
 }
 
-test "between cells too, a one-bean ring lands where a disc would" (
+test "a one-bean ring lands where a disc would, even between cells" (
   right: i8,
   down: i8,
   turn: i16,

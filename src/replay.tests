@@ -87,7 +87,7 @@ test "with any one word changed, an errand is drawn or gets a reply about one of
 }
 
 // Plays the written SVG, and compares all that a viewer sees with the model.
-fn watch(text: Str) {
+fn check_replay(text: Str) {
   errand = grammar.parse(text)
   outcome = market.run(errand)
   (expected, svg) = (model.run(errand), Svg(svg_of(outcome)))
@@ -195,7 +195,7 @@ fn check_journeys(journeys: [Journey], subtitles: [Subtitle], expected: Model) {
 }
 
 test "every example's replay shows what the model did" {
-  watch(examples[each(0..examples.size)].1.utf8_lossy())
+  check_replay(examples[each(0..examples.size)].1.utf8_lossy())
 }
 
 test "the replay of every two sentences shows what the model did" {
@@ -203,13 +203,15 @@ test "the replay of every two sentences shows what the model did" {
   for second in sample_sentences {
     text = after_stocking([first, second])
     _ = model.run(grammar.parse(text)) catch model.Refusal(_) { continue }
-    watch(text)
+    check_replay(text)
   }
 }
 
-test "any errand's replay shows what the model did" (plan: Plan) { watch(plan.text()) }
+test "any errand's replay shows what the model did" (plan: Plan) { check_replay(plan.text()) }
 
-test "a long errand's replay shows what the model did" { watch(long_plan(u8(each(0..20))).text()) }
+test "a long errand's replay shows what the model did" {
+  check_replay(long_plan(u8(each(0..20))).text())
+}
 
 fn with_thin_stick(columns: Int, rows: Int) -> Outcome {
   sentences = """
@@ -245,7 +247,7 @@ test "every cell of any mat shows, in a window of 1366 by 768 or more" (columns:
   check_every_cell_shows(columns, rows)
 }
 
-test "so it does on the largest mats, and where cells are about a dot across" {
+test "every cell shows on the largest mats, and where cells are about a dot across" {
   check_every_cell_shows(each(1, 580, 581, 1920, 1_000_000), each(1, 480, 481, 1080, 1_000_000))
 }
 

@@ -1,6 +1,6 @@
 // A stick or a square that points straight up, down, left or right is compared with one that's laid
-// by hand, so these tests need no model. They work out its cell in whole numbers. The last ones
-// look at how a stick meets the square that it stands on.
+// by hand, so these tests need no model. They work out its cell in whole numbers, with a rounding
+// of their own. The last ones look at how a stick meets the square that it stands on.
 import server/scenarios
 import ./generated { Few, Handful }
 import ./goods { Build }
@@ -108,7 +108,7 @@ test "each small move leaves an outline alone, near the mat's corner or far from
   }
 }
 
-test "so do any moves, whether the stall lays the piece or gives it back" (
+test "any moves leave a straight outline alone, whether the stall lays it or gives it back" (
   side: Few,
   build: Build,
   is_stick: Bool,
@@ -171,7 +171,7 @@ test "a tip goes with the stick that's laid" {
       .union(by_hand(3, "red stick", 50, 42, 270))
 }
 
-test "no other shape is rounded, and nor is a stick or a square that slants" {
+test "a disc or a leaf isn't rounded, and nor is a stick or a square that slants" {
   (look, turn) = each(("red disc", 360), ("red leaf", 90), ("red stick", 45), ("red square", 30))
   moved = cells_of("""
     The nudge stall takes a square:
@@ -208,7 +208,7 @@ test "a flagpole that just reaches the mat's top loses no bean" with scenarios {
     """)
 }
 
-test "a leaf stands on its square too" with scenarios {
+test "a leaf at a square's tip stands on the square" with scenarios {
   errand = flag_errand(4, 20, "leaf", "5, 10, turned 90 right")
   check_answer("why - 6 10", errand, """
     The green bean at 6, 10 was placed by line 5: Lay 20 shares as a green leaf, at the tip.
@@ -219,7 +219,7 @@ test "a leaf stands on its square too" with scenarios {
     """)
 }
 
-test "a square that a stall takes, and doesn't lay, has the same tip" with scenarios {
+test "a square that a stall takes, and doesn't lay, has the tip of one that's laid" with scenarios {
   errand = """
     Bring 8 beans.
     Unroll a mat 20 wide and 20 tall.
@@ -271,7 +271,7 @@ test "a stick at the tip of each small square touches it, and covers none of it"
   }
 }
 
-test "so does any stick, wherever the stall has moved the square" (
+test "any stick at a moved square's tip touches it, and covers none of it" (
   square: Handful,
   times: Few,
   build: Build,

@@ -194,7 +194,7 @@ test "a one-line stall that only turns a piece never runs out of it" with scenar
   check_refusal("count -", errand, "short of a number of rounds")
 }
 
-test "it needs none if the stall would take none of it" {
+test "a one-line stall needs no number of rounds if it would take none of the change" {
   outcome = run_sentences(
     after_step(step_ahead, "Trade the change for green eggs.\n{until_done}\nLay the change.")
   )
