@@ -81,11 +81,13 @@ fn Film.play(edit self, outcome: Outcome, scene: Scene) -> List<Trip> {
 
 fn Film.apply(edit self, outcome: Outcome, move: Move, edit trips: Map<Bean, Trip>) {
   match move {
-    :bundled(id) => {
-      beans = @gather(outcome, id)
+    :bundled(id, odd) => {
+      var beans = @gather(outcome, id, odd)
 
       // They're laid from the end of the list, and should set out in that order.
       for bean in reverse beans { @send(bean, outcome.color_of(id), edit trips) }
+      @loosen(beans[..odd], edit trips)
+      beans.remove_range(0, odd)
       @bundles.push(beans)
     }
     :laid(id, cell) => {
@@ -99,18 +101,22 @@ fn Film.apply(edit self, outcome: Outcome, move: Move, edit trips: Map<Bean, Tri
 
       @mat[cell] = bean
     }
-    :loosened(id, _) => for bean in replace(edit @bundles[id], []) {
-      @send(bean, cacao, edit trips)
-      @loose.push(bean)
-    }
+    :loosened(id, _) => @loosen(replace(edit @bundles[id], []), edit trips)
   }
 }
 
-// Removes and returns the beans that a new bundle is made of.
-fn Film.gather(edit self, outcome: Outcome, id: BundleId) -> List<Bean> {
+fn Film.loosen(edit self, beans: [Bean], edit trips: Map<Bean, Trip>) {
+  for bean in beans {
+    @send(bean, cacao, edit trips)
+    @loose.push(bean)
+  }
+}
+
+// Removes and returns a new bundle's odd beans, and then those that it's made of.
+fn Film.gather(edit self, outcome: Outcome, id: BundleId, odd: Int) -> List<Bean> {
   bundle = outcome.ledger.bundles[id]
   edit source = if bundle.parent is some(parent) { @bundles[parent] } else { @loose }
-  beans = source.split_off(source.size - bundle.beans)
+  beans = source.split_off(source.size - bundle.beans - odd)
 
   // An empty list would keep its memory, and a long errand leaves many behind.
   if source.is_empty() { source = [] }

@@ -37,6 +37,11 @@ pub fn Shape.plural(self) -> Text {
   if self is :leaf { "leaves" } else { "{@name}s" }
 }
 
+// Returns the word for this many of the shape.
+pub fn Shape.noun(self, count: Int) -> Text {
+  if count == 1 { @name } else { @plural() }
+}
+
 // A thin or wide shape has the same number of beans as a plain one, in other proportions.
 pub table Build | stretch: F64 {
   plain         | 1.0
@@ -46,8 +51,8 @@ pub table Build | stretch: F64 {
 
 pub data Look { color: Color, shape: Shape, build: Build = :plain }
 
-// Returns words such as "thin red feather".
-pub fn Look.words(self, is_plural: Bool = false) -> Text {
-  noun = if is_plural { @shape.plural() } else { "{@shape.name}" }
+// Returns words such as "thin red feather", or "thin red feathers" for several.
+pub fn Look.words(self, count: Int = 1) -> Text {
+  noun = @shape.noun(count)
   if @build is :plain { "{@color.name} {noun}" } else { "{@build.name} {@color.name} {noun}" }
 }

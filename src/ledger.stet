@@ -17,10 +17,10 @@ pub data Pixel { line: Line, bundle: BundleId }
 pub data Tally { pouch: Beans, mat: Beans }
 
 // Which line made a bundle, and what it is. Beans that are only kept back have no look.
-pub data Label { line: Line, look: Look?, role: Role = :single }
+pub data Label { line: Line, look: Look?, role: Role = :whole(1) }
 
-// A set's payment is a bundle of its own, since its odd beans go to the seller too.
-pub type Role = single | payment | set(pieces: Beans) | piece(number: Beans, pieces: Beans)
+// A bundle is a whole thing, which is a set if it has several pieces, or else one piece of a set.
+pub type Role = whole(pieces: Beans) | piece(number: Beans, pieces: Beans)
 
 // Beans that travel together. One that's been used up stays in the ledger, as history.
 pub data Bundle {
@@ -30,7 +30,8 @@ pub data Bundle {
   left: Beans,
 }
 
-pub type Move = bundled(BundleId) | laid(BundleId, Cell) | loosened(BundleId, Beans)
+// A new bundle's odd beans go along with it as it's made, and come back loose.
+pub type Move = bundled(BundleId, odd: Beans) | laid(BundleId, Cell) | loosened(BundleId, Beans)
 
 // The pouch holds the loose beans and the bundles.
 pub type Ledger {
@@ -75,13 +76,22 @@ pub fn Ledger.tally(self) -> Tally {
   Tally { pouch: @loose + @bundled, mat: @mat.size }
 }
 
-// Makes a bundle from the beans of another, or from loose beans if there's no parent.
-pub fn Ledger.bundle(edit self, parent: BundleId?, beans: Beans, label: Label) -> BundleId {
-  require beans <= if parent is some(id) { @bundles[id].left } else { @loose }
+// Makes a bundle from the beans of another, or from loose beans if there's no parent. Any odd
+// beans are taken from there too, and are left loose.
+pub fn Ledger.bundle(
+  edit self,
+  parent: BundleId?,
+  beans: Beans,
+  label: Label,
+  odd: Beans = 0,
+) -> BundleId {
+  require beans + odd <= if parent is some(id) { @bundles[id].left } else { @loose }
   claim result == (old @bundles).size and @bundles[result].left == beans
 
   if parent is some(id) {
-    @bundles[id].left -= beans
+    @bundles[id].left -= beans + odd
+    @bundled -= odd
+    @loose += odd
   } else {
     @loose -= beans
     @bundled += beans
@@ -89,7 +99,7 @@ pub fn Ledger.bundle(edit self, parent: BundleId?, beans: Beans, label: Label) -
 
   made = @bundles.size
   @bundles.push(Bundle { label, parent, beans, left: beans })
-  @moves.push(:bundled(made))
+  @moves.push(:bundled(made, odd))
   made
 }
 

@@ -165,8 +165,7 @@ fn Market.act(edit self, step: Step, stalls: [Stall]) {
   line = step.line
   match step.action {
     :keep(beans, name) => {
-      bundle = @bundle_loose(beans, Label { line, look: none })
-      @goods.push(Good { name, look: heap, bundle })
+      @keep(line, beans, name)
       @end_scene(line)
     }
     :trade(payment, look, pieces) => {

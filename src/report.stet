@@ -39,8 +39,7 @@ pub fn why(outcome: Outcome, cell: Cell) -> Text? {
   var rows = List<List<Text>>()
   for id in lineage(outcome, pixel.bundle) {
     bundle = outcome.ledger.bundles[id]
-    what = describe(bundle.label) else continue
-    line = bundle.label.line
+    (line, what) = (bundle.label.line, describe(bundle.label))
     rows.push(["  line {line}", counted(bundle.beans, "bean"), what, quote(outcome, line)])
   }
 
@@ -49,13 +48,11 @@ pub fn why(outcome: Outcome, cell: Cell) -> Text? {
     + unicode.format_table(rows, [:left, :right, :left, :left])
 }
 
-// Returns none for a set's payment, since the set is listed without its odd beans.
-fn describe(label: Label) -> Text? {
+fn describe(label: Label) -> Text {
   look = label.look else return "kept back"
   match label.role {
-    :single => look.words()
-    :payment => none
-    :set(pieces) => "{pieces.with_commas()} {look.words(is_plural: true)}"
+    :whole(1) => look.words()
+    :whole(pieces) => "{pieces.with_commas()} {look.words(pieces)}"
     :piece(number, pieces) => "{look.words()} {number.with_commas()} of {pieces.with_commas()}"
   }
 }

@@ -38,12 +38,16 @@ fn Market.beans_in(self, bundle: BundleId) -> Beans { @ledger.bundles[bundle].le
 
 fn Market.beans_per_piece(self, good: Good) -> Beans { @beans_in(good.bundle) / good.pieces }
 
-fn Market.bundle_loose(edit self, beans: Beans, label: Label) -> BundleId {
+fn Market.check_loose(self, line: Line, beans: Beans) {
   if beans > @ledger.loose {
-    fail Mistake { line: label.line, shortage: :beans(beans, @ledger.loose, @ledger.bundled) }
+    fail Mistake { line, shortage: :beans(beans, @ledger.loose, @ledger.bundled) }
   }
+}
 
-  @ledger.bundle(none, beans, label)
+fn Market.keep(edit self, line: Line, beans: Beans, name: Str) {
+  @check_loose(line, beans)
+  bundle = @ledger.bundle(none, beans, Label { line, look: none })
+  @goods.push(Good { name, look: heap, bundle })
 }
 
 fn Market.trade(edit self, line: Line, payment: Payment, look: Look, pieces: Count) {
@@ -61,29 +65,23 @@ fn Market.trade(edit self, line: Line, payment: Payment, look: Look, pieces: Cou
     }
   }
 
-  label = Label { line, look, role: if pieces == 1 { :single } else { :payment } }
-  paid = match payment {
-    :beans(beans) => @bundle_loose(beans, label)
-    :rest => @bundle_loose(max(@ledger.loose, pieces), label)  // No piece costs less than a bean.
+  (source, paid): (BundleId?, Beans) = match payment {
+    :beans(beans) => (none, beans)
+    :rest => (none, max(@ledger.loose, pieces))  // No piece costs less than a bean.
     :good(which) => {
       good = @take_good(line, which)
-      @ledger.bundle(good.bundle, @beans_in(good.bundle), label)
+      (good.bundle, @beans_in(good.bundle))
     }
   }
 
-  if pieces == 1 {
-    @goods.push(Good { name: look.shape.name, look, bundle: paid })
-    return
+  if source is none { @check_loose(line, paid) }
+  if paid < pieces {
+    fail Mistake { line, shortage: :beans_for_set(pieces, paid) }
   }
 
-  beans = @beans_in(paid)
-  if beans < pieces {
-    fail Mistake { line, shortage: :beans_for_set(pieces, beans) }
-  }
-
-  bundle = @ledger.bundle(paid, beans - beans % pieces, Label { line, look, role: :set(pieces) })
-  @ledger.loosen(paid)
-  @goods.push(Good { name: look.shape.plural(), look, bundle, pieces })
+  odd = paid % pieces
+  bundle = @ledger.bundle(source, paid - odd, Label { line, look, role: :whole(pieces) }, odd)
+  @goods.push(Good { name: look.shape.noun(pieces), look, bundle, pieces })
 }
 
 fn Market.take_good(edit self, line: Line, which: Which) -> Good {
