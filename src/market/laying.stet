@@ -31,15 +31,11 @@ fn Market.arrange(edit self, line: Line, good: Good, place: Place) -> List<Piece
   }
 
   (look, beans) = (good.look, @beans_per_piece(good))
-  if good.pieces == 1 {
-    spot = place.spot(0, 1)
-    return [Piece { look, bundle: good.bundle, beans, spot, start: spot, is_mirror_image: false }]
-  }
-
   var pieces = List<Piece>()
   for index in 0..good.pieces {
+    // Only a set is divided, so only its pieces get bundles, and rows in `why`, of their own.
     label = Label { line, look, role: :piece(index + 1, good.pieces) }
-    bundle = @ledger.bundle(good.bundle, beans, label)
+    bundle = if good.is_set() { @ledger.bundle(good.bundle, beans, label) } else { good.bundle }
     is_mirror_image = place.pattern is some(:mirrored) and index == 1
     spot = place.spot(index, good.pieces)
     pieces.push(Piece { look, bundle, beans, spot, start: spot, is_mirror_image })

@@ -5,11 +5,11 @@ part of market
 fn Market.check_place(self, line: Line, good: Good, place: Place, stall: read Stall?) {
   claim if fails mistake { mistake.line == line }
 
-  if place.pattern is none and good.pieces > 1 {
+  if place.pattern is none and good.is_set() {
     fail Mistake { line, shortage: :pattern(@offer(good, place, stall)) }
   }
 
-  if place.pattern is not none and good.pieces == 1 {
+  if place.pattern is not none and not good.is_set() {
     fail Mistake { line, shortage: :set(@offer(good, place, stall)) }
   }
 
@@ -30,11 +30,7 @@ fn Market.check_on_mat(self, line: Line, column: Count, row: Count) {
 // wrong too, and this mustn't repeat that.
 fn Market.offer(self, good: Good, place: Place, stall: read Stall?) -> Offer {
   (column, row) = (min(place.column, @mat.columns), min(place.row, @mat.rows))
-  offered: OfferedPlace = if good.pieces == 1 {
-    :spot(column, row)
-  } else {
-    :row(row, @mat.columns)
-  }
+  offered: OfferedPlace = if good.is_set() { :row(row, @mat.columns) } else { :spot(column, row) }
 
   if stall is some(visited) and visited.can_split(good.look.shape, @beans_per_piece(good)) {
     Offer { good: good.name, stall: visited.name, place: offered }

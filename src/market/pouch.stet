@@ -4,8 +4,10 @@ part of market
 // Beans that were never traded are laid as a plain heap.
 const heap = Look { color: cacao, shape: :disc }
 
-// Something in the pouch that a sentence can name. It's a set if it has more than one piece.
+// Something in the pouch that a sentence can name.
 type Good { name: Text, look: Look, bundle: BundleId, pieces: Count = 1 }
+
+fn Good.is_set(self) -> Bool { @pieces > 1 }
 
 spec fn divides_evenly(good: Good, ledger: Ledger) -> Bool {
   good.bundle < ledger.bundles.size and ledger.bundles[good.bundle].beans % good.pieces == 0
