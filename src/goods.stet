@@ -19,27 +19,28 @@ pub const cacao: Color = :brown
 pub type Anchor = middle | foot
 
 // `aspect` is the length over the width, and `fill` is how much of that box the shape covers.
-pub table Shape | anchor: Anchor | aspect: F64 | fill: F64 {
-  disc          | :middle        | 1.0         | 0.785
-  egg           | :middle        | 1.4         | 0.785
-  ring          | :middle        | 1.0         | 0.503
-  square        | :middle        | 1.0         | 1.0
-  diamond       | :middle        | 1.0         | 0.5
-  triangle      | :foot          | 0.866       | 0.5
-  feather       | :foot          | 3.2         | 0.707
-  leaf          | :foot          | 2.4         | 0.667
-  stick         | :foot          | 8.0         | 1.0
+pub table Shape | plural: Str | anchor: Anchor | aspect: F64 | fill: F64 {
+  disc          | "discs"     | :middle        | 1.0         | 0.785
+  egg           | "eggs"      | :middle        | 1.4         | 0.785
+  ring          | "rings"     | :middle        | 1.0         | 0.503
+  square        | "squares"   | :middle        | 1.0         | 1.0
+  diamond       | "diamonds"  | :middle        | 1.0         | 0.5
+  triangle      | "triangles" | :foot          | 0.866       | 0.5
+  feather       | "feathers"  | :foot          | 3.2         | 0.707
+  leaf          | "leaves"    | :foot          | 2.4         | 0.667
+  stick         | "sticks"    | :foot          | 8.0         | 1.0
 }
 
 pub fn Shape.is_boxy(self) -> Bool { self is :square | :stick }
 
-pub fn Shape.plural(self) -> Text {
-  if self is :leaf { "leaves" } else { "{@name}s" }
-}
-
 // Returns the word for this many of the shape.
 pub fn Shape.noun(self, count: Int) -> Text {
-  if count == 1 { @name } else { @plural() }
+  if count == 1 { @name } else { @plural }
+}
+
+// Returns the shape that a word names, one or several. Any name can take an s, so "leafs" will do.
+pub fn Shape.from_noun(word: Str) -> Shape? {
+  Shape.from_name(word.trim_suffix("s")) else Shape.all.first_where(shape => shape.plural == word)
 }
 
 // A thin or wide shape has the same number of beans as a plain one, in other proportions.

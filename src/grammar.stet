@@ -233,13 +233,9 @@ fn read_look(edit sentence: Sentence) -> Look {
   Look { color, shape: read_shape(edit sentence), build }
 }
 
+// It may be plural, as in "Trade the change for green leaves."
 fn read_shape(edit sentence: Sentence) -> Shape {
-  sentence.eat_as(shape_named) else fail sentence.short_of(:shape)
-}
-
-// The plural is for sentences such as "Trade the change for green leaves."
-fn shape_named(word: Str) -> Shape? {
-  if word == "leaves" { :leaf } else { Shape.from_name(word.trim_suffix("s")) }
+  sentence.eat_as(Shape.from_noun) else fail sentence.short_of(:shape)
 }
 
 fn begins_place(words: [Text]) -> Bool {
