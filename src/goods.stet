@@ -1,5 +1,9 @@
 // What the market sells: eight colors and a few shapes.
 
+// Whatever shows the market or its prices says this.
+pub const disclaimer =
+  "The prices are invented. They are not those of the real market of Tlatelolco."
+
 // `next` is the color that a stall gives for "the next color". The five bright ones make a wheel.
 pub table Color | hex: Str  | next: Color {
   brown         | "#6b3a1f" | :red

@@ -1,10 +1,9 @@
 // Answers in words: the count after each sentence, a pixel's story, and the price list.
 import unicode
-import ./goods { Color, Shape }
+import ./goods { Color, Shape, disclaimer }
 import ./ledger { BundleId, Cell, Label, Line }
 import ./market { Outcome }
-import ./seller { counted, listed }
-import ./still { disclaimer }
+import ./wording { listed }
 
 pub fn count(outcome: Outcome) -> Text {
   claim terminates
@@ -20,7 +19,7 @@ pub fn count(outcome: Outcome) -> Text {
 
 pub fn summary(outcome: Outcome) -> Text {
   tally = outcome.ledger.tally()
-  "{counted(outcome.ledger.brought, "bean")} brought: {tally.mat.with_commas()} on the mat, and "
+  "{outcome.ledger.brought.with_noun("bean")} brought: {tally.mat.with_commas()} on the mat, and "
     + "{tally.pouch.with_commas()} in the pouch."
 }
 
@@ -40,7 +39,7 @@ pub fn why(outcome: Outcome, cell: Cell) -> Text? {
   for id in lineage(outcome, pixel.bundle) {
     bundle = outcome.ledger.bundles[id]
     (line, what) = (bundle.label.line, describe(bundle.label))
-    rows.push(["  line {line}", counted(bundle.beans, "bean"), what, quote(outcome, line)])
+    rows.push(["  line {line}", bundle.beans.with_noun("bean"), what, quote(outcome, line)])
   }
 
   "The {outcome.color_of(pixel.bundle).name} bean at {at} was placed by line {pixel.line}: "

@@ -1,6 +1,7 @@
 // Every mistake is a shortage of something, and the seller says what.
 import ./goods { Color, Shape }
 import ./ledger { Line, most_beans, most_splits }
+import ./wording { listed }
 
 pub data Mistake { line: Line, shortage: Shortage }
 
@@ -70,7 +71,7 @@ fn explain(shortage: Shortage) -> (Text, Text) {
       "Bring them all at the start, and move this line up with the others.",
     )
     :pouch_room(beans) =>
-      ("room for {counted(beans, "bean")}", "A pouch holds {most_beans.with_commas()}.")
+      ("room for {beans.with_noun("bean")}", "A pouch holds {most_beans.with_commas()}.")
     :mat => ("a mat", "Unroll one before you begin, as in: Unroll a mat 40 wide and 30 tall.")
     :second_mat => ("room for another mat", "One is unrolled already, and one is all you need.")
     :open_stall => (
@@ -90,12 +91,12 @@ fn explain(shortage: Shortage) -> (Text, Text) {
       }
 
       (
-        counted(price - loose, "bean"),
+        (price - loose).with_noun("bean"),
         "That takes {price.with_commas()}, and you have {loose.with_commas()} loose.{tied_up}",
       )
     }
     :beans_for_set(pieces, paid) => (
-      counted(pieces - paid, "bean"),
+      (pieces - paid).with_noun("bean"),
       "A set of {pieces.with_commas()} needs a bean for each piece, and you offered "
         + "{paid.with_commas()}.",
     )
@@ -119,8 +120,8 @@ fn explain(shortage: Shortage) -> (Text, Text) {
     )
     :mat_room(columns, rows) => {
       var sides = List<Text>()
-      if columns > 0 { sides.push(counted(columns, "column")) }
-      if rows > 0 { sides.push(counted(rows, "row")) }
+      if columns > 0 { sides.push(columns.with_noun("column")) }
+      if rows > 0 { sides.push(rows.with_noun("row")) }
       ("{listed(sides)} of mat", "Choose a spot that's on it, or unroll a larger one.")
     }
     :stall(name, in_market) => (
@@ -131,7 +132,7 @@ fn explain(shortage: Shortage) -> (Text, Text) {
     :change => ("change", "You'll have some when a stall gives a share back.")
     :shape(stall, takes) => ("one {takes.name}", "The {stall} stall takes no other shape.")
     :beans_to_split(stall, least, largest) => (
-      counted(least - largest, "bean"),
+      (least - largest).with_noun("bean"),
       "The {stall} stall needs {least.with_commas()} in one piece to give every share a bean, "
         + "and your largest has {largest.with_commas()}.",
     )
@@ -180,15 +181,4 @@ fn choices(wanted: Wanted) -> Text {
     :shape => "I have {listed(Shape.all.map(shape => "{shape.name}"))}. "
     :word(_) | :number | :pair | :name | :side | :ending => ""
   }
-}
-
-// Returns "a, b and c".
-pub fn listed(names: [Text]) -> Text {
-  last = names.last() else return "nothing"
-  if names.size == 1 { last } else { "{names[..names.size - 1].join(", ")} and {last}" }
-}
-
-// Returns "1 bean" or "2,500 beans".
-pub fn counted(count: Int, noun: Str) -> Text {
-  "{count.with_commas()} {noun}{if count == 1 { "" } else { "s" }}"
 }

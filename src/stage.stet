@@ -3,12 +3,12 @@
 import markup
 import ./errand { Errand, Mat }
 import ./film { Bean }
-import ./goods { Color, Look, Shape }
+import ./goods { Color, Look, Shape, disclaimer }
 import ./ledger { Beans, Cell, Tally }
 import ./market { Booth }
 import ./outline { Outline }
 import ./spot { Spot }
-import ./still { bare_mat, disclaimer }
+import ./still { bare_mat }
 
 pub const width = 4800
 pub const height = 3000

@@ -1,12 +1,9 @@
 // Draws the finished mat as SVG.
 import markup
 import ./errand { Mat }
-import ./goods { Color }
+import ./goods { Color, disclaimer }
 import ./ledger { Cell, Line }
 import ./market { Outcome }
-
-pub const disclaimer =
-  "The prices are invented. They are not those of the real market of Tlatelolco."
 
 const longest_side = 800.0
 
