@@ -33,6 +33,15 @@ fn Market.arrange(edit self, line: Line, good: Good, place: Place) -> List<Piece
   (look, beans) = (good.look, @beans_per_piece(good))
   var pieces = List<Piece>()
   for index in 0..good.pieces {
+    invariant pieces.size == index
+    invariant every piece in pieces {
+      piece.bundle < @ledger.bundles.size
+        and @beans_in(piece.bundle) == piece.beans
+        and (piece.bundle == good.bundle) == not good.is_set()
+    }
+
+    invariant if not good.is_set() { @beans_in(good.bundle) == beans }
+
     // Only a set is divided, so only its pieces get bundles, and rows in `why`, of their own.
     label = Label { line, look, role: :piece(index + 1, good.pieces) }
     bundle = if good.is_set() { @ledger.bundle(good.bundle, beans, label) } else { good.bundle }
