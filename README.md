@@ -31,7 +31,7 @@ Lay the change.
 END
 ```
 
-Then build the program and draw the errand. The build takes a few minutes, since it proves and tests
+Then build the program and draw the errand. The build can take minutes, since it proves and tests
 the program too.
 
 ```sh
