@@ -22,12 +22,11 @@ pub fn Outline.new(look: Look, beans: Beans, spot: Spot) -> Outline {
   Outline { look, beans, middle, width, length }
 }
 
-fn Outline.shift(self) -> straight.Shift { straight.shift(@look.shape, @middle, @width, @length) }
-
 // Sticks join end to end, so a box's tip is the cell past its last, wherever that has shifted to. A
 // rounded end needs an overlap.
 pub fn Outline.tip(self) -> Spot {
-  @middle.moved(@length / 2.0 + if @look.shape.is_boxy() { 0.5 - @shift().back } else { -0.5 })
+  back = straight.shift_back(@look.shape, @middle, @length)
+  @middle.moved(@length / 2.0 + if @look.shape.is_boxy() { 0.5 - back } else { -0.5 })
 }
 
 // Returns about 1 on the outline, less inside it and more outside. The shape fills the box where
@@ -69,8 +68,10 @@ fn Outline.cells(self) -> List<Cell> {
 fn Outline.deepest_cells(self) -> List<Cell> {
   claim result.size == @beans and are_different(result)
 
-  shift = @shift()
-  middle = @middle.moved(-shift.back, shift.right)
+  middle = @middle.moved(
+    -straight.shift_back(@look.shape, @middle, @length),
+    straight.shift_right(@look.shape, @middle, @width),
+  )
   angle = F64(middle.heading).to_radians()
   (sin, cos) = (angle.sin(), angle.cos())
   (column, row, reach) = (whole(middle.x), whole(middle.y), whole(@reach()))

@@ -20,15 +20,18 @@ pub fn settled(shape: Shape, spot: Spot, start: Spot) -> Spot {
   }
 }
 
-// How many cells a shape lies behind its middle, and to the right of it, as the shape points.
-pub data Shift { back: F64 = 0.0, right: F64 = 0.0 }
+// Returns how many cells a shape of this width lies to the right of its middle, as it points.
+pub fn shift_right(shape: Shape, middle: Spot, width: F64) -> F64 {
+  if is_straight_box(shape, middle) { half_if_even(width) } else { 0.0 }
+}
 
-// A stick is laid by its foot and stays on it, so only a square shifts back.
-pub fn shift(shape: Shape, middle: Spot, width: F64, length: F64) -> Shift {
-  if not is_straight_box(shape, middle) { return Shift {} }
-  Shift {
-    back: if shape.anchor is :middle { half_if_even(length) } else { 0.0 },
-    right: half_if_even(width),
+// Returns how many cells a shape of this length lies behind its middle. A stick is laid by its foot
+// and stays on it, so only a square shifts back.
+pub fn shift_back(shape: Shape, middle: Spot, length: F64) -> F64 {
+  if shape.anchor is :middle and is_straight_box(shape, middle) {
+    half_if_even(length)
+  } else {
+    0.0
   }
 }
 
